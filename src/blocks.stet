@@ -1,0 +1,114 @@
+// Groups a file's lines into blocks, each of which is a title, a heading, prose or a step.
+import unicode
+import ./handbook { Kind }
+
+// Something in a file that its author has to correct.
+pub data Mistake { line: Int, message: Text }
+
+pub data Block {
+  line: Int,
+  kind: Kind,
+  number: Int? = none,  // the number that the author wrote before a step or a heading
+  is_locked: Bool = false,
+  text: Text,
+}
+
+const lock = "[locked]"
+
+// Takes "3. " or "3) " off the front of a line.
+fn strip_number(text: Str) -> (Int, Str)? {
+  (word, rest) = text.cut(' ')
+  number = try (word.strip_suffix(".") else word.strip_suffix(")"))
+  (try number.parse_digits(10), rest else "")
+}
+
+fn strip_bullet(text: Str) -> Str? {
+  (word, rest) = text.cut(' ')
+  if word is "-" | "*" | "•" { rest else "" } else { none }
+}
+
+fn read_heading(line: Int, text: Str) -> Block {
+  (hashes, rest) = text.cut(' ')
+  words = rest else ""
+  match hashes {
+    "#" => Block { line, kind: :title, text: words }
+    "##" if strip_number(words) is some((number, name)) => Block {
+      line,
+      kind: :heading,
+      number,
+      text: name,
+    }
+    "##" => Block { line, kind: :heading, text: words }
+    else => fail Mistake { line, message: `write "# Title" or "## Heading"` }
+  }
+}
+
+// Reads a line as the first of a paragraph. The lock may come before or after a step's number.
+fn read_paragraph(line: Int, text: Str) -> Block {
+  if text.first_bytes(lock.size).lower_ascii() == lock {
+    return Block { ..read_unlocked(line, text[lock.size..].trim()), is_locked: true }
+  }
+
+  block = read_unlocked(line, text)
+  if block.text.first_bytes(lock.size).lower_ascii() == lock {
+    return Block { ..block, is_locked: true, text: block.text[lock.size..].trim() }
+  }
+
+  block
+}
+
+fn read_unlocked(line: Int, text: Str) -> Block {
+  if strip_number(text) is some((number, rest)) {
+    return Block { line, kind: :step, number, text: rest }
+  }
+
+  if strip_bullet(text) is some(rest) { return Block { line, kind: :step, text: rest } }
+  Block { line, kind: :prose, text }
+}
+
+// Says whether a line belongs to the paragraph that's directly above it. An indented list stays
+// inside its step or its locked paragraph, so that the lock covers the list too.
+fn continues(above: Block, below: Block, is_indented: Bool) -> Bool {
+  if above.kind is :title | :heading or below.kind is :title | :heading { return false }
+  if is_indented and (above.kind == :step or above.is_locked) { return true }
+  below.kind == :prose and not below.is_locked
+}
+
+pub fn read(file: Str) -> List<Block> {
+  var blocks = List<Block>()
+  var open_indent: Int? = none  // the last block's indent, until a blank line ends that block
+  for index, raw in file.lines() {
+    line = index + 1
+    if raw.replace("\t", " ").has_controls() {
+      fail Mistake { line, message: "this line has a control character" }
+    }
+
+    text = unicode.words(raw).join(" ")
+    if text.is_empty() {
+      open_indent = none
+      continue
+    }
+
+    indent = unicode.split_prefix_where(raw, c => c.is_space()).0.char_count()
+    block = if text.starts_with("#") {
+      read_heading(line, text)
+    } else {
+      read_paragraph(line, text)
+    }
+
+    if open_indent is some(above) and continues(blocks[blocks.size - 1], block, indent > above) {
+      edit last = blocks[blocks.size - 1]
+      if not last.text.is_empty() { last.text.add(" ") }
+      last.text.add(text)
+    } else {
+      blocks.push(block)
+      open_indent = indent
+    }
+  }
+
+  if blocks.first_where(block => block.text.is_empty()) is some(empty) {
+    fail Mistake { line: empty.line, message: "some words have to follow this" }
+  }
+
+  blocks
+}

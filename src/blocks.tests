@@ -1,0 +1,39 @@
+fn texts(file: Str) -> List<Text> { read(file).map(block => block.text) }
+
+test "each kind of block is recognized" {
+  expect read("# Book\n## 2. Halls\nBe quiet.\n1. Sweep.\n- Mop.\n") == [
+    Block { line: 1, kind: :title, text: "Book" },
+    Block { line: 2, kind: :heading, number: 2, text: "Halls" },
+    Block { line: 3, kind: :prose, text: "Be quiet." },
+    Block { line: 4, kind: :step, number: 1, text: "Sweep." },
+    Block { line: 5, kind: :step, text: "Mop." },
+  ]
+}
+
+test "lines are joined until a blank line or a new step" {
+  expect texts("a\nb\n\nc\n1) d\ne\n* f") == ["a b", "c", "d e", "f"]
+  expect texts("\u{feff}a \t b\r\nc\r\n \r\nd") == ["a b c", "d"]
+  expect texts("- Add\n1.5 litres") == ["Add 1.5 litres"]
+}
+
+test "a lock goes before or after a step's number, in any case" {
+  expect read(each("[locked] 3. Vent.", "3. [LOCKED] Vent.", "3. [locked]\nVent."))
+    == [Block { line: 1, kind: :step, number: 3, is_locked: true, text: "Vent." }]
+}
+
+test "a lock begins a new paragraph, and covers an indented list" {
+  expect read("Be quick.\n[locked] Wear:\n  - gloves\n  - goggles\n- Mop.") == [
+    Block { line: 1, kind: :prose, text: "Be quick." },
+    Block { line: 2, kind: :prose, is_locked: true, text: "Wear: - gloves - goggles" },
+    Block { line: 5, kind: :step, text: "Mop." },
+  ]
+}
+
+test "steps may be indented under prose" {
+  expect texts("Daily:\n  1. Sweep.\n  2. Mop.") == ["Daily:", "Sweep.", "Mop."]
+}
+
+test "a mistake names its line" {
+  mistaken = each("### Deep", "##Halls", "##", "[locked]\n- Mop.", "1.", "a\u{1b}[2J")
+  expect read("Fine.\n\n{mistaken}") fails Mistake { line: 3, .. }
+}
