@@ -1,6 +1,7 @@
 // Reads the master handbook.
 import ./blocks { Mistake }
 import ./handbook { Paragraph, Source }
+import ./wording { Wording }
 
 pub fn read(file: Str) -> List<Paragraph> {
   var paragraphs = List<Paragraph>()
@@ -15,6 +16,7 @@ pub fn read(file: Str) -> List<Paragraph> {
       kind: block.kind,
       is_locked: block.is_locked,
       text: block.text,
+      wording: Wording(block.text),
     })
   }
 

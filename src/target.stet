@@ -1,0 +1,56 @@
+// Finds the place that an amendment is aimed at. A place is a paragraph or a heading.
+import ./handbook { Paragraph }
+import ./wording { Wording }
+
+pub type Target =
+  | section(heading: Wording)           // the section with exactly this heading
+  | phrase(Wording, heading: Wording?)  // a paragraph with these words, perhaps under this heading
+
+// Returns the position of the heading of the section that the paragraph at `at` is in.
+fn heading_above(paragraphs: [Paragraph], at: Size) -> Size? {
+  require at < paragraphs.size
+
+  paragraphs[..at].find_last_where(paragraph => paragraph.kind == :heading)
+}
+
+pub fn Target.matches(self, paragraphs: [Paragraph], at: Size) -> Bool {
+  require at < paragraphs.size
+
+  paragraph = paragraphs[at]
+  match self {
+    :section(heading) => paragraph.kind == :heading and paragraph.wording == heading
+    :phrase(phrase, section) => {
+      if paragraph.kind is :title | :heading { return false }
+      if not paragraph.wording.includes(phrase) { return false }
+      heading = section else return true
+      heading_above(paragraphs, at) is some(above) and paragraphs[above].wording == heading
+    }
+  }
+}
+
+// Returns the position of every place that matches, in order.
+pub fn Target.places(self, paragraphs: [Paragraph]) -> List<Size> {
+  var found = List<Size>()
+  for at in 0..paragraphs.size {
+    if @matches(paragraphs, at) { found.push(at) }
+  }
+
+  found
+}
+
+fn unquoted(text: Str) -> Wording? {
+  words = try (try text.strip_prefix(`"`)).strip_suffix(`"`)
+  if words.is_blank() { none } else { Wording(words) }
+}
+
+// Reads `section "Heading"`, `"phrase"` or `"phrase" in section "Heading"`. Only the outer
+// quotation marks count, so a phrase may have some of its own.
+pub fn parse(written: Str) -> Target? {
+  text = wording.straightened(written).lower_ascii()
+  if text.strip_prefix("section ") is some(heading) { return :section(try unquoted(heading)) }
+  if text.cut_last_text(`" in section "`) is (phrase, some(heading)) {
+    return :phrase(try unquoted("{phrase}\""), try unquoted("\"{heading}"))
+  }
+
+  :phrase(try unquoted(text), none)
+}

@@ -1,0 +1,44 @@
+// Compares what an amendment quotes with what a paragraph says.
+import unicode
+
+// Text in the form that's compared: its words and punctuation marks in lower case, with one space
+// before and after each. So case and line breaks don't count, and "dry" isn't found in "laundry".
+pub type Wording { spaced: Text }
+
+// Word processors curl quotation marks and lengthen hyphens as people type.
+fn straighten(c: Char) -> Char {
+  match c {
+    '“' | '”' | '„' => '"'
+    '‘' | '’' => '\''
+    '‐' | '‑' | '–' | '—' => '-'
+    else => c
+  }
+}
+
+pub fn straightened(text: Str) -> Text {
+  var plain = ""
+  for c in text.chars { plain.push_char(straighten(c)) }
+  plain
+}
+
+// Wide scripts, such as Chinese, put no spaces between words, so each character counts as one.
+fn is_word_by_itself(c: Char) -> Bool {
+  unicode.is_punctuation_or_symbol(c) or unicode.char_width(c) == 2
+}
+
+pub fn Wording.new(text: Str) -> Wording {
+  var separated = ""
+  for c in unicode.name_key(text).chars {
+    if is_word_by_itself(c) {
+      separated.add(" {straighten(c)} ")
+    } else if not unicode.is_default_ignorable(c) {
+      separated.push_char(c)
+    }
+  }
+
+  Wording { spaced: " {unicode.words(separated).join(" ")} " }
+}
+
+pub fn Wording.includes(self, phrase: Wording) -> Bool { @spaced.contains(phrase.spaced) }
+
+pub Wording is Equal
