@@ -1,0 +1,63 @@
+// Applies one amendment to a handbook.
+import ./handbook { Paragraph, Source }
+import ./target { Target }
+
+pub type Action = add(List<Paragraph>) | replace(List<Paragraph>) | strike
+
+pub data Amendment {
+  source: Source,
+  mark: Text,  // the line that begins the amendment, as its author wrote it
+  target: Target,
+  action: Action,
+}
+
+pub type Refusal = not_found | ambiguous(List<Source>) | locked(Source)
+
+// Returns the end of the place that begins at `at`, which for a heading is its whole section.
+fn end_of_place(paragraphs: [Paragraph], at: Size) -> Size {
+  require at < paragraphs.size
+
+  var end = at + 1
+  if paragraphs[at].kind != :heading { return end }
+  while end < paragraphs.size and paragraphs[end].kind != :heading { end += 1 }
+  end
+}
+
+// Removes the unlocked paragraphs in `from..to`, and returns them. `added` goes after the locked
+// ones, so that a crew reads the warnings first. No other code takes a paragraph out of a handbook.
+fn splice(
+  edit paragraphs: List<Paragraph>,
+  from: Size,
+  to: Size,
+  added: [Paragraph],
+) -> List<Paragraph> {
+  require from <= to <= paragraphs.size
+
+  kept = paragraphs[from..to].filter(paragraph => paragraph.is_locked)
+  removed = paragraphs[from..to].filter(paragraph => not paragraph.is_locked)
+  paragraphs.replace_range(from, to, kept + added)
+  removed
+}
+
+// Returns the paragraphs that it removed, or fails with a Refusal.
+pub fn Amendment.apply(self, edit paragraphs: List<Paragraph>) -> List<Paragraph> {
+  places = @target.places(paragraphs)
+  if places.is_empty() { fail Refusal.not_found }
+  if places.size > 1 {
+    fail Refusal.ambiguous(places.map(at => paragraphs[at].source))
+  }
+
+  at = places[0]
+  end = end_of_place(paragraphs, at)
+  match @action {
+    :add(steps) => splice(edit paragraphs, end, end, steps)
+    :replace(body) => splice(edit paragraphs, at + 1, end, body)
+    :strike => {
+      if paragraphs[at].is_locked { fail Refusal.locked(paragraphs[at].source) }
+
+      // A heading stays if there's a locked paragraph to go under it.
+      keeps_heading = paragraphs[at + 1..end].any(paragraph => paragraph.is_locked)
+      splice(edit paragraphs, if keeps_heading { at + 1 } else { at }, end, [])
+    }
+  }
+}
