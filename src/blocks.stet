@@ -1,9 +1,15 @@
 // Groups a file's lines into blocks, each of which is a title, a heading, prose or a step.
 import unicode
-import ./handbook { Kind }
+import ./handbook { Kind, Layer, Paragraph, Source }
+import ./wording { Wording }
 
 // Something in a file that its author has to correct.
 pub data Mistake { line: Int, message: Text }
+
+// `text` has single spaces between its words, and none around them.
+pub data Line { number: Int, indent: Int, text: Text }
+
+pub fn Line.is_mark(self) -> Bool { @text.starts_with("@") }
 
 pub data Block {
   line: Int,
@@ -74,35 +80,50 @@ fn continues(above: Block, below: Block, is_indented: Bool) -> Bool {
   below.kind == :prose and not below.is_locked
 }
 
-pub fn read(file: Str) -> List<Block> {
-  var blocks = List<Block>()
-  var open_indent: Int? = none  // the last block's indent, until a blank line ends that block
+// Returns a file's lines, apart from its notes.
+pub fn lines(file: Str) -> List<Line> {
+  var all = List<Line>()
   for index, raw in file.lines() {
-    line = index + 1
     if raw.replace("\t", " ").has_controls() {
-      fail Mistake { line, message: "this line has a control character" }
+      fail Mistake { line: index + 1, message: "this line has a control character" }
     }
 
     text = unicode.words(raw).join(" ")
-    if text.is_empty() {
+    if text.cut(' ').0.lower_ascii() is "@note" | "@note:" { continue }
+    indent = unicode.split_prefix_where(raw, c => c.is_space()).0.char_count()
+    all.push(Line { number: index + 1, indent, text })
+  }
+
+  all
+}
+
+fn read_block(line: Line) -> Block {
+  if line.is_mark() {
+    fail Mistake { line: line.number, message: "marks belong in a region's or a building's file" }
+  }
+
+  if line.text.starts_with("#") { return read_heading(line.number, line.text) }
+  read_paragraph(line.number, line.text)
+}
+
+pub fn group(passage: [Line]) -> List<Block> {
+  var blocks = List<Block>()
+  var open_indent: Int? = none  // the last block's indent, until a blank line ends that block
+  for line in passage {
+    if line.text.is_empty() {
       open_indent = none
       continue
     }
 
-    indent = unicode.split_prefix_where(raw, c => c.is_space()).0.char_count()
-    block = if text.starts_with("#") {
-      read_heading(line, text)
-    } else {
-      read_paragraph(line, text)
-    }
-
-    if open_indent is some(above) and continues(blocks[blocks.size - 1], block, indent > above) {
+    block = read_block(line)
+    if open_indent is some(above)
+        and continues(blocks[blocks.size - 1], block, line.indent > above) {
       edit last = blocks[blocks.size - 1]
       if not last.text.is_empty() { last.text.add(" ") }
-      last.text.add(text)
+      last.text.add(line.text)
     } else {
       blocks.push(block)
-      open_indent = indent
+      open_indent = line.indent
     }
   }
 
@@ -111,4 +132,14 @@ pub fn read(file: Str) -> List<Block> {
   }
 
   blocks
+}
+
+pub fn Block.paragraph(self, layer: Layer) -> Paragraph {
+  Paragraph {
+    source: Source { layer, line: @line },
+    kind: @kind,
+    is_locked: @is_locked,
+    text: @text,
+    wording: Wording(@text),
+  }
 }

@@ -1,3 +1,4 @@
+fn read(file: Str) -> List<Block> { group(lines(file)) }
 fn texts(file: Str) -> List<Text> { read(file).map(block => block.text) }
 
 test "each kind of block is recognized" {
@@ -34,6 +35,9 @@ test "steps may be indented under prose" {
 }
 
 test "a mistake names its line" {
-  mistaken = each("### Deep", "##Halls", "##", "[locked]\n- Mop.", "1.", "a\u{1b}[2J")
+  mistaken =
+    each("### Deep", "##Halls", "##", "[locked]\n- Mop.", "1.", `@strike "a"`, "a\u{1b}[2J")
   expect read("Fine.\n\n{mistaken}") fails Mistake { line: 3, .. }
 }
+
+test "a note is left out" { expect texts("a\n@note Agreed in May.\nb") == ["a b"] }

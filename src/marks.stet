@@ -1,0 +1,81 @@
+// Reads a region's or a building's file. Each amendment is a mark, and the text up to the next.
+import ./amendment { Action, Amendment }
+import ./blocks { Block, Line, Mistake }
+import ./handbook { Layer, Source }
+import ./target { Target }
+
+table Verb | words: Str {
+  add      | "add after "
+  add_step | "add a step after "
+  replace  | "replace "
+  strike   | "strike "
+}
+
+// Reads a mark without its @, such as `strike "water the plants"`.
+fn parse_mark(text: Str) -> (Verb, Target)? {
+  lower = text.lower_ascii()
+  verb = try Verb.all.first_where(each_verb => lower.starts_with(each_verb.words))
+  aim = try target.parse(text[verb.words.size..].trim_suffix(":").trim_suffix("."))
+  if verb == :replace and aim is not :section(_) { return none }
+  (verb, aim)
+}
+
+fn read_body(lines: [Line]) -> List<Block> {
+  for line in lines {
+    // Otherwise the mark would be printed as an instruction, and its amendment would be lost.
+    if parse_mark(line.text) is not none {
+      fail Mistake { line: line.number, message: "this looks like a mark that has lost its @" }
+    }
+  }
+
+  body = blocks.group(lines)
+  if body.first_where(block => block.kind is :title | :heading) is some(heading) {
+    fail Mistake { line: heading.line, message: "headings belong in the master" }
+  }
+
+  body
+}
+
+fn read_amendment(layer: Layer, mark: Line, lines: [Line]) -> Amendment {
+  (verb, aim) = parse_mark(mark.text[1..]) else fail Mistake {
+    line: mark.number,
+    message: `write @replace section "Heading", @add after "phrase", @strike "phrase" or @note`,
+  }
+
+  body = read_body(lines)
+  if verb == :strike and body.first() is some(stray) {
+    fail Mistake { line: stray.line, message: "@strike takes no text. Begin a remark with @note" }
+  }
+
+  if verb != :strike and body.is_empty() {
+    fail Mistake { line: mark.number, message: "the new text has to follow this mark" }
+  }
+
+  action: Action = match verb {
+    :add | :add_step => :add(body.map(block => Block { ..block, kind: :step }.paragraph(layer)))
+    :replace => :replace(body.map(block => block.paragraph(layer)))
+    :strike => :strike
+  }
+
+  Amendment { source: Source { layer, line: mark.number }, mark: mark.text, target: aim, action }
+}
+
+pub fn read(layer: Layer, file: Str) -> List<Amendment> {
+  lines = blocks.lines(file)
+  var starts = List<Size>()
+  for at, line in lines {
+    if line.is_mark() {
+      starts.push(at)
+    } else if starts.is_empty() and not line.text.is_empty() {
+      fail Mistake { line: line.number, message: "this needs a mark above it, or @note before it" }
+    }
+  }
+
+  var amendments = List<Amendment>()
+  for index, start in starts {
+    end = starts.get(index + 1) else lines.size
+    amendments.push(read_amendment(layer, lines[start], lines[start + 1..end]))
+  }
+
+  amendments
+}

@@ -1,0 +1,51 @@
+import ./wording { Wording }
+
+const file = """
+  @note Agreed with the client.
+
+  @Replace section “Kitchen”:
+  The café has its own staff.
+  - Empty the bins.
+
+  @add a step after "mop the floor" in section "Halls"
+  Buff it with
+  the green pad.
+
+  [locked] Unplug the buffer.
+  @strike "water the plants".
+  @strike section "Roof"
+  """
+
+test "each mark is read with its line and its target" {
+  amendments = read(:region, file)
+  expect amendments.map(amendment => amendment.source.line) == [3, 7, 12, 13]
+  expect amendments.map(amendment => amendment.target) == [
+    :section(Wording("kitchen")),
+    :phrase(Wording("mop the floor"), Wording("halls")),
+    :phrase(Wording("water the plants"), none),
+    :section(Wording("roof")),
+  ]
+  expect amendments[2].action is :strike
+}
+
+test "a replacement has prose and steps, and all that's added is steps" {
+  amendments = read(:building, file)
+  expect amendments[0].action is :replace(body)
+    and body.map(paragraph => paragraph.kind) == [:prose, :step]
+  expect amendments[1].action is :add(steps)
+    and steps.map(step => (step.kind, step.is_locked)) == [(:step, false), (:step, true)]
+}
+
+test "a file may have no amendments" { expect read(:region, each("", "\n@note None yet\n")) == [] }
+
+test "a mark that's misspelled or has no text is a mistake" {
+  mark = each(`@stirke "a"`, "@strike a", "@", `@replace section "a"`, `@add after "a"`)
+  expect read(:region, "\n{mark}") fails Mistake { line: 2, .. }
+  expect read(:region, "@replace \"a\"\nb") fails Mistake { line: 1, .. }
+}
+
+test "text that would be lost or misread is a mistake" {
+  stray = each("\nMop twice.", "@strike \"a\"\nMop.", "@add after \"a\"\n## Roof")
+  expect read(:region, stray) fails Mistake { line: 2, .. }
+  expect read(:region, "@add after \"a\"\nMop.\nStrike \"b\"") fails Mistake { line: 3, .. }
+}
