@@ -1,0 +1,56 @@
+// One crew's handbook: the master, with the amendments that have been applied to it so far.
+import ./amendment { Amendment, Refusal }
+import ./handbook { Paragraph, Source }
+
+// Why an amendment wasn't applied.
+pub type Reason =
+  | disappeared          // its target isn't in the master
+  | removed(by: Source)  // its target is in the master, but an earlier amendment took it out
+  | ambiguous(List<Source>)
+  | locked(Source)
+
+pub data Unapplied { source: Source, mark: Text, reason: Reason }
+pub data Removal { paragraph: Paragraph, by: Source }
+
+pub type Edition {
+  master: List<Paragraph>,
+  pub readonly paragraphs: List<Paragraph>,
+  pub readonly removals: Map<Source, Removal> = Map(),
+  pub readonly unapplied: List<Unapplied> = [],
+}
+
+fn Edition.explain(self, amendment: Amendment, refusal: Refusal) -> Reason {
+  match refusal {
+    :ambiguous(places) => :ambiguous(places)
+    :locked(place) => :locked(place)
+    :not_found => {
+      at = amendment.target.places(@master).first() else return :disappeared
+      removal = @removals.get(@master[at].source) else panic("only an amendment removes a target")
+      :removed(removal.by)
+    }
+  }
+}
+
+fn Edition.apply(edit self, amendment: Amendment) {
+  removed = amendment.apply(edit @paragraphs) catch refusal {
+    reason = @explain(amendment, refusal)
+    @unapplied.push(Unapplied { source: amendment.source, mark: amendment.mark, reason })
+    return
+  }
+
+  for paragraph in removed {
+    @removals[paragraph.source] = Removal { paragraph, by: amendment.source }
+  }
+}
+
+// Applies a file's amendments from top to bottom, each to what the ones before it left.
+fn Edition.amend(edit self, amendments: [Amendment]) {
+  for amendment in amendments { @apply(amendment) }
+}
+
+pub fn Edition.new(master: [Paragraph], region: [Amendment], building: [Amendment]) -> Edition {
+  var edition = Edition { master: copy master, paragraphs: copy master }
+  edition.amend(region)
+  edition.amend(building)
+  edition
+}

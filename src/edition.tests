@@ -1,0 +1,40 @@
+import ./helpers { edition_of }
+
+const book = "## Halls\n- Sweep.\n- Mop.\n## Roof\n- Clear the drains."
+
+fn Edition.words(self) -> Text { @paragraphs.map(paragraph => paragraph.text).join(" ") }
+fn Edition.reasons(self) -> List<Reason> { @unapplied.map(entry => entry.reason) }
+
+test "the building amends what the region left" {
+  edition =
+    edition_of(book, "@add after \"mop\"\nWax.", "@add after \"wax\"\nBuff.\n@strike \"mop\"")
+  expect edition.words() == "Halls Sweep. Wax. Buff. Roof Clear the drains."
+  expect edition.unapplied == []
+}
+
+test "the region can't see what the building adds" {
+  edition = edition_of(book, "@strike \"wax\"", "@add after \"mop\"\nWax.")
+  expect edition.words() == "Halls Sweep. Mop. Wax. Roof Clear the drains."
+  expect edition.reasons() == [:disappeared]
+}
+
+test "a target that the region removed is told apart from one that left the master" {
+  edition = edition_of(book, "\n@strike section \"Roof\"", "@strike \"drains\"\n@strike \"moss\"")
+  expect edition.reasons() == [:removed(Source { layer: :region, line: 2 }), :disappeared]
+}
+
+test "a region's own text can make a building's target ambiguous" {
+  edition = edition_of(book, "@add after \"drains\"\nSweep the roof.", "@strike \"sweep\"")
+  expect edition.reasons()
+    == [:ambiguous([Source { layer: :master, line: 2 }, Source { layer: :region, line: 2 }])]
+}
+
+test "what the region locks survives the building" {
+  edition = edition_of(
+    book,
+    "@add after \"drains\"\n[locked] Clip on.",
+    "@strike \"clip on\"\n@strike section \"Roof\"",
+  )
+  expect edition.words() == "Halls Sweep. Mop. Roof Clip on."
+  expect edition.reasons() == [:locked(Source { layer: :region, line: 2 })]
+}
