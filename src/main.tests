@@ -2,22 +2,76 @@
 import server/scenarios { CommandResult, run_command, write_file }
 
 fn with_tool(scene: fn()) {
-  scenarios.run(main, autostart: false, files: [("book/master.txt", "## Halls\n- Mop.\n")], scene)
+  files: List<(Str, [u8])> = [
+    ("book/master.txt", "## Halls\n- Sweep.\n- Mop.\n"),
+    ("book/depot.txt", "@strike \"mop\"\n"),
+    ("book/north/region.txt", "@add after \"sweep\"\nLay grit.\n"),
+    ("book/north/library.txt", "@strike \"sweep\"\n@add after \"grit\"\nDust.\n"),
+    ("book/north/school.txt", ""),
+  ]
+  scenarios.run(main, autostart: false, files: files, scene)
+}
+
+const library = """
+  building: north/library.txt
+  region:   north/region.txt
+  master:   master.txt
+
+  1      HALLS                                                      master:1
+
+  1.1    Lay grit.                                                  region:2
+  1.2    Dust.                                                      building:3
+  1.3    Mop.                                                       master:3
+
+  """
+
+test "print shows a building's handbook" with scenarios {
+  with_tool(() => {
+    expect run_command("print book north/library") == CommandResult { stdout: library }
+    expect run_command("print book north/library.txt") == CommandResult { stdout: library }
+    depot = run_command("print book depot")
+    expect depot.exit_code == 0 and depot.stdout.ends_with("master:2\n")
+  })
 }
 
 test "print shows the master" with scenarios {
   with_tool(() => {
     printed = run_command("print book")
-    expect printed.exit_code == 0 and printed.stdout.contains("1.1    Mop.")
+    expect printed.exit_code == 0 and printed.stdout.contains("1.2    Mop.")
   })
 }
 
+test "print lists what didn't apply, and still shows the handbook" with scenarios {
+  with_tool(() => {
+    write_file(
+      "book/north/library.txt",
+      "@strike \"sweep\"\n@add after \"grit\"\nDust.\n@strike \"wax\"",
+    )
+    expect run_command("print book north/library") == CommandResult {
+      exit_code: 1,
+      stdout: library,
+      stderr: "north/library.txt:4: not applied, as its target isn't in the master: @strike \"wax\"\n",
+    }
+  })
+}
+
+fn trouble(message: Str) -> CommandResult { CommandResult { exit_code: 2, stderr: "{message}\n" } }
+
 test "a master that's missing or mistaken prints nothing" with scenarios {
   with_tool(() => {
-    expect run_command("print x")
-      == CommandResult { exit_code: 2, stderr: "x/master.txt: no such file or folder\n" }
+    expect run_command("print x") == trouble("x/master.txt: no such file or folder")
     write_file("book/master.txt", "1.")
-    expect run_command("print book")
-      == CommandResult { exit_code: 2, stderr: "master.txt:1: some words have to follow this\n" }
+    expect run_command("print book") == trouble("master.txt:1: some words have to follow this")
+  })
+}
+
+test "a building needs a known name, and its region's file" with scenarios {
+  with_tool(() => {
+    expect run_command("print book library") == trouble(
+      "there's no building called library. The folder has [depot.txt, north/library.txt, north/school.txt]"
+    )
+    write_file("book/south/pool.txt", "")
+    expect run_command("print book south/pool")
+      == trouble("book/south/region.txt: no such file or folder")
   })
 }

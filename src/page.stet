@@ -1,8 +1,11 @@
 // Lays a handbook out as plain text, with each paragraph's source in the right margin.
+import printf
 import unicode
 import unicode/wrapping
-import ./handbook { Paragraph }
+import ./edition { Edition }
+import ./handbook { Layer }
 import ./numbering
+import ./site { Site }
 
 // With the margin, these fit a page of 80 columns.
 const label_columns = 6
@@ -19,9 +22,22 @@ fn add_paragraph(edit page: Text, label: Str, text: Str, margin: Str) {
   }
 }
 
-pub fn lay_out(paragraphs: [Paragraph]) -> Text {
+// Says whose handbook this is, and which file each word in the margin stands for.
+fn legend(site: Site) -> Text {
+  var lines = ""
+  for layer in reverse Layer.all {
+    if site.file(layer) is some(file) {
+      lines.add("{"{layer.name}:".pad_end(9)} {printf.replace_control_chars(file)}\n")
+    }
+  }
+
+  lines
+}
+
+pub fn lay_out(site: Site, edition: Edition) -> Text {
+  paragraphs = edition.paragraphs
   numbers = numbering.numbers(paragraphs)
-  var page = ""
+  var page = legend(site)
   for at, paragraph in paragraphs {
     words = if paragraph.is_locked { "SAFETY: {paragraph.text}" } else { paragraph.text }
     (label, text) = match paragraph.kind {
@@ -32,7 +48,7 @@ pub fn lay_out(paragraphs: [Paragraph]) -> Text {
     }
 
     // Steps that follow one another are set close, as a list.
-    if at > 0 and not (paragraph.kind == :step and paragraphs[at - 1].kind == :step) {
+    if not (at > 0 and paragraph.kind == :step and paragraphs[at - 1].kind == :step) {
       page.add("\n")
     }
 

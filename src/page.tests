@@ -1,4 +1,4 @@
-import ./master
+import ./helpers { edition_of }
 
 test "steps are numbered by position, and each paragraph shows its source" {
   file = """
@@ -11,7 +11,9 @@ test "steps are numbered by position, and each paragraph shows its source" {
     ## Café
     - Wipe.
     """
-  expect lay_out(master.read(file)) == """
+  expect lay_out(Site {}, edition_of(file)) == """
+    master:   master.txt
+
            BOOK                                                       master:1
 
     0.1    Sign in.                                                   master:2

@@ -1,0 +1,19 @@
+import ./helpers { edition_of }
+
+const library = Site { region: "north", building: "library.txt" }
+
+test "each amendment that didn't apply is listed, with its reason" {
+  book = "[locked] Ventilate.\n- Mop here.\n- Mop there.\n- Dust."
+  building = """
+    @strike "dust"
+    @strike "mop"
+    @strike "ventilate"
+    @strike section "Roof"
+    """
+  expect list(library, edition_of(book, `@strike "dust"`, building)) == [
+    `north/library.txt:1: not applied, as its target was removed by north/region.txt:1: @strike "dust"`,
+    `north/library.txt:2: not applied, as its target matches 2 places (master.txt:2, master.txt:3): @strike "mop"`,
+    `north/library.txt:3: not applied, as its target is locked (master.txt:1): @strike "ventilate"`,
+    `north/library.txt:4: not applied, as its target isn't in the master: @strike section "Roof"`,
+  ]
+}
