@@ -1,6 +1,7 @@
 import cli
 import io
 import printf
+import ./edition { Edition }
 import ./folder { Trouble }
 import ./page
 import ./problems
@@ -11,8 +12,15 @@ data Options { command: Command }
 
 type Command =
   | print(folder: cli.File, building: Text?)  // print a building's handbook, or else the master
+  | check(folder: cli.File)  // list the problems in every building's handbook
+  | write(folder: cli.File, Destination)  // save every building's handbook, and list the problems
+
+data Destination {
+  out: cli.File,  // the folder to save the handbooks in
+}
 
 Options is cli.Cli { command as "COMMAND" }
+Destination is cli.Cli { out as "--out OUT" }
 
 // How a run went, from best to worst.
 table Outcome | exit_code: u8 {
@@ -22,6 +30,7 @@ table Outcome | exit_code: u8 {
 }
 
 // File names may hold anything, so they're made safe for a terminal.
+fn say(message: Str) { Console.print(printf.replace_control_chars(message)) }
 fn complain(message: Str) { io.print_error(printf.replace_control_chars(message)) }
 
 fn find_building(root: Path, name: Str) -> Site {
@@ -41,9 +50,67 @@ fn print(root: Path, building: Text?) -> Outcome {
   if listed.is_empty() { :clean } else { :problems }
 }
 
+// Passes each site's handbook to `deliver`, and each problem to `list`. A problem that several
+// sites share is listed once. Trouble at one site doesn't hold up the others.
+fn for_each_site(root: Path, list: fn(Str), deliver: fn(Site, Edition) fails io.Error) -> Outcome {
+  master = folder.read_master(root)
+  var sites = folder.sites(root)
+  if sites.is_empty() { sites.push(Site {}) }  // The master is still checked.
+
+  var seen = Set<Text>(), skipped = List<Text>()
+  for site in sites {
+    messages = {
+      edition = folder.read_edition(root, master, site)
+      deliver(site, edition)
+      problems.list(site, edition)
+    } catch e {
+      skipped.push(site.name())
+      List.filled(1, match e {
+        Trouble(trouble) => trouble.message
+        io.Error(error) => error.unquoted()
+      })
+    }
+
+    for message in messages {
+      if seen.add(message) { list(message) }
+    }
+  }
+
+  if not skipped.is_empty() {
+    fail Trouble { message: "no new handbook for {skipped.join(", ")}" }
+  }
+
+  if seen.is_empty() { :clean } else { :problems }
+}
+
+fn check_all(root: Path) -> Outcome {
+  for_each_site(root, problem => say(problem), (_, _) => {})
+}
+
+// A handbook is saved under its building's own file name, so it mustn't land among such files.
+fn require_apart(root: Path, out: Path) {
+  if io.is_within(out, root) or io.is_within(root, out) or io.exists("{out}/{site.master_file}") {
+    fail Trouble { message: "--out has to be a folder that's apart from any master and amendments" }
+  }
+}
+
+fn save(out: Path, site: Site, edition: Edition) {
+  file = site.file(:building) else return
+  io.make_folders(if site.region is some(region) { "{out}/{region}" } else { out })
+  io.save(out.inside(file) else fail io.error(out, :invalid), page.lay_out(site, edition))
+  say("saved {file}")
+}
+
+fn write_all(root: Path, out: Path) -> Outcome {
+  require_apart(root, out)
+  for_each_site(root, problem => complain(problem), (site, edition) => save(out, site, edition))
+}
+
 fn run(command: Command) -> Outcome {
   match command {
     :print(root, building) => print(root.path(), building)
+    :check(root) => check_all(root.path())
+    :write(root, destination) => write_all(root.path(), destination.out.path())
   }
 }
 

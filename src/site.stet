@@ -26,3 +26,6 @@ pub fn Site.locate(self, source: Source) -> Text {
 pub fn Site.is_called(self, name: Str) -> Bool {
   @file(:building) is some(file) and (file == name or file.cut_last('.').0 == name)
 }
+
+// A site goes by the name of its most local file.
+pub fn Site.name(self) -> Text { @file(:building) else @file(:region) else master_file }
