@@ -18,7 +18,7 @@ fn amendment_of(written: Str, take action: Action) -> Amendment {
 fn amended(written: Str, take action: Action) -> Text {
   var paragraphs = master.read(book)
   _ = amendment_of(written, action).apply(edit paragraphs)
-  paragraphs.map(paragraph => paragraph.text).join(" ")
+  paragraphs.map(paragraph => paragraph.opening()).join(" ")
 }
 
 fn buff() -> List<Paragraph> { master.read("- Buff.") }

@@ -1,7 +1,6 @@
 // Groups a file's lines into blocks, each of which is a title, a heading, prose or a step.
 import unicode
-import ./handbook { Kind, Layer, Paragraph, Source }
-import ./wording { Wording }
+import ./handbook { Kind }
 
 // Something in a file that its author has to correct.
 pub data Mistake { line: Int, message: Text }
@@ -34,6 +33,10 @@ fn strip_bullet(text: Str) -> Str? {
 }
 
 fn read_heading(line: Int, text: Str) -> Block {
+  if text.lower_ascii().contains(lock) {
+    fail Mistake { line, message: "a heading can't be locked. Lock each of its paragraphs" }
+  }
+
   (hashes, rest) = text.cut(' ')
   words = rest else ""
   match hashes {
@@ -132,14 +135,4 @@ pub fn group(passage: [Line]) -> List<Block> {
   }
 
   blocks
-}
-
-pub fn Block.paragraph(self, layer: Layer) -> Paragraph {
-  Paragraph {
-    source: Source { layer, line: @line },
-    kind: @kind,
-    is_locked: @is_locked,
-    text: @text,
-    wording: Wording(@text),
-  }
 }

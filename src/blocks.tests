@@ -35,8 +35,16 @@ test "steps may be indented under prose" {
 }
 
 test "a mistake names its line" {
-  mistaken =
-    each("### Deep", "##Halls", "##", "[locked]\n- Mop.", "1.", `@strike "a"`, "a\u{1b}[2J")
+  mistaken = each(
+    "### Deep",
+    "##Halls",
+    "##",
+    "## Halls [locked]",
+    "[locked]\n- Mop.",
+    "1.",
+    `@strike "a"`,
+    "a\u{1b}[2J",
+  )
   expect read("Fine.\n\n{mistaken}") fails Mistake { line: 3, .. }
 }
 

@@ -2,7 +2,7 @@ import ./helpers { edition_of }
 
 const book = "## Halls\n- Sweep.\n- Mop.\n## Roof\n- Clear the drains."
 
-fn Edition.words(self) -> Text { @paragraphs.map(paragraph => paragraph.text).join(" ") }
+fn Edition.words(self) -> Text { @paragraphs.map(paragraph => paragraph.opening()).join(" ") }
 fn Edition.reasons(self) -> List<Reason> { @unapplied.map(entry => entry.reason) }
 
 test "the building amends what the region left" {

@@ -1,6 +1,7 @@
 // Reads the supervisor's folder: the master, a folder for each region and a file for each building.
 import io
 import ./blocks { Mistake }
+import ./crew_copy { CrewCopy }
 import ./edition { Edition }
 import ./handbook { Layer, Paragraph, Source }
 import ./marks
@@ -60,8 +61,8 @@ pub fn read_master(folder: Path) -> List<Paragraph> {
   read_layer(folder, Site {}, :master, text => master.read(text))
 }
 
-pub fn read_edition(folder: Path, master_paragraphs: [Paragraph], site: Site) -> Edition {
+pub fn read_copy(folder: Path, master_paragraphs: [Paragraph], site: Site) -> CrewCopy {
   region = read_layer(folder, site, :region, text => marks.read(:region, text))
   building = read_layer(folder, site, :building, text => marks.read(:building, text))
-  Edition(master_paragraphs, region, building)
+  CrewCopy(Edition(master_paragraphs, region, building))
 }

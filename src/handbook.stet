@@ -11,4 +11,19 @@ pub data Source { layer: Layer, line: Int }
 
 pub type Kind = title | heading | prose | step
 
-pub data Paragraph { source: Source, kind: Kind, is_locked: Bool, text: Text, wording: Wording }
+pub type Piece =
+  | words(Text)
+  | steps(List<Source>)  // a reference to one step, or to each step of a range
+
+pub data Paragraph {
+  source: Source,
+  kind: Kind,
+  is_locked: Bool,
+  pieces: List<Piece>,
+  wording: Wording,
+}
+
+// Returns the words before the first reference.
+pub fn Paragraph.opening(self) -> Str {
+  if @pieces.first() is some(:words(text)) { text } else { "" }
+}

@@ -1,7 +1,7 @@
 import cli
 import io
 import printf
-import ./edition { Edition }
+import ./crew_copy { CrewCopy }
 import ./folder { Trouble }
 import ./page
 import ./problems
@@ -43,16 +43,16 @@ fn find_building(root: Path, name: Str) -> Site {
 fn print(root: Path, building: Text?) -> Outcome {
   master = folder.read_master(root)
   site = if building is some(name) { find_building(root, name) } else { Site {} }
-  edition = folder.read_edition(root, master, site)
-  io.write_stdout(page.lay_out(site, edition))
-  listed = problems.list(site, edition)
+  handbook = folder.read_copy(root, master, site)
+  io.write_stdout(page.lay_out(site, handbook))
+  listed = problems.list(site, handbook)
   for problem in listed { complain(problem) }
   if listed.is_empty() { :clean } else { :problems }
 }
 
 // Passes each site's handbook to `deliver`, and each problem to `list`. A problem that several
 // sites share is listed once. Trouble at one site doesn't hold up the others.
-fn for_each_site(root: Path, list: fn(Str), deliver: fn(Site, Edition) fails io.Error) -> Outcome {
+fn for_each_site(root: Path, list: fn(Str), deliver: fn(Site, CrewCopy) fails io.Error) -> Outcome {
   master = folder.read_master(root)
   var sites = folder.sites(root)
   if sites.is_empty() { sites.push(Site {}) }  // The master is still checked.
@@ -60,9 +60,9 @@ fn for_each_site(root: Path, list: fn(Str), deliver: fn(Site, Edition) fails io.
   var seen = Set<Text>(), skipped = List<Text>()
   for site in sites {
     messages = {
-      edition = folder.read_edition(root, master, site)
-      deliver(site, edition)
-      problems.list(site, edition)
+      handbook = folder.read_copy(root, master, site)
+      deliver(site, handbook)
+      problems.list(site, handbook)
     } catch e {
       skipped.push(site.name())
       List.filled(1, match e {
@@ -94,16 +94,16 @@ fn require_apart(root: Path, out: Path) {
   }
 }
 
-fn save(out: Path, site: Site, edition: Edition) {
+fn save(out: Path, site: Site, handbook: CrewCopy) {
   file = site.file(:building) else return
   io.make_folders(if site.region is some(region) { "{out}/{region}" } else { out })
-  io.save(out.inside(file) else fail io.error(out, :invalid), page.lay_out(site, edition))
+  io.save(out.inside(file) else fail io.error(out, :invalid), page.lay_out(site, handbook))
   say("saved {file}")
 }
 
 fn write_all(root: Path, out: Path) -> Outcome {
   require_apart(root, out)
-  for_each_site(root, problem => complain(problem), (site, edition) => save(out, site, edition))
+  for_each_site(root, problem => complain(problem), (site, handbook) => save(out, site, handbook))
 }
 
 fn run(command: Command) -> Outcome {

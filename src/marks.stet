@@ -2,6 +2,7 @@
 import ./amendment { Action, Amendment }
 import ./blocks { Block, Line, Mistake }
 import ./handbook { Layer, Source }
+import ./references
 import ./target { Target }
 
 table Verb | words: Str {
@@ -52,8 +53,9 @@ fn read_amendment(layer: Layer, mark: Line, lines: [Line]) -> Amendment {
   }
 
   action: Action = match verb {
-    :add | :add_step => :add(body.map(block => Block { ..block, kind: :step }.paragraph(layer)))
-    :replace => :replace(body.map(block => block.paragraph(layer)))
+    :add | :add_step =>
+      :add(references.tie(layer, body.map(block => Block { ..block, kind: :step })))
+    :replace => :replace(references.tie(layer, body))
     :strike => :strike
   }
 

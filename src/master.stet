@@ -1,6 +1,7 @@
 // Reads the master handbook.
 import ./blocks { Mistake }
 import ./handbook { Paragraph }
+import ./references
 
 pub fn read(file: Str) -> List<Paragraph> {
   all = blocks.group(blocks.lines(file))
@@ -10,7 +11,7 @@ pub fn read(file: Str) -> List<Paragraph> {
     }
   }
 
-  all.map(block => block.paragraph(:master))
+  references.tie(:master, all)
 }
 
 expect read("# Book\n# Halls") fails Mistake { line: 2, .. }

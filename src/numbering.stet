@@ -1,5 +1,5 @@
 // Numbers the sections and steps of a finished handbook.
-import ./handbook { Paragraph }
+import ./handbook { Paragraph, Source }
 
 // Section 0 is what comes before the first heading.
 pub data Number { section: Int, step: Int }
@@ -23,4 +23,16 @@ pub fn numbers(paragraphs: [Paragraph]) -> List<Number> {
   }
 
   all
+}
+
+// Returns the number that a reference to each step has to show.
+pub fn by_source(paragraphs: [Paragraph], numbered: [Number]) -> Map<Source, Number> {
+  require numbered.size == paragraphs.size
+
+  var steps = Map<Source, Number>()
+  for at, paragraph in paragraphs {
+    if paragraph.kind == :step { steps[paragraph.source] = numbered[at] }
+  }
+
+  steps
 }

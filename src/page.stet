@@ -2,9 +2,8 @@
 import printf
 import unicode
 import unicode/wrapping
-import ./edition { Edition }
+import ./crew_copy { CrewCopy }
 import ./handbook { Layer }
-import ./numbering
 import ./site { Site }
 
 // With the margin, these fit a page of 80 columns.
@@ -34,16 +33,15 @@ fn legend(site: Site) -> Text {
   lines
 }
 
-pub fn lay_out(site: Site, edition: Edition) -> Text {
-  paragraphs = edition.paragraphs
-  numbers = numbering.numbers(paragraphs)
+pub fn lay_out(site: Site, handbook: CrewCopy) -> Text {
+  paragraphs = handbook.entries
   var page = legend(site)
   for at, paragraph in paragraphs {
     words = if paragraph.is_locked { "SAFETY: {paragraph.text}" } else { paragraph.text }
     (label, text) = match paragraph.kind {
       :title => ("", unicode.upper(words))
-      :heading => ("{numbers[at].section}", unicode.upper(words))
-      :step => (numbers[at].label(), words)
+      :heading => ("{paragraph.number.section}", unicode.upper(words))
+      :step => (paragraph.number.label(), words)
       :prose => ("", words)
     }
 

@@ -1,4 +1,4 @@
-import ./helpers { edition_of }
+import ./helpers { copy_of }
 
 test "steps are numbered by position, and each paragraph shows its source" {
   file = """
@@ -11,7 +11,7 @@ test "steps are numbered by position, and each paragraph shows its source" {
     ## Café
     - Wipe.
     """
-  expect lay_out(Site {}, edition_of(file)) == """
+  expect lay_out(Site {}, copy_of(file)) == """
     master:   master.txt
 
            BOOK                                                       master:1

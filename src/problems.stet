@@ -1,5 +1,6 @@
 // Words the list of what the supervisor has to look at.
-import ./edition { Edition, Reason }
+import ./crew_copy { CrewCopy, Fault }
+import ./edition { Reason }
 import ./handbook { Source }
 import ./site { Site }
 
@@ -16,9 +17,20 @@ fn explain(site: Site, reason: Reason) -> Text {
   }
 }
 
+fn describe(site: Site, fault: Fault) -> Text {
+  match fault {
+    :removed(step, by) =>
+      "refers to the step at {site.locate(step)}, which {site.locate(by)} removed"
+  }
+}
+
 // Returns a line for each problem.
-pub fn list(site: Site, edition: Edition) -> List<Text> {
-  edition.unapplied.map(entry => {
+pub fn list(site: Site, handbook: CrewCopy) -> List<Text> {
+  unapplied = handbook.unapplied.map(entry => {
     "{site.locate(entry.source)}: not applied, as {explain(site, entry.reason)}: {entry.mark}"
   })
+
+  broken =
+    handbook.broken.map(entry => "{site.locate(entry.source)}: {describe(site, entry.fault)}")
+  unapplied + broken
 }

@@ -1,4 +1,4 @@
-import ./helpers { edition_of }
+import ./helpers { copy_of }
 
 const library = Site { region: "north", building: "library.txt" }
 
@@ -10,10 +10,15 @@ test "each amendment that didn't apply is listed, with its reason" {
     @strike "ventilate"
     @strike section "Roof"
     """
-  expect list(library, edition_of(book, `@strike "dust"`, building)) == [
+  expect list(library, copy_of(book, `@strike "dust"`, building)) == [
     `north/library.txt:1: not applied, as its target was removed by north/region.txt:1: @strike "dust"`,
     `north/library.txt:2: not applied, as its target matches 2 places (master.txt:2, master.txt:3): @strike "mop"`,
     `north/library.txt:3: not applied, as its target is locked (master.txt:1): @strike "ventilate"`,
     `north/library.txt:4: not applied, as its target isn't in the master: @strike section "Roof"`,
   ]
+}
+
+test "a reference to a step that's gone is listed" {
+  expect list(library, copy_of("1. Wax.\n2. Buff after [step 1].", `@strike "wax"`))
+    == ["master.txt:2: refers to the step at master.txt:1, which north/region.txt:1 removed"]
 }

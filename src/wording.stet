@@ -29,7 +29,9 @@ fn is_word_by_itself(c: Char) -> Bool {
 pub fn Wording.new(text: Str) -> Wording {
   var separated = ""
   for c in unicode.name_key(text).chars {
-    if is_word_by_itself(c) {
+    if c is '[' | ']' | '\\' {
+      separated.add(" ")  // These aren't printed, so a quotation may leave them out.
+    } else if is_word_by_itself(c) {
       separated.add(" {straighten(c)} ")
     } else if not unicode.is_default_ignorable(c) {
       separated.push_char(c)

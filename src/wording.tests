@@ -4,6 +4,7 @@ test "case, spacing and typography don't count" {
   expect is_found("MOP  the floor", "Then mop the\nfloor.")
   expect is_found(`don't move the "wet-floor" sign`, "Don’t move the “wet–floor” sign.")
   expect is_found("cafe\u{301} floor", "Mop the CAFÉ\u{a0}floor.")
+  expect is_found("repeat step 2, twice", "Repeat [step 2], twice.")
   expect is_found("disinfect", "Dis\u{ad}infect it.")
 }
 

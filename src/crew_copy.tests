@@ -1,0 +1,82 @@
+import ./blocks { Mistake }
+import ./helpers { copy_of }
+
+const book = """
+  ## 1. Porch
+  1. Shake the mat.
+  ## 2. Halls
+  1. Sweep.
+  2. Mop.
+  3. Wax.
+  4. Buff.
+  """
+
+// Ends the master with a paragraph, and returns that paragraph as the crew will read it.
+fn spelled(text: Str, region: Str = "", building: Str = "") -> Text {
+  entries = copy_of("{book}\n\n{text}", region, building).entries
+  entries[entries.size - 1].text
+}
+
+test "a reference follows its step through both files" {
+  expect spelled("See [step 3] and [Step 1.1].") == "See step 2.3 and Step 1.1."
+  expect spelled("[step 3]", "@add after \"sweep\"\nDust.") == "step 2.4"
+  expect spelled("[step 2.3]", "@add after \"sweep\"\nDust.", `@strike section "Porch"`)
+    == "step 1.4"
+  expect spelled("[steps 2,3, or 4]", `@strike "sweep"`) == "steps 2.1, 2.2, or 2.3"
+}
+
+test "a range names the same steps, and no others" {
+  range = each("[steps 2 to 4]", "[steps 2-4]", "[steps 2.2–2.4]", "[steps 2 through 4]")
+  expect spelled(range, `@strike "sweep"`) == "steps 2.1 to 2.3"
+  expect spelled(range, "@add after \"mop\"\nRinse.") == "steps 2.2, 2.4 and 2.5"
+  expect spelled(range, `@strike "wax"`) == "steps 2.2, [REMOVED: Wax.] and 2.3"
+}
+
+test "a reference to a removed step doesn't pass to the step that took its number" {
+  replaced = "@replace section \"Porch\"\n1. Hose it down."
+  expect spelled("[step 1.1]", replaced) == "step [REMOVED: Shake the mat.]"
+}
+
+test "an amendment's numbers are its own" {
+  added = "@add after section \"Halls\"\n1. Rinse.\n2. Repeat [step 1]."
+  expect spelled("", added, `@strike "sweep"`) == "Repeat step 2.4."
+  expect spelled("", "@add after \"wax\"\nRepeat [step {each("1", "2.1")}].") fails Mistake {
+    line: 2,
+    ..,
+  }
+}
+
+test "a backslash makes ordinary text" {
+  expect spelled(`Sweep the steps \2-3 times \[a week].`) == "Sweep the steps 2-3 times [a week]."
+  expect spelled(`\@ Doorstep 2 is in C:\keys`) == `@ Doorstep 2 is in C:\keys`
+}
+
+test "a number that might be a reference is never guessed at" {
+  text = each("See step 3.", "(Steps 2-3)", "step #3", "step3", "[step 2] and 3", "See section 2.")
+  expect spelled(text) fails Mistake { line: 9, .. }
+}
+
+test "a reference has to name steps that were written" {
+  inside = each(
+    "step 9",
+    "step 3.1",
+    "steps 4 to 2",
+    "steps 2 to",
+    "steps 2 3",
+    "steps 2 and",
+    "step 99999999999999999999",
+    "step",
+  )
+  expect spelled("See [{inside}].") fails Mistake { line: 9, .. }
+}
+
+test "a number is used once, so that a reference has one meaning" {
+  expect spelled(each("4. Dry.", "## 2. Roof")) fails Mistake { line: 9, .. }
+}
+
+test "a lock that's misspelled or misplaced is a mistake" {
+  expect spelled(each("[lockd] Vent.", "Vent. [locked]", "[locked Vent.")) fails Mistake {
+    line: 9,
+    ..,
+  }
+}
