@@ -1,12 +1,14 @@
 // A finished handbook, in which every step has its new number and every reference shows it.
 import unicode
 import ./edition { Edition, Unapplied }
-import ./handbook { Kind, Paragraph, Source }
+import ./handbook { Kind, Paragraph, Quotation, Source }
 import ./numbering { Number }
 
 pub data Entry { source: Source, kind: Kind, is_locked: Bool, number: Number, text: Text }
 
-pub type Fault = removed(step: Source, by: Source)
+pub type Fault =
+  | removed(step: Source, by: Source)
+  | unmatched(quotation: Text, steps: List<Source>)  // it matches no step, or several
 
 // A reference that can't be given a number. `source` is the paragraph that it's in.
 pub data Broken { source: Source, fault: Fault }
@@ -46,12 +48,20 @@ fn Speller.steps(edit self, within: Source, steps: [Source]) -> Text {
   "{labels[..labels.size - 1].join(", ")} and {last}"
 }
 
+fn Speller.quoted(edit self, within: Source, at: Size, quotation: Quotation) -> Text {
+  steps = @edition.matches.get((within, at)) else panic("every quotation has been looked up")
+  if steps is [step] { return @step(within, step) }
+  @broken.push(Broken { source: within, fault: :unmatched(quotation.written, steps) })
+  "[{if steps.is_empty() { "NOT FOUND" } else { "UNCLEAR" }}: {quotation.written}]"
+}
+
 fn Speller.text(edit self, paragraph: Paragraph) -> Text {
   var text = ""
-  for piece in paragraph.pieces {
+  for at, piece in paragraph.pieces {
     match piece {
       :words(words) => text.add(words)
       :steps(steps) => text.add(@steps(paragraph.source, steps))
+      :quoted(quotation) => text.add(@quoted(paragraph.source, at, quotation))
     }
   }
 

@@ -80,3 +80,25 @@ test "a lock that's misspelled or misplaced is a mistake" {
     ..,
   }
 }
+
+test "a quoted reference finds its step, even one that comes later in its file" {
+  expect spelled(`Let the wax dry after [step “wax”].`, `@strike "sweep"`)
+    == "Let the wax dry after step 2.2."
+  expect spelled(`- Wax again, as in [step "wax" in section "Halls"].`)
+    == "Wax again, as in step 2.3."
+  region = "@add after \"buff\"\nRepeat [step \"dust\"].\n@add after \"mat\"\nDust."
+  expect spelled("", region) == "Repeat step 1.2."
+}
+
+test "a later file can't draw a quoted reference to another step" {
+  expect spelled(`[step "wax"]`, "@add after \"mat\"\nWax the door.") == "step 2.3"
+  expect spelled(`[step "mat"]`, "@replace section \"Porch\"\n- Beat the mat.")
+    == "step [REMOVED: Shake the mat.]"
+  expect spelled("", "@add after \"buff\"\n[step \"dust\"]", "@add after \"mat\"\nDust.")
+    == `step [NOT FOUND: "dust"]`
+}
+
+test "a quoted reference has to match exactly one step" {
+  expect spelled("- Mop again.\n\n[step \"mop\"]") == `step [UNCLEAR: "mop"]`
+  expect spelled("Be quiet.\n\n[step \"quiet\"]") == `step [NOT FOUND: "quiet"]`
+}

@@ -1,6 +1,6 @@
 // One crew's handbook: the master, with the amendments that have been applied to it so far.
 import ./amendment { Amendment, Refusal }
-import ./handbook { Paragraph, Source }
+import ./handbook { Paragraph, Quotation, Source }
 
 // Why an amendment wasn't applied.
 pub type Reason =
@@ -17,6 +17,8 @@ pub type Edition {
   pub readonly paragraphs: List<Paragraph>,
   pub readonly removals: Map<Source, Removal> = Map(),
   pub readonly unapplied: List<Unapplied> = [],
+  // The steps that each quoted reference matched, by its paragraph and its position there.
+  pub readonly matches: Map<(Source, Size), List<Source>> = Map(),
 }
 
 fn Edition.explain(self, amendment: Amendment, refusal: Refusal) -> Reason {
@@ -43,13 +45,34 @@ fn Edition.apply(edit self, amendment: Amendment) {
   }
 }
 
+// A paragraph can't refer to itself, so it may repeat the words that it quotes.
+fn steps_matching(paragraphs: [Paragraph], quotation: Quotation, within: Source) -> List<Source> {
+  quotation.target.places(paragraphs)
+    .filter(at => paragraphs[at].kind == :step and paragraphs[at].source != within)
+    .map(at => paragraphs[at].source)
+}
+
+// A quoted reference is looked up once, as soon as its own file has been applied. So a later file
+// can't draw it to another step that has the same words.
+fn Edition.match_new_quotations(edit self) {
+  for paragraph in @paragraphs {
+    for at, piece in paragraph.pieces {
+      if piece is :quoted(quotation) and not @matches.has((paragraph.source, at)) {
+        @matches[(paragraph.source, at)] = steps_matching(@paragraphs, quotation, paragraph.source)
+      }
+    }
+  }
+}
+
 // Applies a file's amendments from top to bottom, each to what the ones before it left.
 fn Edition.amend(edit self, amendments: [Amendment]) {
   for amendment in amendments { @apply(amendment) }
+  @match_new_quotations()
 }
 
 pub fn Edition.new(master: [Paragraph], region: [Amendment], building: [Amendment]) -> Edition {
   var edition = Edition { master: copy master, paragraphs: copy master }
+  edition.match_new_quotations()
   edition.amend(region)
   edition.amend(building)
   edition

@@ -1,5 +1,6 @@
 // A handbook is a flat list of paragraphs. A section is a heading and all that follows it, up to
 // the next heading.
+import ./target { Target }
 import ./wording { Wording }
 
 // The three files that make up a crew's handbook, in the order that they're applied.
@@ -11,9 +12,12 @@ pub data Source { layer: Layer, line: Int }
 
 pub type Kind = title | heading | prose | step
 
+pub data Quotation { written: Text, target: Target }
+
 pub type Piece =
   | words(Text)
   | steps(List<Source>)  // a reference to one step, or to each step of a range
+  | quoted(Quotation)    // a reference to a step by its words
 
 pub data Paragraph {
   source: Source,

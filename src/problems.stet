@@ -21,6 +21,8 @@ fn describe(site: Site, fault: Fault) -> Text {
   match fault {
     :removed(step, by) =>
       "refers to the step at {site.locate(step)}, which {site.locate(by)} removed"
+    :unmatched(quotation, steps) if steps.is_empty() => "[step {quotation}] matches no step"
+    :unmatched(quotation, steps) => "[step {quotation}] matches {count_places(site, steps)}"
   }
 }
 

@@ -22,3 +22,11 @@ test "a reference to a step that's gone is listed" {
   expect list(library, copy_of("1. Wax.\n2. Buff after [step 1].", `@strike "wax"`))
     == ["master.txt:2: refers to the step at master.txt:1, which north/region.txt:1 removed"]
 }
+
+test "a quoted reference that doesn't match one step is listed" {
+  book = "- Mop here.\n- Mop there.\n- Do [step \"mop\"], then [step \"wax\"]."
+  expect list(library, copy_of(book)) == [
+    `master.txt:3: [step "mop"] matches 2 places (master.txt:1, master.txt:2)`,
+    `master.txt:3: [step "wax"] matches no step`,
+  ]
+}

@@ -2,7 +2,8 @@
 // here on, the numbers that the author wrote play no part.
 import unicode
 import ./blocks { Block, Mistake }
-import ./handbook { Layer, Paragraph, Piece, Source }
+import ./handbook { Layer, Paragraph, Piece, Quotation, Source }
+import ./target
 import ./wording { Wording }
 
 const escapable = ascii_set("0123456789[]@#-*")
@@ -68,9 +69,9 @@ fn Splitter.position(self, written: Str) -> Size {
   if @index.find(@section, written) is some(position) { return position }
   fail @mistake(
     if @index.layer == :master {
-      "no step is numbered {written}"
+      "no step is numbered {written}. Name any other as [step \"its words\"]"
     } else {
-      "no step of this amendment is numbered {written}"
+      "no step of this amendment is numbered {written}. Name any other as [step \"its words\"]"
     }
   )
 }
@@ -108,7 +109,12 @@ fn Splitter.add_reference(edit self, inside: Str) {
   if noun.lower_ascii() is not ("step" | "steps") { fail @mistake(unknown_brackets) }
 
   @words.add("{noun} ")
-  @add_numbers(wording.straightened(rest).lower_ascii())
+  if target.parse(rest) is some(aim) and aim is :phrase(_, _) {
+    @end_words()
+    @pieces.push(:quoted(Quotation { written: rest, target: aim }))
+  } else {
+    @add_numbers(wording.straightened(rest).lower_ascii())
+  }
 }
 
 // Only the author knows whether "steps 2-3" names steps, or goes on "times a week". So a number

@@ -27,15 +27,24 @@ fn is_word_by_itself(c: Char) -> Bool {
 }
 
 pub fn Wording.new(text: Str) -> Wording {
-  var separated = ""
-  for c in unicode.name_key(text).chars {
+  var separated = "", in_brackets = false, in_quotation = false, previous = Char(' ')
+  for c in straightened(unicode.name_key(text)).chars {
     if c is '[' | ']' | '\\' {
-      separated.add(" ")  // These aren't printed, so a quotation may leave them out.
+      separated.add(" ")  // These aren't printed, so a phrase may leave them out.
+      in_brackets = c == '[' and previous != '\\'
+      in_quotation = false
+    } else if in_quotation or (in_brackets and c == '"') {
+      // The words in [step "mop the floor"] belong to another step. They're run together, so that
+      // an amendment aimed at that step doesn't match this paragraph too.
+      in_quotation = true
+      if not c.is_space() { separated.push_char(c) }
     } else if is_word_by_itself(c) {
-      separated.add(" {straighten(c)} ")
+      separated.add(" {c} ")
     } else if not unicode.is_default_ignorable(c) {
       separated.push_char(c)
     }
+
+    previous = c
   }
 
   Wording { spaced: " {unicode.words(separated).join(" ")} " }

@@ -13,3 +13,10 @@ test "only whole words match, in order" {
   expect not is_found("1:10", "Dilute 1:100.")
   expect is_found("地板", "请拖地板。")
 }
+
+test "a reference's quotation matches only as a whole" {
+  text = `Repeat [step "mop the floor"] at noon.`
+  expect not is_found(each("mop", "the", "mop the floor", `repeat [step "wax"]`), text)
+  expect is_found(each("at noon", text), text)
+  expect is_found("closed", `Hang \[the "Closed" sign].`)
+}
