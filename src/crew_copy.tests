@@ -1,4 +1,5 @@
 import ./blocks { Mistake }
+import ./handbook { Layer }
 import ./helpers { copy_of }
 
 const book = """
@@ -101,4 +102,50 @@ test "a later file can't draw a quoted reference to another step" {
 test "a quoted reference has to match exactly one step" {
   expect spelled("- Mop again.\n\n[step \"mop\"]") == `step [UNCLEAR: "mop"]`
   expect spelled("Be quiet.\n\n[step \"quiet\"]") == `step [NOT FOUND: "quiet"]`
+}
+
+// Pieces of every part of the format, which are strung together at random.
+const scraps: List<Text> = [
+  "\n",
+  "\n\n",
+  " ",
+  "\n  ",
+  "\n## ",
+  "\n1. ",
+  "\n2. ",
+  "\n- ",
+  "[locked] ",
+  "[step ",
+  "[steps ",
+  "]",
+  "1",
+  "2",
+  "1.1",
+  " to ",
+  ", ",
+  "mop",
+  "é",
+  "\"mop\"",
+  "“",
+  "\\",
+  "\n@add after ",
+  "\n@strike ",
+  "\n@replace ",
+  "section \"Halls\"",
+  "\n",
+  "[step 1]",
+  "[step \"wax\"]",
+  "\n@strike \"wax\"\n",
+]
+
+test "any text gives a handbook or a mistake" (picks: List<u8>, layer: Layer) {
+  text = picks.map(pick => scraps[Int(pick) % scraps.size]).join("")
+  _ = match layer {
+    :master => copy_of("{book}{text}", `@strike section "Halls"`)
+    :region => copy_of(book, "@add after \"sweep\"\n{text}", `@strike section "Halls"`)
+    :building => copy_of(book, `@strike "wax"`, text)
+  } catch mistake {
+    expect mistake.line >= 1
+    return
+  }
 }
