@@ -1,5 +1,5 @@
 // Applies one amendment to a handbook.
-import ./handbook { Paragraph, Source }
+import ./handbook { Paragraph, Source, keeps_locked }
 import ./target { Target }
 
 pub type Action = add(List<Paragraph>) | replace(List<Paragraph>) | strike
@@ -17,6 +17,14 @@ pub type Refusal = not_found | ambiguous(List<Source>) | locked(Source)
 fn end_of_place(paragraphs: [Paragraph], at: Size) -> Size {
   require at < paragraphs.size
 
+  claim at < result <= paragraphs.size
+  claim every inner in at + 1..result { paragraphs[inner].kind != :heading }
+  claim if paragraphs[at].kind == :heading {
+    result == paragraphs.size or paragraphs[result].kind == :heading
+  } else {
+    result == at + 1
+  }
+
   var end = at + 1
   if paragraphs[at].kind != :heading { return end }
   while end < paragraphs.size and paragraphs[end].kind != :heading { end += 1 }
@@ -32,6 +40,7 @@ fn splice(
   added: [Paragraph],
 ) -> List<Paragraph> {
   require from <= to <= paragraphs.size
+  claim keeps_locked(old paragraphs, paragraphs)
 
   kept = paragraphs[from..to].filter(paragraph => paragraph.is_locked)
   removed = paragraphs[from..to].filter(paragraph => not paragraph.is_locked)
@@ -39,8 +48,36 @@ fn splice(
   removed
 }
 
+spec fn is_only_match(aim: Target, paragraphs: [Paragraph], at: Int) -> Bool {
+  0 <= at < paragraphs.size
+    and every other in 0..paragraphs.size { aim.matches(paragraphs, other) == (other == at) }
+}
+
+pub spec fn Amendment.can_apply(self, paragraphs: [Paragraph]) -> Bool {
+  any at in 0..paragraphs.size {
+    is_only_match(@target, paragraphs, at) and not (@action is :strike and paragraphs[at].is_locked)
+  }
+}
+
 // Returns the paragraphs that it removed, or fails with a Refusal.
 pub fn Amendment.apply(self, edit paragraphs: List<Paragraph>) -> List<Paragraph> {
+  claim keeps_locked(old paragraphs, paragraphs)
+  claim if fails { paragraphs == old paragraphs }
+  claim succeeds == @can_apply(old paragraphs)
+
+  // The new text is all there, and nothing outside the target is lost.
+  claim if succeeds and @action is :add(added) | :replace(added) {
+    every paragraph in added { paragraphs.has(paragraph) }
+  }
+
+  claim every only in 0..(old paragraphs).size {
+    if is_only_match(@target, old paragraphs, only) {
+      every other, paragraph in old paragraphs {
+        if other < only or other >= end_of_place(old paragraphs, only) { paragraphs.has(paragraph) }
+      }
+    }
+  }
+
   places = @target.places(paragraphs)
   if places.is_empty() { fail Refusal.not_found }
   if places.size > 1 {

@@ -1,6 +1,6 @@
 // One crew's handbook: the master, with the amendments that have been applied to it so far.
 import ./amendment { Amendment, Refusal }
-import ./handbook { Paragraph, Quotation, Source }
+import ./handbook { Paragraph, Quotation, Source, keeps_locked }
 
 // Why an amendment wasn't applied.
 pub type Reason =
@@ -20,6 +20,7 @@ pub type Edition {
   // The steps that each quoted reference matched, by its paragraph and its position there.
   pub readonly matches: Map<(Source, Size), List<Source>> = Map(),
 }
+  claim keeps_locked(@master, @paragraphs)
 
 fn Edition.explain(self, amendment: Amendment, refusal: Refusal) -> Reason {
   match refusal {
@@ -34,6 +35,15 @@ fn Edition.explain(self, amendment: Amendment, refusal: Refusal) -> Reason {
 }
 
 fn Edition.apply(edit self, amendment: Amendment) {
+  claim keeps_locked(old @paragraphs, @paragraphs) and @master == old @master
+  claim if amendment.can_apply(old @paragraphs) {
+    @unapplied == old @unapplied
+  } else {
+    @paragraphs == old @paragraphs
+      and @unapplied.map(entry => entry.source)
+        == (old @unapplied).map(entry => entry.source) + [amendment.source]
+  }
+
   removed = amendment.apply(edit @paragraphs) catch refusal {
     reason = @explain(amendment, refusal)
     @unapplied.push(Unapplied { source: amendment.source, mark: amendment.mark, reason })
@@ -66,11 +76,15 @@ fn Edition.match_new_quotations(edit self) {
 
 // Applies a file's amendments from top to bottom, each to what the ones before it left.
 fn Edition.amend(edit self, amendments: [Amendment]) {
+  claim keeps_locked(old @paragraphs, @paragraphs) and @master == old @master
+
   for amendment in amendments { @apply(amendment) }
   @match_new_quotations()
 }
 
 pub fn Edition.new(master: [Paragraph], region: [Amendment], building: [Amendment]) -> Edition {
+  claim keeps_locked(master, result.paragraphs)
+
   var edition = Edition { master: copy master, paragraphs: copy master }
   edition.match_new_quotations()
   edition.amend(region)

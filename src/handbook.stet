@@ -31,3 +31,10 @@ pub data Paragraph {
 pub fn Paragraph.opening(self) -> Str {
   if @pieces.first() is some(:words(text)) { text } else { "" }
 }
+
+// Every locked paragraph of `before` is in `after`, word for word and still locked.
+pub spec fn keeps_locked(before: [Paragraph], after: [Paragraph]) -> Bool {
+  every paragraph in before {
+    if paragraph.is_locked { after.has(paragraph) }
+  }
+}

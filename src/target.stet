@@ -30,6 +30,13 @@ pub fn Target.matches(self, paragraphs: [Paragraph], at: Size) -> Bool {
 
 // Returns the position of every place that matches, in order.
 pub fn Target.places(self, paragraphs: [Paragraph]) -> List<Size> {
+  claim every at in result { at < paragraphs.size and @matches(paragraphs, at) }
+  claim every at in 0..paragraphs.size {
+    if @matches(paragraphs, at) { result.has(at) }
+  }
+
+  claim every i in 1..result.size { result[i - 1] < result[i] }
+
   var found = List<Size>()
   for at in 0..paragraphs.size {
     if @matches(paragraphs, at) { found.push(at) }
