@@ -69,6 +69,14 @@ fn Speller.text(edit self, paragraph: Paragraph) -> Text {
 }
 
 pub fn CrewCopy.new(edition: Edition) -> CrewCopy {
+  claim result.entries.size == edition.paragraphs.size
+  claim every at, entry in result.entries {
+    entry.source == edition.paragraphs[at].source
+      and entry.is_locked == edition.paragraphs[at].is_locked
+  }
+
+  claim result.unapplied == edition.unapplied
+
   numbers = numbering.numbers(edition.paragraphs)
   var speller = Speller { edition, numbers: numbering.by_source(edition.paragraphs, numbers) }
   var entries = List<Entry>()
