@@ -1,0 +1,33 @@
+#!/bin/sh
+# Makes thirty handbooks from a master of 5,000 steps, with 100 amendments in each local file.
+set -eu
+
+mkdir book
+awk 'BEGIN {
+  for (s = 1; s <= 250; s++) {
+    printf "## %d. Area %d\n[locked] Ventilate area %d before you open any chemical.\n", s, s, s
+    for (t = 1; t <= 20; t++)
+      printf "%d. Wipe fixture F%dx%d with a damp cloth and let it dry, as in [step 250.20].\n", t, s, t
+  }
+}' > book/master.txt
+
+for region in north south west; do
+  mkdir book/$region
+  awk 'BEGIN { for (s = 1; s <= 100; s++) printf "@strike section \"Area %d\"\n", s }' \
+    > book/$region/region.txt
+  for building in 0 1 2 3 4 5 6 7 8 9; do
+    awk 'BEGIN {
+      for (s = 151; s <= 250; s++) printf "@add after \"F%dx1\"\nRepeat [step \"F%dx5\"].\n", s, s
+    }' > book/$region/b$building.txt
+  done
+done
+
+"$PROGRAM" check book
+"$PROGRAM" write book --out crews > saved
+test "$(wc -l < saved)" -eq 30
+"$PROGRAM" print book west/b9 > printed
+cmp printed crews/west/b9.txt
+
+test "$(grep -c 'SAFETY:' printed)" -eq 250
+test "$(grep -c ' 250\.21\.$' printed)" -eq 3000
+grep -q '^250\.2  Repeat step 250\.6\. ' printed
