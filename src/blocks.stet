@@ -109,6 +109,18 @@ fn read_block(line: Line) -> Block {
   read_paragraph(line.number, line.text)
 }
 
+// In "call", a line break and "999. Then leave", the number is part of the sentence. If it were
+// taken for a step's number it wouldn't be printed, so a number that's out of turn there is
+// refused.
+fn may_be_wrapped(before: [Block], block: Block) -> Bool {
+  number = block.number else return false
+  above = before.last() else return false
+  if block.kind != :step or above.kind is :title | :heading { return false }
+  if above.text.ends_with(".") or above.text.ends_with(":") { return false }
+  if above.kind == :prose and number == 1 { return false }
+  before.last_where(earlier => earlier.number is not none)?.number != number - 1
+}
+
 pub fn group(passage: [Line]) -> List<Block> {
   var blocks = List<Block>()
   var open_indent: Int? = none  // the last block's indent, until a blank line ends that block
@@ -124,6 +136,11 @@ pub fn group(passage: [Line]) -> List<Block> {
       edit last = blocks[blocks.size - 1]
       if not last.text.is_empty() { last.text.add(" ") }
       last.text.add(line.text)
+    } else if open_indent is not none and may_be_wrapped(blocks, block) {
+      fail Mistake {
+        line: line.number,
+        message: "put a blank line above this step, or a backslash before it if it isn't one",
+      }
     } else {
       blocks.push(block)
       open_indent = line.indent
