@@ -116,7 +116,7 @@ fn may_be_wrapped(before: [Block], block: Block) -> Bool {
   number = block.number else return false
   above = before.last() else return false
   if block.kind != :step or above.kind is :title | :heading { return false }
-  if above.text.ends_with(".") or above.text.ends_with(":") { return false }
+  if above.text.ends_with(".") { return false }
   if above.kind == :prose and number == 1 { return false }
   before.last_where(earlier => earlier.number is not none)?.number != number - 1
 }

@@ -52,7 +52,11 @@ test "a note is left out" { expect texts("a\n@note Agreed in May.\nb") == ["a b"
 
 test "a number that ends a wrapped sentence isn't taken for a step's" {
   expect read(
-    each("[locked] Call\n999. Then leave.", "1. Use cupboard\n14. Lock it.")
+    each(
+      "[locked] Call\n999. Then leave.",
+      "Call:\n999. Then leave.",
+      "1. Use cupboard\n14. Lock it.",
+    )
   ) fails Mistake { line: 2, .. }
   expect texts("1. Sweep\n2. Mop\n\n7. Wax.\n4. Buff") == ["Sweep", "Mop", "Wax.", "Buff"]
 }
