@@ -25,5 +25,19 @@ expect_text out '1.1    Mop.'
 expect_exit 2 "$PROGRAM" print missing
 expect_text err 'no such file or folder'
 
+# A link in the output folder can't lead a handbook onto the amendments that it was made from.
+mkdir -p book/north crews
+cp master.txt book
+: > book/north/region.txt
+echo '@strike "mop"' | tee expected > book/north/library.txt
+ln -s ../book/north crews/north
+expect_exit 2 "$PROGRAM" write book --out crews
+expect_text err 'no new handbook for north/library.txt'
+diff expected book/north/library.txt
+
+printf 'caf\351\n' > book/north/library.txt
+expect_exit 2 "$PROGRAM" check book
+expect_text out 'UTF-8'
+
 expect_exit 0 "$PROGRAM" --help
 expect_text out usage
