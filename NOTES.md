@@ -17,3 +17,27 @@
 5. The regional file is applied first, and then the building's.
 6. Every printed paragraph shows the file and the line that it came from.
 7. The supervisor's own files are never changed.
+
+## Other rules
+- A file's amendments apply from top to bottom, each to what the ones before it left. So two `@add`
+  marks with one target come out last first. To keep an order, put both steps under one mark.
+- Replacing or striking a section also removes the unlocked steps that earlier amendments added to
+  it. That isn't listed as a problem.
+- In a replaced section, the locked paragraphs come first, and then the new text.
+- A section is matched by its whole heading, without its number. A phrase never matches a heading.
+- A phrase is compared with the text as it was typed, not with the renumbered page.
+- Sections don't nest, and only the master has headings. Steps above the first are 0.1, 0.2 and so on.
+- Indented lines, even a list, are part of the step or the locked paragraph above them.
+- Typed numbers are only labels. They may be in any order, but can't repeat within a section. One
+  that's out of turn, right below a line with no full stop, is refused as a possible wrapped line.
+- A range that gains or loses a step is printed as a list of the steps that it first named.
+- A quoted reference is looked up once, after its own file is applied, and never matches its own
+  paragraph. If it matches no step or several, it's printed as NOT FOUND or UNCLEAR, and listed.
+- "section 2" is refused like a bare "step 2". Sections are renumbered, so name them by heading.
+- Unknown brackets, unknown marks and text with no mark above it are mistakes. A backslash makes a
+  digit or one of `[ ] @ # - *` ordinary text. Only a file's first mistake is reported.
+- Files that are hidden or don't end in .txt are ignored. Links can't lead out of the folder.
+- `write` replaces each handbook whole, and deletes nothing. A building that has a mistake, or whose
+  file was removed, keeps its old handbook.
+- `check` lists on standard output, and `print` and `write` on standard error. A problem that several
+  buildings share is listed once.

@@ -1,0 +1,3 @@
+@note Grit gets carried in all winter.
+@add after "put out the wet-floor sign"
+Sweep up any grit.
