@@ -156,3 +156,72 @@ test "whatever fails, a crew's handbook is the old one or the new one" with scen
 test "two runs may write at once" with scenarios {
   with_tool(() => check_concurrent("write book --out crews", "write book --out crews"))
 }
+
+// Prints the handbook of a building that's in no region.
+fn print_depot(book: Str, depot: Str = "") -> CommandResult {
+  write_file("book/master.txt", book)
+  write_file("book/depot.txt", depot)
+  run_command("print book depot")
+}
+
+fn depot_page(body: Str) -> CommandResult {
+  CommandResult { stdout: "building: depot.txt\nmaster:   master.txt\n\n{body}\n" }
+}
+
+fn is_refused_at(printed: CommandResult, place: Str) -> Bool {
+  printed.exit_code == 2 and printed.stdout.is_empty() and printed.stderr.starts_with("{place}: ")
+}
+
+test "striking step 2.2 leaves its neighbors" with scenarios {
+  with_tool(() => {
+    book = "## 2. Toilets\n2.1 Flush.\n2.2 Scrub.\n2.3 Mop.\n"
+    expect print_depot(book, `@strike "scrub"`) == depot_page("""
+      1      TOILETS                                                    master:1
+
+      1.1    Flush.                                                     master:2
+      1.2    Mop.                                                       master:4
+      """)
+  })
+}
+
+test "steps that are numbered in full can be locked and referred to" with scenarios {
+  book = """
+    ## 1. Halls
+    1.1. Sweep.
+    1.2. Mop with
+      1.5 litres of water.
+    ## 2. Toilets
+    2.1 [locked] Wear gloves.
+    2.2 Scrub, using
+    \\0.5 litres.
+    3. Repeat [step 2], then [step 1.2].
+    """
+  depot =
+    "@add after \"sweep\"\n@note Agreed in May.\n- Dust.\n@add after \"wear gloves\"\nFlush.\n"
+  with_tool(() => {
+    expect print_depot(book, depot) == depot_page("""
+      1      HALLS                                                      master:1
+
+      1.1    Sweep.                                                     master:2
+      1.2    Dust.                                                      building:3
+      1.3    Mop with 1.5 litres of water.                              master:3
+
+      2      TOILETS                                                    master:5
+
+      2.1    SAFETY: Wear gloves.                                       master:6
+      2.2    Flush.                                                     building:5
+      2.3    Scrub, using 0.5 litres.                                   master:7
+      2.4    Repeat step 2.3, then step 1.3.                            master:9
+      """)
+  })
+}
+
+test "a number that doesn't begin a step of its section is refused" with scenarios {
+  with_tool(() => {
+    wrapped = print_depot("## 1. Halls\n1.4 Dilute the cleaner in\n1.5 litres of water.\n")
+    expect is_refused_at(wrapped, "master.txt:3")
+    expect is_refused_at(print_depot("## 2. Toilets\n2.1 Flush.\n3.2 Scrub.\n"), "master.txt:3")
+    depot = "@replace section \"Toilets\"\n2.1 Steam.\n2.2 Dry.\n"
+    expect is_refused_at(print_depot("## 2. Toilets\n1. Flush.\n", depot), "depot.txt:2")
+  })
+}
