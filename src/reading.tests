@@ -1,0 +1,124 @@
+// Draws the ways that a supervisor might type her files, and checks what the crew would get.
+import ./blocks { Mistake }
+import ./handbook { Layer }
+import ./helpers { copy_of }
+
+type Lock = unlocked | before_number | after_number
+
+fn Lock.write(self, number: Str, words: Str) -> Text {
+  match self {
+    :unlocked => "{number}{words}"
+    :before_number => "[locked] {number}{words}"
+    :after_number => "{number}[locked] {words}"
+  }
+}
+
+// The ways to number step N under a heading that's numbered 2.
+table Style     | pattern: Str | is_allowed: Bool {
+  short         | "N. "        | true
+  bracket       | "N) "        | true
+  full          | "2.N "       | true
+  full_stop     | "2.N. "      | true
+  other_section | "3.N "       | false
+  deep          | "2.N.1 "     | false
+  full_bracket  | "2.N) "      | false
+  tight         | "N."         | false
+  tight_bracket | "N)"         | false
+  tight_full    | "2.N"        | false
+}
+
+type Skip = Int where -1 <= it <= 1
+
+// `skip` puts the step's number out of turn, so that numbers also repeat or look wrapped.
+data Step { style: Style, skip: Skip, lock: Lock, has_stop: Bool, has_gap: Bool }
+type Steps = List<Step> where it.size <= 5
+
+fn Step.words(self, at: Int) -> Text { "Task{at}{if @has_stop { "." } else { "" }}" }
+
+fn write_steps(steps: [Step]) -> Text {
+  var text = ""
+  for at, step in steps {
+    if step.has_gap { text.add("\n") }
+    number = step.style.pattern.replace("N", "{at + 1 + step.skip}")
+    text.add("{step.lock.write(number, step.words(at))}\n")
+  }
+
+  text
+}
+
+// Returns the steps that the crew gets, with `text` under the heading in the master, or else put
+// there by the region.
+fn steps_from(layer: Layer, heading: Str, text: Str, building: Str = "") -> List<Text> {
+  handbook = if layer == :master {
+    copy_of("{heading}\n{text}", "", building)
+  } else {
+    copy_of(heading, "@replace section \"Halls\"\n{text}", building)
+  }
+
+  handbook.entries.filter(entry => entry.kind == :step).map(entry => entry.text)
+}
+
+test "numbered lines are separate steps, or the file is refused" (steps: Steps) {
+  layer = each(Layer.master, :region)
+  heading = each("## 2. Halls", "## Halls")
+  text = write_steps(steps)
+  printed = steps_from(layer, heading, text) catch _ { return }
+  expect printed.size == steps.size
+  for at, step in steps {
+    expect printed[at] == step.words(at)
+    others = printed.filter(words => words != step.words(at) or step.lock != :unlocked)
+    expect steps_from(layer, heading, text, "@strike \"task{at}\"") == others
+  }
+}
+
+// Returns all that the crew would get, or else the mistake.
+fn outcome(book: Str) -> Text {
+  entries = copy_of(book, `@strike "task0"`).entries catch mistake { return "{mistake}" }
+  "{entries}"
+}
+
+test "2.3 is the same as 3., in a mistake as in a handbook" (steps: Steps) {
+  allowed = steps.map(step => {
+    Step { ..step, style: if step.style.is_allowed { step.style } else { :full } }
+  })
+
+  short = steps.map(step => Step { ..step, style: :short })
+  ending = each("", "\nSee [step 2].", "## 3. Roof\nSee [steps 2.1 to 2.2].")
+  expect outcome("## 2. Halls\n{write_steps(allowed)}{ending}")
+    == outcome("## 2. Halls\n{write_steps(short)}{ending}")
+}
+
+test "any other number is a mistake at its line, unless it's escaped or indented" {
+  line = each(
+    "2.2 litres",
+    "2.2. éponges",
+    "2.2",
+    "2.2L",
+    "2.2.Mop",
+    "2.2) Mop",
+    "2.2.. Mop",
+    "2.1.1 Mop",
+    "1.2 Mop",
+    "2.99999999999999999999 Mop",
+    "3.Mop",
+    "3)mop",
+    "3.(Daily) mop",
+  )
+  above = each("2.1 Sweep.", "[locked] Vent.", "Be quiet.", "2.1 Sweep.\n", "")
+  book = "## 2. Halls\n{above}\n"
+  expect copy_of("{book}{each("", "[locked] ")}{line}") fails mistake
+    and mistake.line == book.count("\n") + 1
+  expect copy_of("{book}\\{line}").entries.last()?.text.ends_with(line) == true
+  if above is "2.1 Sweep." | "[locked] Vent." {
+    expect copy_of("{book}  {line}").entries[1].text.ends_with(". {line}")
+  } else {
+    expect copy_of("{book}  {line}") fails Mistake { .. }
+  }
+}
+
+test "a step is numbered in full only in the master, under a heading with that number" {
+  above = each("", "# 2. Book", "## Halls", "## 2 Halls", "## 3. Halls", "## 2. Roof\n## Halls")
+  expect copy_of("\n{above}\n2.1 Mop.") fails mistake and mistake.line == above.count("\n") + 3
+  mark = each(`@replace section "Halls"`, `@add after "sweep"`)
+  expect copy_of("## 2. Halls\n2.1 Sweep.", "{mark}\n2.2 Mop.") fails Mistake { line: 2, .. }
+}
