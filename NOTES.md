@@ -17,6 +17,9 @@
 5. The regional file is applied first, and then the building's.
 6. Every printed paragraph shows the file and the line that it came from.
 7. The supervisor's own files are never changed.
+8. Steps that are numbered 2.1, 2.2 and so on are separate steps, or the file is refused. An
+   amendment to one never takes another with it. A line that's indented under a step or a locked
+   paragraph isn't a step.
 
 ## Other rules
 - A file's amendments apply from top to bottom, each to what the ones before it left. So two `@add`
@@ -27,7 +30,8 @@
 - A section is matched by its whole heading, without its number. A phrase never matches a heading.
 - A phrase is compared with the text as it was typed, not with the renumbered page.
 - Sections don't nest, and only the master has headings. Steps above the first are 0.1, 0.2 and so on.
-- Indented lines, even a list, are part of the step or the locked paragraph above them.
+- A paragraph under `@add` that has no number or dash is read as prose, though it's printed as a
+  step. So a "1.5 litres" that's indented under it still needs a backslash.
 - Typed numbers are only labels. They may be in any order, but can't repeat within a section. One
   that's out of turn, right below a line with no full stop, is refused as a possible wrapped line.
 - A range that gains or loses a step is printed as a list of the steps that it first named.

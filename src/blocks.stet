@@ -19,12 +19,23 @@ pub data Block {
 }
 
 const lock = "[locked]"
+const digits = ascii_set("0123456789")
 
 // Takes "3. " or "3) " off the front of a line.
 fn strip_number(text: Str) -> (Int, Str)? {
   (word, rest) = text.cut(' ')
   number = try (word.strip_suffix(".") else word.strip_suffix(")"))
   (try number.parse_digits(10), rest else "")
+}
+
+// Takes "2.3 " or "2.3. " off the front of a line, if `section` is 2. Before a lower-case letter
+// it may be an amount, as in a wrapped "1.5 litres", so it's left on.
+fn strip_full_number(text: Str, section: Int?) -> (Int, Str)? {
+  (word, some(rest)) = text.cut(' ') else return none
+  (first, some(second)) = word.trim_suffix(".").cut('.') else return none
+  if first.parse_digits(10) != try section { return none }
+  if rest.first_chars(1).char_list().any(c => unicode.is_lower(c)) { return none }
+  (try second.parse_digits(10), rest)
 }
 
 fn strip_bullet(text: Str) -> Str? {
@@ -53,12 +64,12 @@ fn read_heading(line: Int, text: Str) -> Block {
 }
 
 // Reads a line as the first of a paragraph. The lock may come before or after a step's number.
-fn read_paragraph(line: Int, text: Str) -> Block {
+fn read_paragraph(line: Int, text: Str, section: Int?) -> Block {
   if text.first_bytes(lock.size).lower_ascii() == lock {
-    return Block { ..read_unlocked(line, text[lock.size..].trim()), is_locked: true }
+    return Block { ..read_unlocked(line, text[lock.size..].trim(), section), is_locked: true }
   }
 
-  block = read_unlocked(line, text)
+  block = read_unlocked(line, text, section)
   if block.text.first_bytes(lock.size).lower_ascii() == lock {
     return Block { ..block, is_locked: true, text: block.text[lock.size..].trim() }
   }
@@ -66,8 +77,8 @@ fn read_paragraph(line: Int, text: Str) -> Block {
   block
 }
 
-fn read_unlocked(line: Int, text: Str) -> Block {
-  if strip_number(text) is some((number, rest)) {
+fn read_unlocked(line: Int, text: Str, section: Int?) -> Block {
+  if (strip_number(text) else strip_full_number(text, section)) is some((number, rest)) {
     return Block { line, kind: :step, number, text: rest }
   }
 
@@ -75,12 +86,40 @@ fn read_unlocked(line: Int, text: Str) -> Block {
   Block { line, kind: :prose, text }
 }
 
-// Says whether a line belongs to the paragraph that's directly above it. An indented list stays
-// inside its step or its locked paragraph, so that the lock covers the list too.
-fn continues(above: Block, below: Block, is_indented: Bool) -> Bool {
-  if above.kind is :title | :heading or below.kind is :title | :heading { return false }
-  if is_indented and (above.kind == :step or above.is_locked) { return true }
-  below.kind == :prose and not below.is_locked
+fn Block.is_plain_prose(self) -> Bool { @kind == :prose and not @is_locked }
+
+// An indented list stays inside its step or its locked paragraph, so that the lock covers the list
+// too.
+fn is_nested(above: Block, below: Block, is_indented: Bool) -> Bool {
+  is_indented and (above.kind == :step or above.is_locked) and below.kind is :prose | :step
+}
+
+// Says whether a line is more of the text that's directly above it.
+fn continues(above: Block, below: Block) -> Bool {
+  above.kind is :prose | :step and below.is_plain_prose()
+}
+
+// Prose that begins with something like a step's number may have been meant as a step. It would be
+// run together with its neighbors, and an amendment to one of them would take them all.
+fn refuse_stray_number(block: Block, section: Int?) {
+  word = block.text.cut(' ').0
+  end = word.skip(0, digits)
+  if block.kind != :prose or end == 0 { return }
+
+  advice: Text = match word[end..].bytes {
+    ['.', '0'..='9', ..] if section is some(number) =>
+      "begin a step here like \"{number}.3 Mop\", with a capital letter"
+    ['.', '0'..='9', ..] =>
+      `begin a step here like "3. Mop", as "2.3" is only for the master, under "## 2. Heading"`
+    ['.' | ')', ..] if word[end..].char_list().any(c => unicode.is_letter(c) or c.is_digit()) =>
+      "put a space after a step's number"
+    else => return
+  }
+
+  fail Mistake {
+    line: block.line,
+    message: "{advice}. If this isn't a step, put a backslash before the number",
+  }
 }
 
 // Returns a file's lines, apart from its notes.
@@ -100,13 +139,14 @@ pub fn lines(file: Str) -> List<Line> {
   all
 }
 
-fn read_block(line: Line) -> Block {
+// `section` is the number of the heading above the line, if it has one.
+fn read_block(line: Line, section: Int?) -> Block {
   if line.is_mark() {
     fail Mistake { line: line.number, message: "marks belong in a region's or a building's file" }
   }
 
   if line.text.starts_with("#") { return read_heading(line.number, line.text) }
-  read_paragraph(line.number, line.text)
+  read_paragraph(line.number, line.text, section)
 }
 
 // In "call", a line break and "999. Then leave", the number is part of the sentence. If it were
@@ -124,15 +164,21 @@ fn may_be_wrapped(before: [Block], block: Block) -> Bool {
 pub fn group(passage: [Line]) -> List<Block> {
   var blocks = List<Block>()
   var open_indent: Int? = none  // the last block's indent, until a blank line ends that block
+  var section: Int? = none
   for line in passage {
     if line.text.is_empty() {
       open_indent = none
       continue
     }
 
-    block = read_block(line)
-    if open_indent is some(above)
-        and continues(blocks[blocks.size - 1], block, line.indent > above) {
+    block = read_block(line, section)
+    if block.kind == :heading { section = block.number }
+
+    is_inside =
+      open_indent is some(above) and is_nested(blocks[blocks.size - 1], block, line.indent > above)
+    if not is_inside { refuse_stray_number(block, section) }
+
+    if is_inside or (open_indent is not none and continues(blocks[blocks.size - 1], block)) {
       edit last = blocks[blocks.size - 1]
       if not last.text.is_empty() { last.text.add(" ") }
       last.text.add(line.text)

@@ -14,7 +14,8 @@ test "each kind of block is recognized" {
 test "lines are joined until a blank line or a new step" {
   expect texts("a\nb\n\nc\n1) d\ne\n* f") == ["a b", "c", "d e", "f"]
   expect texts("\u{feff}a \t b\r\nc\r\n \r\nd") == ["a b c", "d"]
-  expect texts("- Add\n1.5 litres") == ["Add 1.5 litres"]
+  expect texts("- Add\n  1.5 litres") == ["Add 1.5 litres"]
+  expect texts("- Add\n1.5 litres") fails Mistake { line: 2, .. }
 }
 
 test "a lock goes before or after a step's number, in any case" {
@@ -59,4 +60,15 @@ test "a number that ends a wrapped sentence isn't taken for a step's" {
     )
   ) fails Mistake { line: 2, .. }
   expect texts("1. Sweep\n2. Mop\n\n7. Wax.\n4. Buff") == ["Sweep", "Mop", "Wax.", "Buff"]
+}
+
+test "other lines that begin with a digit are still text" {
+  line = each("3 times", "10:30 sharp", "1,5 litres", "3rd floor", "3), and dry", "3). Dry")
+  expect texts("- Mop (shelf\n{line}") == ["Mop (shelf {line}"]
+  expect texts("- 1.5 litres.\n1. 2.5 litres") == ["1.5 litres.", "2.5 litres"]
+}
+
+test "a full number needn't have a capital after it, so long as there's no lower-case letter" {
+  words = each("20 towels", "(daily) mop", "拖地", "[locked] ammonia")
+  expect read("## 2. Halls\n2.1 {words}") == read("## 2. Halls\n1. {words}")
 }

@@ -103,6 +103,7 @@ test "any other number is a mistake at its line, unless it's escaped or indented
     "3.Mop",
     "3)mop",
     "3.(Daily) mop",
+    "3)20 towels",
   )
   above = each("2.1 Sweep.", "[locked] Vent.", "Be quiet.", "2.1 Sweep.\n", "")
   book = "## 2. Halls\n{above}\n"
