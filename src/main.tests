@@ -225,3 +225,33 @@ test "a number that doesn't begin a step of its section is refused" with scenari
     expect is_refused_at(print_depot("## 2. Toilets\n1. Flush.\n", depot), "depot.txt:2")
   })
 }
+
+test "a locked warning can't leave its list unlocked" with scenarios {
+  with_tool(() => {
+    book = "## Chemicals\n[locked] Never mix bleach with:\n- ammonia\n- acid descaler\n"
+    expect print_depot(book, `@strike section "Chemicals"`) == trouble(
+      "master.txt:2: this warning ends with a colon, but what follows isn't locked. Indent the list directly below the warning, or lock each item"
+    )
+  })
+}
+
+test "a warning's list survives if it's indented, or each item is locked" with scenarios {
+  with_tool(() => {
+    warning = "## Chemicals\n[locked] Never mix bleach with:\n"
+    strike = `@strike section "Chemicals"`
+    locked = "\n- [locked] ammonia\n- [locked] acid descaler\n- Rinse the bucket.\n"
+    expect print_depot("{warning}{locked}", strike) == depot_page("""
+      1      CHEMICALS                                                  master:1
+
+             SAFETY: Never mix bleach with:                             master:2
+
+      1.1    SAFETY: ammonia                                            master:4
+      1.2    SAFETY: acid descaler                                      master:5
+      """)
+    expect print_depot("{warning}  - ammonia\n  - acid\n", strike) == depot_page("""
+      1      CHEMICALS                                                  master:1
+
+             SAFETY: Never mix bleach with: - ammonia - acid            master:2
+      """)
+  })
+}
