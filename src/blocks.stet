@@ -162,6 +162,15 @@ fn may_be_wrapped(before: [Block], block: Block) -> Bool {
 }
 
 pub fn group(passage: [Line]) -> List<Block> {
+  // What a locked warning's colon leads on to is locked too, so no amendment can remove it.
+  claim if succeeds {
+    every at, block in result {
+      if block.is_locked and (block.text.ends_with(":") or block.text.ends_with("：")) {
+        at + 1 < result.size and result[at + 1].is_locked
+      }
+    }
+  }
+
   var blocks = List<Block>()
   var open_indent: Int? = none  // the last block's indent, until a blank line ends that block
   var section: Int? = none

@@ -123,3 +123,66 @@ test "a step is numbered in full only in the master, under a heading with that n
   mark = each(`@replace section "Halls"`, `@add after "sweep"`)
   expect copy_of("## 2. Halls\n2.1 Sweep.", "{mark}\n2.2 Mop.") fails Mistake { line: 2, .. }
 }
+
+// Most paragraphs are locked, so that warnings often lead on to one another.
+table Item        | pattern: Str               | is_locked: Bool | has_colon: Bool {
+  warning         | "[locked] W:"              | true            | true
+  warning_step    | "- [locked] W："           | true            | true
+  wrapped_warning | "[locked] W\nwith: "       | true            | true
+  whole_warning   | "[locked] W:\n  - ammonia" | true            | false
+  locked_step     | "- [locked] W"             | true            | false
+  locked_prose    | "[locked] W: stay out."    | true            | false
+  step            | "- W"                      | false           | false
+  lead_in         | "- W:"                     | false           | true
+}
+
+table Gap | written: Str {
+  close   | "\n"
+  blank   | "\n\n"
+  note    | "\n@note Why:\n"
+}
+
+type Items = List<(Item, Gap)> where 1 <= it.size <= 3
+
+// A file that's being written, and the first line of each warning in it that leads nowhere.
+type Typescript { text: Text = "", unfinished: List<Int> = [] }
+
+// Writes a heading or a mark, and paragraphs whose words are `name` and their position.
+fn Typescript.write(edit self, opening: Str, name: Str, items: [(Item, Gap)]) {
+  @text.add("{opening}\n")
+  for at, (item, gap) in items {
+    is_followed = items.get(at + 1) is some((next, _)) and next.is_locked
+    if item.is_locked and item.has_colon and not is_followed {
+      @unfinished.push(@text.count("\n") + 1)
+    }
+
+    @text.add("{item.pattern.replace("W", "{name}{at}")}{gap.written}")
+  }
+}
+
+test "a warning that ends with a colon always has locked text after it" (
+  halls: Items,
+  added: Items,
+) {
+  var book = Typescript {}, region = Typescript {}
+  book.write("## Halls", "hall", halls)
+  book.write("## Roof", "roof", [(:locked_step, :close)])
+  region.write(each(`@add after "hall0"`, `@replace section "Halls"`), "added", added)
+  region.write(`@add after "roof0"`, "last", [(:locked_step, :close)])
+  building = each("", `@strike section "Halls"`, "@strike \"hall1\"\n@strike \"added1\"")
+  unfinished = book.unfinished + region.unfinished
+  entries = copy_of(book.text, region.text, building).entries catch mistake {
+    expect mistake.line == unfinished.first()
+    return
+  }
+
+  for at, entry in entries {
+    if entry.is_locked and entry.text.char_list().last() is some(':' | '：') {
+      expect entries[at + 1..].first_where(later => later.is_locked or later.kind == :heading)
+          is some(next)
+        and next.is_locked
+    }
+  }
+
+  expect unfinished.is_empty()
+}
