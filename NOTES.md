@@ -20,6 +20,7 @@
 8. Steps that are numbered 2.1, 2.2 and so on are separate steps, or the file is refused. An
    amendment to one never takes another with it. A line that's indented under a step or a locked
    paragraph isn't a step.
+9. A locked warning that ends with a colon is never printed without locked text after it.
 
 ## Other rules
 - A file's amendments apply from top to bottom, each to what the ones before it left. So two `@add`
@@ -27,6 +28,7 @@
 - Replacing or striking a section also removes the unlocked steps that earlier amendments added to
   it. That isn't listed as a problem.
 - In a replaced section, the locked paragraphs come first, and then the new text.
+- The wide colon of Chinese and Japanese counts as a colon at the end of a locked warning.
 - A section is matched by its whole heading, without its number. A phrase never matches a heading.
 - A phrase is compared with the text as it was typed, not with the renumbered page.
 - Sections don't nest, and only the master has headings. Steps above the first are 0.1, 0.2 and so on.

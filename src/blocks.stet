@@ -161,6 +161,20 @@ fn may_be_wrapped(before: [Block], block: Block) -> Bool {
   before.last_where(earlier => earlier.number is not none)?.number != number - 1
 }
 
+// A lock covers one paragraph. If the list after a warning's colon isn't locked too, an amendment
+// could remove it and leave half a warning. Chinese and Japanese have a wider colon.
+fn refuse_half_locked(before: [Block], is_next_locked: Bool) {
+  warning = before.last() else return
+  has_colon = warning.text.ends_with(":") or warning.text.ends_with("：")
+  if warning.is_locked and has_colon and not is_next_locked {
+    fail Mistake {
+      line: warning.line,
+      message: "this warning ends with a colon, but what follows isn't locked. "
+        + "Indent the list directly below the warning, or lock each item",
+    }
+  }
+}
+
 pub fn group(passage: [Line]) -> List<Block> {
   // What a locked warning's colon leads on to is locked too, so no amendment can remove it.
   claim if succeeds {
@@ -197,6 +211,7 @@ pub fn group(passage: [Line]) -> List<Block> {
         message: "put a blank line above this step, or a backslash before it if it isn't one",
       }
     } else {
+      refuse_half_locked(blocks, block.is_locked)
       blocks.push(block)
       open_indent = line.indent
     }
@@ -206,5 +221,6 @@ pub fn group(passage: [Line]) -> List<Block> {
     fail Mistake { line: empty.line, message: "some words have to follow this" }
   }
 
+  refuse_half_locked(blocks, is_next_locked: false)
   blocks
 }
