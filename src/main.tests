@@ -255,3 +255,17 @@ test "a warning's list survives if it's indented, or each item is locked" with s
       """)
   })
 }
+
+test "the second line of a remark isn't printed as an instruction" with scenarios {
+  depot = """
+    @add after "sweep"
+    Lock the hall.
+    @note The caretaker is careless, and
+    leaves the key under the mat.
+    """
+  with_tool(() => {
+    expect print_depot("## Halls\n1. Sweep.\n", depot) == trouble(
+      "depot.txt:4: this line is directly below a note. Begin it with @note, or put a blank line above it"
+    )
+  })
+}
