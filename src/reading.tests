@@ -1,5 +1,6 @@
 // Draws the ways that a supervisor might type her files, and checks what the crew would get.
 import ./blocks { Mistake }
+import ./crew_copy { CrewCopy }
 import ./handbook { Layer }
 import ./helpers { copy_of }
 
@@ -185,4 +186,84 @@ test "a warning that ends with a colon always has locked text after it" (
   }
 
   expect unfinished.is_empty()
+}
+
+// Where a note may stand. The first is the top of any file.
+table Above       | in_master: Str             | in_amendments: Str {
+  nothing         | ""                         | ""
+  opening         | "## 2. Halls\n"            | "@add after \"sweep\"\n"
+  title_or_strike | "# Book\n"                 | "@strike \"sweep\"\n"
+  prose           | "Be quiet.\n"              | "@add after \"sweep\"\nDust.\n"
+  step            | "## 2. Halls\n2.1 Dust.\n" | "@add after \"sweep\"\n1. Dust.\n"
+  warning         | "[locked] Wear:\n"         | "@add after \"sweep\"\n[locked] Wear:\n"
+  blank           | "- Dust.\n\n"              | "@add after \"sweep\"\nDust.\n\n"
+}
+
+fn copy_with(layer: Layer, file: Str) -> CrewCopy {
+  match layer {
+    :master => copy_of(file)
+    :region => copy_of("- Sweep.", file)
+    :building => copy_of("- Sweep.", "", file)
+  }
+}
+
+// None of these begins a step, though some look as if they might.
+const remarks: List<Text> = [
+  "leaves the key",
+  "Leaves the key.",
+  `\- leaves the key`,
+  "-5 outside",
+  "a) the key",
+  "[step 1] is skipped",
+  "1.5 litres",
+  "1.5 L",
+  "2.2 litres",
+  "3.Key",
+  `strike "the key"`,
+]
+
+test "plain prose directly below a note is refused at its line, in any file" (
+  layer: Layer,
+  above: Above,
+  has_earlier_note: Bool,
+) {
+  before = if layer == :master { above.in_master } else { above.in_amendments }
+  earlier = if has_earlier_note { "@note Agreed.\n" } else { "" }
+  noted = "{before}{earlier}{each("@note He", "  @NOTE: he", "@note")}\n"
+  for indent in ["", "  ", "\t"] {
+    for remark in remarks {
+      expect copy_with(layer, "{noted}{indent}{remark}") fails mistake
+        and mistake.line == noted.count("\n") + 1
+        and mistake.message.contains("@note, or put a blank line above it")
+    }
+  }
+}
+
+// Returns the crew's words, or else the mistake's. A note moves the lines below it, so those are
+// left out.
+fn words_with(layer: Layer, file: Str) -> Text {
+  entries = copy_with(layer, file).entries catch mistake { return mistake.message }
+  "{entries.map(entry => (entry.kind, entry.is_locked, entry.text))}"
+}
+
+test "a note makes no difference to any other line below it" (layer: Layer, above: Above) {
+  before = if layer == :master { above.in_master } else { above.in_amendments }
+  others: List<Text> = [
+    "",
+    " \nMop.",
+    "- Mop.",
+    "2. Mop.",
+    "[locked] Vent.",
+    "## Roof",
+    "# Book",
+    `@strike "dust"`,
+    "@note Or June.",
+  ]
+  in_full: List<Text> = if before.starts_with("## 2.") { ["2.2 Mop."] } else { [] }
+  for below in others + in_full {
+    for indent in ["", "  "] {
+      expect words_with(layer, "{before}@note In May.\n{indent}{below}")
+        == words_with(layer, "{before}{indent}{below}")
+    }
+  }
 }
