@@ -21,6 +21,7 @@
    amendment to one never takes another with it. A line that's indented under a step or a locked
    paragraph isn't a step.
 9. A locked warning that ends with a colon is never printed without locked text after it.
+10. Plain prose directly below a note never reaches a crew.
 
 ## Other rules
 - A file's amendments apply from top to bottom, each to what the ones before it left. So two `@add`

@@ -6,7 +6,7 @@ import ./handbook { Kind }
 pub data Mistake { line: Int, message: Text }
 
 // `text` has single spaces between its words, and none around them.
-pub data Line { number: Int, indent: Int, text: Text }
+pub data Line { number: Int, indent: Int, text: Text, is_below_note: Bool }
 
 pub fn Line.is_mark(self) -> Bool { @text.starts_with("@") }
 
@@ -124,16 +124,21 @@ fn refuse_stray_number(block: Block, section: Int?) {
 
 // Returns a file's lines, apart from its notes.
 pub fn lines(file: Str) -> List<Line> {
-  var all = List<Line>()
+  var all = List<Line>(), is_below_note = false
   for index, raw in file.lines() {
     if raw.replace("\t", " ").has_controls() {
       fail Mistake { line: index + 1, message: "this line has a control character" }
     }
 
     text = unicode.words(raw).join(" ")
-    if text.cut(' ').0.lower_ascii() is "@note" | "@note:" { continue }
+    if text.cut(' ').0.lower_ascii() is "@note" | "@note:" {
+      is_below_note = true
+      continue
+    }
+
     indent = unicode.split_prefix_where(raw, c => c.is_space()).0.char_count()
-    all.push(Line { number: index + 1, indent, text })
+    all.push(Line { number: index + 1, indent, text, is_below_note })
+    is_below_note = false
   }
 
   all
@@ -147,6 +152,16 @@ fn read_block(line: Line, section: Int?) -> Block {
 
   if line.text.starts_with("#") { return read_heading(line.number, line.text) }
   read_paragraph(line.number, line.text, section)
+}
+
+// Plain prose directly below a note may be the rest of that note, which no crew should read.
+pub fn refuse_run_on_note(line: Line, section: Int? = none) {
+  if line.is_below_note and read_block(line, section).is_plain_prose() {
+    fail Mistake {
+      line: line.number,
+      message: "this line is directly below a note. Begin it with @note, or put a blank line above it",
+    }
+  }
 }
 
 // In "call", a line break and "999. Then leave", the number is part of the sentence. If it were
@@ -194,6 +209,7 @@ pub fn group(passage: [Line]) -> List<Block> {
       continue
     }
 
+    refuse_run_on_note(line, section)
     block = read_block(line, section)
     if block.kind == :heading { section = block.number }
 

@@ -49,7 +49,10 @@ test "a mistake names its line" {
   expect read("Fine.\n\n{mistaken}") fails Mistake { line: 3, .. }
 }
 
-test "a note is left out" { expect texts("a\n@note Agreed in May.\nb") == ["a b"] }
+test "a note is left out, and can't run on" {
+  expect texts("a\n@note Agreed in May.\n\nb\nc") == ["a", "b c"]
+  expect texts("a\n@note Agreed in May.\nb") fails Mistake { line: 3, .. }
+}
 
 test "a number that ends a wrapped sentence isn't taken for a step's" {
   expect read(

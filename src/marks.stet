@@ -25,6 +25,7 @@ fn read_body(lines: [Line]) -> List<Block> {
   for line in lines {
     // Otherwise the mark would be printed as an instruction, and its amendment would be lost.
     if parse_mark(line.text) is not none {
+      blocks.refuse_run_on_note(line)
       fail Mistake { line: line.number, message: "this looks like a mark that has lost its @" }
     }
   }
@@ -69,6 +70,7 @@ pub fn read(layer: Layer, file: Str) -> List<Amendment> {
     if line.is_mark() {
       starts.push(at)
     } else if starts.is_empty() and not line.text.is_empty() {
+      blocks.refuse_run_on_note(line)
       fail Mistake { line: line.number, message: "this needs a mark above it, or @note before it" }
     }
   }
