@@ -7,7 +7,7 @@ type Word = mop | wax | dust | buff | wipe
 type Name = halls | roof | yard
 
 data Draft { word: Word, is_step: Bool, is_locked: Bool, cites: Word? }
-data Chapter { name: Name, drafts: List<Draft> }
+data Chapter { name: Name, drafts: List<Draft>, is_numbered: Bool }
 
 type Mark =
   | add(after: Word, under: Name?, Draft)
@@ -29,12 +29,15 @@ fn File.write(edit self, line: Str) -> Text {
   "{@layer}:{@line_count - 1}"
 }
 
+// A word that follows a number such as 2.3 can't be in lower case.
+fn Word.typed(self) -> Text { @name.upper_ascii() }
+
 // Every paragraph is its word and then "step", which may begin a reference.
-fn File.write_draft(edit self, draft: Draft) -> Item {
-  bullet = if draft.is_step { "- " } else { "" }
+fn File.write_draft(edit self, draft: Draft, label: Str = "-") -> Item {
+  bullet = if draft.is_step { "{label} " } else { "" }
   lock = if draft.is_locked { "[locked] " } else { "" }
   reference = if draft.cites is some(word) { "[step \"{word}\"]" } else { "step" }
-  Item { draft, origin: @write("{bullet}{lock}{draft.word} {reference}") }
+  Item { draft, origin: @write("{bullet}{lock}{draft.word.typed()} {reference}") }
 }
 
 type Model { sections: List<Section> = [], unapplied: List<Text> = [] }
@@ -130,7 +133,7 @@ fn Model.reference(self, item: Item) -> Text {
   if cited.is_empty() { return "step [NOT FOUND: \"{word}\"]" }
   if cited.size > 1 { return "step [UNCLEAR: \"{word}\"]" }
   if @label(cited[0]) is some(label) { return "step {label}" }
-  "step [REMOVED: {word} step]"
+  "step [REMOVED: {word.typed()} step]"
 }
 
 fn Model.page(self) -> Text {
@@ -140,7 +143,7 @@ fn Model.page(self) -> Text {
     for item in section.items {
       label = @label(item.origin) else ""
       warning = if item.draft.is_locked { "SAFETY:" } else { "" }
-      page.add("{label} {warning} {item.draft.word} {@reference(item)} {item.origin}\n")
+      page.add("{label} {warning} {item.draft.word.typed()} {@reference(item)} {item.origin}\n")
     }
   }
 
@@ -157,9 +160,14 @@ type Marks = List<Mark> where it.size <= 8
 test "the command agrees with the model" (chapters: Chapters, regional: Marks, local: Marks)
     with scenarios {
   var model = Model {}, book = File { layer: "master" }
-  for chapter in chapters {
-    origin = book.write("## {chapter.name}")
-    items = chapter.drafts.first_items(3).map(draft => book.write_draft(draft))
+  for at, chapter in chapters {
+    number = 10 + at  // Typed numbers are only labels, so they differ from the printed ones.
+    origin = book.write("## {if chapter.is_numbered { "{number}. " } else { "" }}{chapter.name}")
+    var items = List<Item>()
+    for i, draft in chapter.drafts.first_items(3) {
+      items.push(book.write_draft(draft, if chapter.is_numbered { "{number}.{i}" } else { "-" }))
+    }
+
     model.sections.push(Section { name: chapter.name, origin, items })
   }
 

@@ -1,13 +1,15 @@
 #!/bin/sh
 # Makes thirty handbooks from a master of 5,000 steps, with 100 amendments in each local file.
+# Every other section has its steps numbered in full, as in "2.3.".
 set -eu
 
 mkdir book
 awk 'BEGIN {
   for (s = 1; s <= 250; s++) {
     printf "## %d. Area %d\n[locked] Ventilate area %d before you open any chemical.\n", s, s, s
+    prefix = s % 2 ? "" : s "."
     for (t = 1; t <= 20; t++)
-      printf "%d. Wipe fixture F%dx%d with a damp cloth and let it dry, as in [step 250.20].\n", t, s, t
+      printf prefix "%d. Wipe fixture F%dx%d with a damp cloth and let it dry, as in [step 250.20].\n", t, s, t
   }
 }' > book/master.txt
 
