@@ -1,12 +1,9 @@
 # Notes
 
 ## Open questions
-- **Is a phrase that occurs twice in one paragraph one place?** Here it is, since marks act on whole
-  paragraphs, and both occurrences give the same result.
-- **Should a step be protected because another paragraph refers to it, even a locked one?** Here it
-  isn't. The step goes, and the reference is shown as broken and is listed.
-- **Should a crew get a handbook when one of its amendments didn't apply?** Here it does, without
-  that amendment. The supervisor gets the list, and exit code 1.
+- **May an amendment add a step between a locked warning and its locked list?** Here it may. With
+  `@add after "never mix bleach with"`, the new step is printed above "SAFETY: ammonia", and nothing
+  is listed. The locked text still follows, but not directly. An indented list can't be split.
 
 ## Rules that must always hold
 1. An amendment applies only when its target matches exactly one place. Otherwise it changes nothing.
@@ -24,6 +21,9 @@
 10. Plain prose directly below a note never reaches a crew.
 
 ## Other rules
+- A phrase that occurs twice in one paragraph is one place.
+- A step can be removed though another paragraph refers to it, even a locked one.
+- A crew gets its handbook even if an amendment didn't apply.
 - A file's amendments apply from top to bottom, each to what the ones before it left. So two `@add`
   marks with one target come out last first. To keep an order, put both steps under one mark.
 - Replacing or striking a section also removes the unlocked steps that earlier amendments added to
