@@ -190,13 +190,15 @@ fn refuse_half_locked(before: [Block], is_next_locked: Bool) {
   }
 }
 
+spec fn Block.leads_on(self) -> Bool {
+  @is_locked and (@text.ends_with(":") or @text.ends_with("："))
+}
+
 pub fn group(passage: [Line]) -> List<Block> {
   // What a locked warning's colon leads on to is locked too, so no amendment can remove it.
   claim if succeeds {
     every at, block in result {
-      if block.is_locked and (block.text.ends_with(":") or block.text.ends_with("：")) {
-        at + 1 < result.size and result[at + 1].is_locked
-      }
+      if block.leads_on() { at + 1 < result.size and result[at + 1].is_locked }
     }
   }
 
@@ -204,6 +206,11 @@ pub fn group(passage: [Line]) -> List<Block> {
   var open_indent: Int? = none  // the last block's indent, until a blank line ends that block
   var section: Int? = none
   for line in passage {
+    // The last block may still grow, so it's checked only when the next begins, or at the end.
+    invariant every at in 1..blocks.size {
+      if blocks[at - 1].leads_on() { blocks[at].is_locked }
+    }
+
     if line.text.is_empty() {
       open_indent = none
       continue
