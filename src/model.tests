@@ -6,18 +6,30 @@ import ./main
 type Word = mop | wax | dust | buff | wipe
 type Name = halls | roof | yard
 
-data Draft { word: Word, is_step: Bool, is_locked: Bool, cites: Word? }
+// A Pick chooses among the steps that a reference could name by number.
+type Pick = Int where 0 <= it < 12
+type Cite = quoted(Word) | one(Pick) | pair(Pick, Pick) | range(Pick, Pick)
+type Form = numbered | bullet | prose
+
+data Draft { word: Word, form: Form, is_locked: Bool, cites: Cite?, is_in_full: Bool }
+type Drafts = List<Draft> where 1 <= it.size <= 4
 data Chapter { name: Name, drafts: List<Draft>, is_numbered: Bool }
 
 type Mark =
-  | add(after: Word, under: Name?, Draft)
+  | add(after: Word, under: Name?, Drafts)
+  | add_to_section(Name, Drafts)
   | strike(Word, under: Name?)
-  | replace(Name, Draft, Draft)
+  | replace(Name, Drafts)
   | strike_section(Name)
 
-// `cited` is the origins of the steps that the draft's reference matched.
-data Item { draft: Draft, origin: Text, cited: List<Text>? = none }
+// `cited` is the origins of the steps that the draft's reference names. A quoted one has none until
+// it's looked up.
+data Item { draft: Draft, origin: Text, is_step: Bool, cited: List<Text>? = none }
 data Section { name: Name, origin: Text, items: List<Item> }
+
+// A step of the master or of one amendment, with the numbers that were typed for it and its
+// heading.
+data Slot { origin: Text, chapter: Size, heading: Int?, number: Int? }
 
 // A file that's being written, a line at a time.
 type File { layer: Text, text: Text = "", line_count: Int = 0 }
@@ -32,15 +44,101 @@ fn File.write(edit self, line: Str) -> Text {
 // A word that follows a number such as 2.3 can't be in lower case.
 fn Word.typed(self) -> Text { @name.upper_ascii() }
 
-// Every paragraph is its word and then "step", which may begin a reference.
-fn File.write_draft(edit self, draft: Draft, label: Str = "-") -> Item {
-  bullet = if draft.is_step { "{label} " } else { "" }
-  lock = if draft.is_locked { "[locked] " } else { "" }
-  reference = if draft.cites is some(word) { "[step \"{word}\"]" } else { "step" }
-  Item { draft, origin: @write("{bullet}{lock}{draft.word.typed()} {reference}") }
+// Typed numbers are only labels, so they're out of order, and differ from the printed ones.
+fn typed_number(at: Size) -> Int { [3, 1, 7, 2][at] }
+
+// Returns how a paragraph in `chapter` could name the step.
+fn Slot.name(self, chapter: Size, is_in_full: Bool) -> Text? {
+  number = try @number
+  if @heading is some(heading) and (is_in_full or @chapter != chapter) {
+    return "{heading}.{number}"
+  }
+
+  if @chapter == chapter { "{number}" } else { none }
 }
 
-type Model { sections: List<Section> = [], unapplied: List<Text> = [] }
+// Returns the draft's reference as it's typed, and the steps that it names by number.
+fn Draft.reference(self, slots: [Slot], chapter: Size) -> (Text, List<Text>?) {
+  cite = @cites else return ("step", none)
+  if cite is :quoted(word) { return ("[step \"{word}\"]", none) }
+
+  var named = List<(Size, Text)>()
+  for at, slot in slots {
+    if slot.name(chapter, @is_in_full) is some(name) { named.push((at, name)) }
+  }
+
+  if named.is_empty() { return ("step", none) }
+  (a, b) = match cite {
+    :one(a) => (a % named.size, a % named.size)
+    :pair(a, b) | :range(a, b) => (a % named.size, b % named.size)
+    :quoted(_) => panic("it has been handled")
+  }
+
+  (first, last) = (named[min(a, b)], named[max(a, b)])
+  match cite {
+    :range(_, _) =>
+      ("[step {first.1} to {last.1}]", slots[first.0..=last.0].map(slot => slot.origin))
+    :pair(_, _) => ("[step {last.1} or {first.1}]", [last.0, first.0].map(at => slots[at].origin))
+    else => ("[step {first.1}]", List.filled(1, slots[first.0].origin))
+  }
+}
+
+// Writes the whole master, or else the text of one amendment, which is one chapter with no heading.
+// Every paragraph is its word and then "step", which may begin a reference.
+fn File.write_passage(edit self, chapters: [Chapter], is_added: Bool = false) -> List<Section> {
+  is_master = @layer == "master"
+  var slots = List<Slot>(), line = @line_count + 1
+  for c, chapter in chapters {
+    if is_master { line += 2 }
+    for at, draft in chapter.drafts {
+      if is_added or draft.form != :prose {
+        slots.push(Slot {
+          origin: "{@layer}:{line}",
+          chapter: c,
+          heading: if chapter.is_numbered { 10 + c } else { none },
+          number: if draft.form == :numbered { typed_number(at) } else { none },
+        })
+      }
+
+      line += 2
+    }
+  }
+
+  var sections = List<Section>()
+  for c, chapter in chapters {
+    heading = "## {if chapter.is_numbered { "{10 + c}. " } else { "" }}{chapter.name}"
+    origin = if is_master { @write(heading) } else { "" }
+    var items = List<Item>()
+    for at, draft in chapter.drafts {
+      label: Text = match draft.form {
+        :numbered if chapter.is_numbered and draft.is_in_full => "{10 + c}.{typed_number(at)} "
+        :numbered => "{typed_number(at)}. "
+        :bullet => "- "
+        :prose => ""
+      }
+
+      lock = if draft.is_locked { "[locked] " } else { "" }
+      (reference, cited) = draft.reference(slots, c)
+      items.push(Item {
+        draft,
+        origin: @write("{label}{lock}{draft.word.typed()} {reference}"),
+        is_step: is_added or draft.form != :prose,
+        cited,
+      })
+    }
+
+    sections.push(Section { name: chapter.name, origin, items })
+  }
+
+  sections
+}
+
+fn File.write_text(edit self, drafts: [Draft], is_added: Bool) -> List<Item> {
+  @write_passage([Chapter { name: :halls, drafts, is_numbered: false }], is_added)[0].items
+}
+
+// `words` has the word of each paragraph that was ever in the handbook, by its origin.
+type Model { sections: List<Section>, unapplied: List<Text> = [], words: Map<Text, Word> = Map() }
 
 fn Model.find(self, word: Word, under: Name?) -> List<(Size, Size)> {
   var found = List<(Size, Size)>()
@@ -65,11 +163,17 @@ fn quote(word: Word, under: Name?) -> Text {
 // Writes the mark to its file, and returns false if it doesn't apply.
 fn Model.apply(edit self, mark: Mark, edit file: File) -> Bool {
   match mark {
-    :add(word, under, draft) => {
+    :add(word, under, drafts) => {
       _ = file.write("@add after {quote(word, under)}")
-      item = file.write_draft(draft)
+      items = file.write_text(drafts, is_added: true)
       [(s, i)] = @find(word, under) else return false
-      @sections[s].items.insert(i + 1, Item { ..item, draft: Draft { ..draft, is_step: true } })
+      for at, item in items { @sections[s].items.insert(i + 1 + at, item) }
+    }
+    :add_to_section(name, drafts) => {
+      _ = file.write("@add after section \"{name}\"")
+      items = file.write_text(drafts, is_added: true)
+      s = @find_section(name) else return false
+      @sections[s].items.append(items)
     }
     :strike(word, under) => {
       _ = file.write("@strike {quote(word, under)}")
@@ -77,9 +181,9 @@ fn Model.apply(edit self, mark: Mark, edit file: File) -> Bool {
       if @sections[s].items[i].draft.is_locked { return false }
       @sections[s].items.remove(i)
     }
-    :replace(name, first, second) => {
+    :replace(name, drafts) => {
       _ = file.write("@replace section \"{name}\"")
-      items: List<Item> = [file.write_draft(first), file.write_draft(second)]
+      items = file.write_text(drafts, is_added: false)
       s = @find_section(name) else return false
       @sections[s].items.retain(item => item.draft.is_locked)
       @sections[s].items.append(items)
@@ -96,10 +200,10 @@ fn Model.apply(edit self, mark: Mark, edit file: File) -> Bool {
 }
 
 fn Model.look_up_references(edit self) {
-  steps = @sections.flat_map(section => section.items.filter(item => item.draft.is_step))
+  steps = @sections.flat_map(section => section.items.filter(item => item.is_step))
   for edit section in @sections {
     for edit item in section.items {
-      if item.draft.cites is some(word) and item.cited is none {
+      if item.draft.cites is some(:quoted(word)) and item.cited is none {
         others = steps.filter(step => step.draft.word == word and step.origin != item.origin)
         item.cited = others.map(step => step.origin)
       }
@@ -110,6 +214,10 @@ fn Model.look_up_references(edit self) {
 fn Model.amend(edit self, layer: Str, marks: [Mark]) -> Text {
   var file = File { layer }
   for mark in marks {
+    for item in @sections.flat_map(section => section.items) {
+      @words[item.origin] = item.draft.word
+    }
+
     line = file.line_count + 1
     if not @apply(mark, edit file) { @unapplied.push("north/{layer}.txt:{line}") }
   }
@@ -118,22 +226,54 @@ fn Model.amend(edit self, layer: Str, marks: [Mark]) -> Text {
   file.text
 }
 
-fn Model.label(self, origin: Str) -> Text? {
+// Returns the numbers of a step's section, and of the step within it.
+fn Model.number(self, origin: Str) -> (Int, Int)? {
   for s, section in @sections {
-    for i, step in section.items.filter(item => item.draft.is_step) {
-      if step.origin == origin { return "{s + 1}.{i + 1}" }
+    for i, step in section.items.filter(item => item.is_step) {
+      if step.origin == origin { return (s + 1, i + 1) }
     }
   }
 
   none
 }
 
+fn Model.label(self, origin: Str) -> Text? { @number(origin).map(((s, i)) => "{s}.{i}") }
+
+fn Model.mention(self, origin: Str) -> Text {
+  @label(origin) else "[REMOVED: {@words[origin].typed()} step]"
+}
+
+// Says whether a crew that read "first to last" would find just these steps.
+fn Model.is_unbroken(self, origins: [Text]) -> Bool {
+  (some((s, first)), some((t, last))) =
+    (@number(origins[0]), @number(origins[origins.size - 1])) else return false
+  s == t
+    and @sections[s - 1].items
+        .filter(item => item.is_step)[first - 1..last]
+        .map(item => item.origin)
+      == origins
+}
+
 fn Model.reference(self, item: Item) -> Text {
-  (some(word), some(cited)) = (item.draft.cites, item.cited) else return "step"
-  if cited.is_empty() { return "step [NOT FOUND: \"{word}\"]" }
-  if cited.size > 1 { return "step [UNCLEAR: \"{word}\"]" }
-  if @label(cited[0]) is some(label) { return "step {label}" }
-  "step [REMOVED: {word.typed()} step]"
+  (some(cite), some(cited)) = (item.draft.cites, item.cited) else return "step"
+  if cite is :quoted(word) and cited.size != 1 {
+    return "step [{if cited.is_empty() { "NOT FOUND" } else { "UNCLEAR" }}: \"{word}\"]"
+  }
+
+  mentions = cited.map(origin => @mention(origin))
+  last = mentions[mentions.size - 1]
+  if cited.size == 1 { return "step {last}" }
+  if cite is :pair(_, _) { return "step {mentions[0]} or {last}" }
+  if @is_unbroken(cited) { return "step {mentions[0]} to {last}" }
+  "step {mentions[..mentions.size - 1].join(", ")} and {last}"
+}
+
+// Returns where each broken reference is, as the list shows it.
+fn Model.broken(self) -> List<Text> {
+  @sections.flat_map(section => section.items).flat_map(item => {
+    place = "{if item.origin.starts_with("master") { "" } else { "north/" }}{item.origin}"
+    List.filled(@reference(item).count("["), place.replace(":", ".txt:"))
+  })
 }
 
 fn Model.page(self) -> Text {
@@ -150,8 +290,20 @@ fn Model.page(self) -> Text {
   page
 }
 
-fn rows(page: Str) -> List<Text> {
-  page.lines().filter(line => not line.is_blank()).map(line => line.words().list().join(" "))
+// Returns a line for each paragraph, with its margin last, however the paragraph was wrapped.
+fn paragraphs(page: Str) -> List<Text> {
+  var all = List<List<Text>>()
+  for at, line in page.lines().filter(line => not line.is_blank()) {
+    words = line.words().map(word => copy word)
+    if at < 3 or words[words.size - 1].cut(':').0 is "master" | "region" | "building" {
+      all.push(words)
+    } else {
+      edit last = all[all.size - 1]
+      last.replace_range(last.size - 1, last.size - 1, words)
+    }
+  }
+
+  all.map(words => words.join(" "))
 }
 
 type Chapters = List<Chapter> where it.size <= 4
@@ -159,18 +311,9 @@ type Marks = List<Mark> where it.size <= 8
 
 test "the command agrees with the model" (chapters: Chapters, regional: Marks, local: Marks)
     with scenarios {
-  var model = Model {}, book = File { layer: "master" }
-  for at, chapter in chapters {
-    number = 10 + at  // Typed numbers are only labels, so they differ from the printed ones.
-    origin = book.write("## {if chapter.is_numbered { "{number}. " } else { "" }}{chapter.name}")
-    var items = List<Item>()
-    for i, draft in chapter.drafts.first_items(3) {
-      items.push(book.write_draft(draft, if chapter.is_numbered { "{number}.{i}" } else { "-" }))
-    }
-
-    model.sections.push(Section { name: chapter.name, origin, items })
-  }
-
+  var book = File { layer: "master" }
+  short = chapters.map(chapter => Chapter { ..chapter, drafts: chapter.drafts.first_items(4) })
+  var model = Model { sections: book.write_passage(short) }
   model.look_up_references()
   region = model.amend("region", regional)
   building = model.amend("building", local)
@@ -181,12 +324,11 @@ test "the command agrees with the model" (chapters: Chapters, regional: Marks, l
   ]
   scenarios.run(main.main, autostart: false, files: files, () => {
     printed = run_command("print book north/building")
-    expect rows(printed.stdout) == rows(model.page())
+    expect paragraphs(printed.stdout) == paragraphs(model.page())
 
     listed = printed.stderr.lines()
-    unapplied = listed.filter(line => line.contains(": not applied"))
-    expect unapplied.map(line => copy line.cut_text(": ").0) == model.unapplied
-    expect listed.size == unapplied.size + model.page().count("[")
+    expect listed.map(line => copy line.cut_text(": ").0) == model.unapplied + model.broken()
+    expect listed.count(line => line.contains(": not applied")) == model.unapplied.size
     expect printed.exit_code == if listed.is_empty() { 0 } else { 1 }
   })
 }
