@@ -57,6 +57,14 @@ test "a number that might be a reference is never guessed at" {
   expect spelled(text) fails Mistake { line: 9, .. }
 }
 
+test "a number after a reference can't be read as part of it" {
+  text =
+    each("[step 1]0 times", `[step 1]\0`, `[step "mop"]5`, "[step 2] through 4", "[STEP 2] TO 4")
+  expect spelled(text) fails Mistake { line: 9, .. }
+  expect spelled(`[step 1] 10 times, or [step 2] through \4 doors`)
+    == "step 2.1 10 times, or step 2.2 through 4 doors"
+}
+
 test "a reference has to name steps that were written" {
   inside = each(
     "step 9",

@@ -122,7 +122,8 @@ fn Splitter.add_reference(edit self, inside: Str) {
 fn Splitter.refuse_bare_number(self) {
   before = @words.trim_end_chars(ascii_set(" #"))
   noun = unicode.split_suffix_where(before, c => unicode.is_letter(c)).1.lower_ascii()
-  extends_reference = not @pieces.is_empty() and before.trim() is "and" | "or" | "to" | "-" | "–"
+  extends_reference = not @pieces.is_empty()
+    and before.trim().lower_ascii() is "and" | "or" | "to" | "through" | "-" | "–"
   if noun is "step" | "steps" or extends_reference {
     fail @mistake(`write [step 3] or [steps 3 and 4] for a reference, or \3 for any other number`)
   }
@@ -139,6 +140,11 @@ fn Splitter.split(take self, text: Str) -> List<Piece> {
       (inside, after) = rest.cut(']')
       rest = after else fail @mistake(`this [ has no ]. If it's ordinary text, write \[`)
       @add_reference(inside)
+
+      // "[step 1]0" would be printed as step 1.10.
+      if rest.trim_prefix(`\`).get(0) is some('0'..='9') {
+        fail @mistake("put a space between a reference and the number after it")
+      }
     } else if c == '\\' and rest.get(0) is some(next) and escapable.has(next) {
       @words.add(rest[..1])
       rest = rest[1..]
