@@ -176,12 +176,26 @@ fn may_be_wrapped(before: [Block], block: Block) -> Bool {
   before.last_where(earlier => earlier.number is not none)?.number != number - 1
 }
 
+// Chinese and Japanese have a wider colon. Pasted text may have invisible characters after one.
+fn ends_with_colon(text: Str) -> Bool {
+  claim if text.ends_with(":") or text.ends_with("：") { result }
+
+  var rest = text
+  while not (rest.ends_with(":") or rest.ends_with("：")) {
+    invariant rest == text or not (text.ends_with(":") or text.ends_with("："))
+
+    last = rest.next_back() else return false
+    if not (last.is_space() or unicode.is_default_ignorable(last)) { return false }
+  }
+
+  true
+}
+
 // A lock covers one paragraph. If the list after a warning's colon isn't locked too, an amendment
-// could remove it and leave half a warning. Chinese and Japanese have a wider colon.
+// could remove it and leave half a warning.
 fn refuse_half_locked(before: [Block], is_next_locked: Bool) {
   warning = before.last() else return
-  has_colon = warning.text.ends_with(":") or warning.text.ends_with("：")
-  if warning.is_locked and has_colon and not is_next_locked {
+  if warning.is_locked and ends_with_colon(warning.text) and not is_next_locked {
     fail Mistake {
       line: warning.line,
       message: "this warning ends with a colon, but what follows isn't locked. "

@@ -31,6 +31,14 @@ test "a lock begins a new paragraph, and covers an indented list" {
   ]
 }
 
+test "an invisible character doesn't hide a warning's colon" {
+  unseen = each("\u{200b}", "\u{feff}\u{200e}", " \u{200b}", "\n\u{2060}")
+  warning = "[locked] Never mix bleach with{each(":", "：")}{unseen}"
+  expect read("{warning}\n- ammonia") fails Mistake { line: 1, .. }
+  expect read("{warning}\n- [locked] ammonia").size == 2
+  expect read("[locked] Danger: stay out{unseen}\n- Mop.").size == 2
+}
+
 test "steps may be indented under prose" {
   expect texts("Daily:\n  1. Sweep.\n  2. Mop.") == ["Daily:", "Sweep.", "Mop."]
 }
