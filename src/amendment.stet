@@ -13,11 +13,25 @@ pub data Amendment {
 
 pub type Refusal = not_found | ambiguous(List<Source>) | locked(Source)
 
+pub spec fn Amendment.new_text(self) -> [Paragraph] {
+  if @action is :add(text) | :replace(text) { text } else { [] }
+}
+
+// Where the place that begins at `at` ends: at the next heading if it's a section.
+spec fn place_end(paragraphs: [Paragraph], at: Int) -> Int {
+  require 0 <= at < paragraphs.size
+  claim at < result <= paragraphs.size
+
+  if paragraphs[at].kind != :heading { return at + 1 }
+  count = paragraphs[at + 1..].find_where(next => next.kind == :heading) else return paragraphs.size
+  at + 1 + count
+}
+
 // Returns the end of the place that begins at `at`, which for a heading is its whole section.
 fn end_of_place(paragraphs: [Paragraph], at: Size) -> Size {
   require at < paragraphs.size
 
-  claim at < result <= paragraphs.size
+  claim at < result <= paragraphs.size and result == place_end(paragraphs, at)
   claim every inner in at + 1..result { paragraphs[inner].kind != :heading }
   claim if paragraphs[at].kind == :heading {
     result == paragraphs.size or paragraphs[result].kind == :heading
@@ -41,6 +55,12 @@ fn splice(
 ) -> List<Paragraph> {
   require from <= to <= paragraphs.size
   claim keeps_locked(old paragraphs, paragraphs)
+  claim paragraphs
+    == (old paragraphs)[..from]
+      + (old paragraphs)[from..to].filter(paragraph => paragraph.is_locked)
+      + added
+      + (old paragraphs)[to..]
+  claim is_permutation(paragraphs + result, old paragraphs + added)
 
   kept = paragraphs[from..to].filter(paragraph => paragraph.is_locked)
   removed = paragraphs[from..to].filter(paragraph => not paragraph.is_locked)
@@ -50,7 +70,7 @@ fn splice(
 
 spec fn is_only_match(aim: Target, paragraphs: [Paragraph], at: Int) -> Bool {
   0 <= at < paragraphs.size
-    and every other in 0..paragraphs.size { aim.matches(paragraphs, other) == (other == at) }
+    and every other in 0..paragraphs.size { aim.is_at(paragraphs, other) == (other == at) }
 }
 
 pub spec fn Amendment.can_apply(self, paragraphs: [Paragraph]) -> Bool {
@@ -59,11 +79,40 @@ pub spec fn Amendment.can_apply(self, paragraphs: [Paragraph]) -> Bool {
   }
 }
 
+// What each action does to the place that begins at `at`, as the README's table has it.
+spec fn Action.done_at(self, before: [Paragraph], at: Int) -> [Paragraph] {
+  require 0 <= at < before.size
+
+  end = place_end(before, at)
+  locked = before[at + 1..end].filter(paragraph => paragraph.is_locked)
+  match self {
+    :add(steps) => before[..end] + steps + before[end..]
+    :replace(body) => before[..at + 1] + locked + body + before[end..]
+    :strike if before[at].is_locked or locked.size > 0 => before[..at + 1] + locked + before[end..]
+    :strike => before[..at] + before[end..]
+  }
+}
+
+// The whole handbook after this amendment, whether or not it applies.
+pub spec fn Amendment.applied_to(self, before: [Paragraph]) -> [Paragraph] {
+  opaque
+
+  if not @can_apply(before) { return before }
+  at = range_list(0, before.size).find_where(at => @target.is_at(before, at)) else return before
+  @action.done_at(before, at)
+}
+
 // Returns the paragraphs that it removed, or fails with a Refusal.
 pub fn Amendment.apply(self, edit paragraphs: List<Paragraph>) -> List<Paragraph> {
   claim keeps_locked(old paragraphs, paragraphs)
   claim if fails { paragraphs == old paragraphs }
   claim succeeds == @can_apply(old paragraphs)
+  claim paragraphs == @applied_to(old paragraphs)
+
+  // Each paragraph, old or new, ends up once in the handbook or once among those removed.
+  claim if succeeds {
+    is_permutation(paragraphs + result, old paragraphs + @new_text())
+  }
 
   // The new text is all there, and nothing outside the target is lost.
   claim if succeeds and @action is :add(added) | :replace(added) {

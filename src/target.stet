@@ -13,8 +13,31 @@ fn heading_above(paragraphs: [Paragraph], at: Size) -> Size? {
   paragraphs[..at].find_last_where(paragraph => paragraph.kind == :heading)
 }
 
+// The paragraph at `at` is in a section that has this heading.
+spec fn is_under(heading: Wording, paragraphs: [Paragraph], at: Int) -> Bool {
+  require 0 <= at < paragraphs.size
+
+  any above in 0..at {
+    paragraphs[above].kind == :heading
+      and paragraphs[above].wording == heading
+      and every between in above + 1..at { paragraphs[between].kind != :heading }
+  }
+}
+
+// What it means for a target to match. How words are compared is only tested.
+pub spec fn Target.is_at(self, paragraphs: [Paragraph], at: Int) -> Bool {
+  paragraph = paragraphs.get(at) else return false
+  match self {
+    :section(heading) => paragraph.kind == :heading and paragraph.wording == heading
+    :phrase(phrase, section) => paragraph.kind is :prose | :step
+      and paragraph.wording.includes(phrase)
+      and if section is some(heading) { is_under(heading, paragraphs, at) }
+  }
+}
+
 pub fn Target.matches(self, paragraphs: [Paragraph], at: Size) -> Bool {
   require at < paragraphs.size
+  claim result == @is_at(paragraphs, at)
 
   paragraph = paragraphs[at]
   match self {
@@ -30,9 +53,9 @@ pub fn Target.matches(self, paragraphs: [Paragraph], at: Size) -> Bool {
 
 // Returns the position of every place that matches, in order.
 pub fn Target.places(self, paragraphs: [Paragraph]) -> List<Size> {
-  claim every at in result { at < paragraphs.size and @matches(paragraphs, at) }
+  claim every at in result { at < paragraphs.size and @is_at(paragraphs, at) }
   claim every at in 0..paragraphs.size {
-    if @matches(paragraphs, at) { result.has(at) }
+    if @is_at(paragraphs, at) { result.has(at) }
   }
 
   claim every i in 1..result.size { result[i - 1] < result[i] }
