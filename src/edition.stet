@@ -14,6 +14,7 @@ pub data Removal { paragraph: Paragraph, by: Source }
 
 pub type Edition {
   master: List<Paragraph>,
+  history: ProofOnly<List<Amendment>> = proof_only([]),  // every amendment that has had its turn
   pub readonly paragraphs: List<Paragraph>,
   pub readonly removals: Map<Source, Removal> = Map(),
   pub readonly unapplied: List<Unapplied> = [],
@@ -21,6 +22,28 @@ pub type Edition {
   pub readonly matches: Map<(Source, Size), List<Source>> = Map(),
 }
   claim keeps_locked(@master, @paragraphs)
+  claim @paragraphs == amended(@master, @history)
+  claim lists(@unapplied, refused(@master, @history))
+
+// The handbook after each amendment has had its turn, on what the ones before it left.
+pub spec fn amended(master: [Paragraph], amendments: [Amendment]) -> [Paragraph] {
+  last = amendments.last() else return master
+  last.applied_to(amended(master, amendments[..amendments.size - 1]))
+}
+
+// The amendments that can't apply when their turn comes.
+pub spec fn refused(master: [Paragraph], amendments: [Amendment]) -> [Amendment] {
+  last = amendments.last() else return []
+  earlier = amendments[..amendments.size - 1]
+  refused(master, earlier) + if last.can_apply(amended(master, earlier)) { [] } else { [last] }
+}
+
+// The list has one entry for each of these amendments, in order, and no others.
+pub spec fn lists(unapplied: [Unapplied], amendments: [Amendment]) -> Bool {
+  unapplied.size == amendments.size and every at, entry in unapplied {
+    entry.source == amendments[at].source and entry.mark == amendments[at].mark
+  }
+}
 
 fn Edition.explain(self, amendment: Amendment, refusal: Refusal) -> Reason {
   match refusal {
@@ -36,6 +59,7 @@ fn Edition.explain(self, amendment: Amendment, refusal: Refusal) -> Reason {
 
 fn Edition.apply(edit self, amendment: Amendment) {
   claim keeps_locked(old @paragraphs, @paragraphs) and @master == old @master
+  claim @history == old @history + [amendment]
   claim if amendment.can_apply(old @paragraphs) {
     @unapplied == old @unapplied
   } else {
@@ -47,9 +71,11 @@ fn Edition.apply(edit self, amendment: Amendment) {
   removed = amendment.apply(edit @paragraphs) catch refusal {
     reason = @explain(amendment, refusal)
     @unapplied.push(Unapplied { source: amendment.source, mark: amendment.mark, reason })
+    @history = proof_only(@history + [amendment])
     return
   }
 
+  @history = proof_only(@history + [amendment])
   for paragraph in removed {
     @removals[paragraph.source] = Removal { paragraph, by: amendment.source }
   }
@@ -77,6 +103,7 @@ fn Edition.match_new_quotations(edit self) {
 // Applies a file's amendments from top to bottom, each to what the ones before it left.
 fn Edition.amend(edit self, amendments: [Amendment]) {
   claim keeps_locked(old @paragraphs, @paragraphs) and @master == old @master
+  claim @history == old @history + amendments
 
   for amendment in amendments { @apply(amendment) }
   @match_new_quotations()
@@ -84,6 +111,10 @@ fn Edition.amend(edit self, amendments: [Amendment]) {
 
 pub fn Edition.new(master: [Paragraph], region: [Amendment], building: [Amendment]) -> Edition {
   claim keeps_locked(master, result.paragraphs)
+
+  // Every amendment has one turn, the region's first, and is applied then or else listed.
+  claim result.paragraphs == amended(master, region + building)
+  claim lists(result.unapplied, refused(master, region + building))
 
   var edition = Edition { master: copy master, paragraphs: copy master }
   edition.match_new_quotations()

@@ -62,6 +62,26 @@ pub fn read_master(folder: Path) -> List<Paragraph> {
 }
 
 pub fn read_copy(folder: Path, master_paragraphs: [Paragraph], site: Site) -> CrewCopy {
+  // Each file is read as the layer that it is, and all of its amendments go to the edition.
+  claim before marks.read(layer, text) {
+    if site.file(layer) is some(file) {
+      any io.read_text(path, _) returned contents {
+        path == folder.inside(file) and contents == text
+      }
+    } else {
+      text == ""
+    }
+  }
+
+  claim if succeeds {
+    any marks.read(first, _) returned regional {
+      any marks.read(second, _) returned local {
+        (first, second) == (:region, :building)
+          and identical(result, CrewCopy(Edition(master_paragraphs, regional, local)))
+      }
+    }
+  }
+
   region = read_layer(folder, site, :region, text => marks.read(:region, text))
   building = read_layer(folder, site, :building, text => marks.read(:building, text))
   CrewCopy(Edition(master_paragraphs, region, building))

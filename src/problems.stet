@@ -28,6 +28,11 @@ fn describe(site: Site, fault: Fault) -> Text {
 
 // Returns a line for each problem.
 pub fn list(site: Site, handbook: CrewCopy) -> List<Text> {
+  claim result.size == handbook.unapplied.size + handbook.broken.size
+  claim every at, entry in handbook.unapplied {
+    result[at].starts_with(site.locate(entry.source)) and result[at].ends_with(entry.mark)
+  }
+
   unapplied = handbook.unapplied.map(entry => {
     "{site.locate(entry.source)}: not applied, as {explain(site, entry.reason)}: {entry.mark}"
   })
