@@ -17,6 +17,10 @@ pub spec fn Amendment.new_text(self) -> [Paragraph] {
   if @action is :add(text) | :replace(text) { text } else { [] }
 }
 
+pub spec fn new_texts(amendments: [Amendment]) -> [Paragraph] {
+  amendments.flat_map(amendment => amendment.new_text())
+}
+
 // Where the place that begins at `at` ends: at the next heading if it's a section.
 spec fn place_end(paragraphs: [Paragraph], at: Int) -> Int {
   require 0 <= at < paragraphs.size

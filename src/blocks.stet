@@ -122,8 +122,16 @@ fn refuse_stray_number(block: Block, section: Int?) {
   }
 }
 
+pub spec fn are_in_order(passage: [Line]) -> Bool {
+  every later in 0..passage.size {
+    every earlier in 0..later { passage[earlier].number < passage[later].number }
+  }
+}
+
 // Returns a file's lines, apart from its notes.
 pub fn lines(file: Str) -> List<Line> {
+  claim if succeeds { are_in_order(result) }
+
   var all = List<Line>(), is_below_note = false
   for index, raw in file.lines() {
     if raw.replace("\t", " ").has_controls() {
@@ -209,6 +217,16 @@ spec fn Block.leads_on(self) -> Bool {
 }
 
 pub fn group(passage: [Line]) -> List<Block> {
+  proved require are_in_order(passage)
+
+  // Each block begins on a line of its own.
+  claim if succeeds {
+    every at, block in result {
+      (any line in passage { line.number == block.line })
+        and every earlier in 0..at { result[earlier].line < block.line }
+    }
+  }
+
   // What a locked warning's colon leads on to is locked too, so no amendment can remove it.
   claim if succeeds {
     every at, block in result {

@@ -1,6 +1,6 @@
 // One crew's handbook: the master, with the amendments that have been applied to it so far.
-import ./amendment { Amendment, Refusal }
-import ./handbook { Paragraph, Quotation, Source, keeps_locked }
+import ./amendment { Amendment, Refusal, new_texts }
+import ./handbook { Paragraph, Quotation, Source, are_distinct, are_from, keeps_locked }
 
 // Why an amendment wasn't applied.
 pub type Reason =
@@ -24,6 +24,9 @@ pub type Edition {
   claim keeps_locked(@master, @paragraphs)
   claim @paragraphs == amended(@master, @history)
   claim lists(@unapplied, refused(@master, @history))
+  // A source means one paragraph. Not even one that's been removed has passed its source on.
+  claim are_distinct(@master + new_texts(@history)) and are_distinct(@paragraphs)
+  claim every paragraph in @paragraphs { (@master + new_texts(@history)).has(paragraph) }
 
 // The handbook after each amendment has had its turn, on what the ones before it left.
 pub spec fn amended(master: [Paragraph], amendments: [Amendment]) -> [Paragraph] {
@@ -58,6 +61,7 @@ fn Edition.explain(self, amendment: Amendment, refusal: Refusal) -> Reason {
 }
 
 fn Edition.apply(edit self, amendment: Amendment) {
+  proved require are_distinct(@master + new_texts(@history) + amendment.new_text())
   claim keeps_locked(old @paragraphs, @paragraphs) and @master == old @master
   claim @history == old @history + [amendment]
   claim if amendment.can_apply(old @paragraphs) {
@@ -102,14 +106,26 @@ fn Edition.match_new_quotations(edit self) {
 
 // Applies a file's amendments from top to bottom, each to what the ones before it left.
 fn Edition.amend(edit self, amendments: [Amendment]) {
+  proved require are_distinct(@master + new_texts(@history) + new_texts(amendments))
   claim keeps_locked(old @paragraphs, @paragraphs) and @master == old @master
   claim @history == old @history + amendments
 
-  for amendment in amendments { @apply(amendment) }
+  for at, amendment in amendments {
+    invariant @master == old @master and @history == old @history + amendments[..at]
+    invariant keeps_locked(old @paragraphs, @paragraphs)
+
+    // What's been written so far is the start of all that will be.
+    prove @master + new_texts(old @history) + new_texts(amendments)
+      == (@master + new_texts(@history) + amendment.new_text()) + new_texts(amendments[at + 1..])
+    @apply(amendment)
+  }
+
   @match_new_quotations()
 }
 
 pub fn Edition.new(master: [Paragraph], region: [Amendment], building: [Amendment]) -> Edition {
+  proved require are_from(:master, master)
+  proved require are_from(:region, new_texts(region)) and are_from(:building, new_texts(building))
   claim keeps_locked(master, result.paragraphs)
 
   // Every amendment has one turn, the region's first, and is applied then or else listed.

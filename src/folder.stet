@@ -3,7 +3,7 @@ import io
 import ./blocks { Mistake }
 import ./crew_copy { CrewCopy }
 import ./edition { Edition }
-import ./handbook { Layer, Paragraph, Source }
+import ./handbook { Layer, Paragraph, Source, are_from }
 import ./marks
 import ./master
 import ./site { Site }
@@ -58,10 +58,14 @@ fn read_layer<T: Owned>(
 }
 
 pub fn read_master(folder: Path) -> List<Paragraph> {
+  claim if succeeds { are_from(:master, result) }
+
   read_layer(folder, Site {}, :master, text => master.read(text))
 }
 
 pub fn read_copy(folder: Path, master_paragraphs: [Paragraph], site: Site) -> CrewCopy {
+  proved require are_from(:master, master_paragraphs)
+
   // Each file is read as the layer that it is, and all of its amendments go to the edition.
   claim before marks.read(layer, text) {
     if site.file(layer) is some(file) {

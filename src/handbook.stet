@@ -38,3 +38,18 @@ pub spec fn keeps_locked(before: [Paragraph], after: [Paragraph]) -> Bool {
     if paragraph.is_locked { after.has(paragraph) }
   }
 }
+
+// No two of these paragraphs have the same file and line.
+pub spec fn are_distinct(paragraphs: [Paragraph]) -> Bool {
+  every later in 0..paragraphs.size {
+    every earlier in 0..later { paragraphs[earlier].source != paragraphs[later].source }
+  }
+}
+
+// These paragraphs are all from one file, and each is from a later line than those before it.
+pub spec fn are_from(layer: Layer, paragraphs: [Paragraph]) -> Bool {
+  every at, paragraph in paragraphs {
+    paragraph.source.layer == layer
+      and every earlier in 0..at { paragraphs[earlier].source.line < paragraph.source.line }
+  }
+}

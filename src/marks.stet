@@ -1,7 +1,7 @@
 // Reads a region's or a building's file. Each amendment is a mark, and the text up to the next.
-import ./amendment { Action, Amendment }
+import ./amendment { Action, Amendment, new_texts }
 import ./blocks { Block, Line, Mistake }
-import ./handbook { Layer, Source }
+import ./handbook { Layer, Source, are_from }
 import ./references
 import ./target { Target }
 
@@ -22,6 +22,8 @@ fn parse_mark(text: Str) -> (Verb, Target)? {
 }
 
 fn read_body(lines: [Line]) -> List<Block> {
+  proved require blocks.are_in_order(lines)
+
   for line in lines {
     // Otherwise the mark would be printed as an instruction, and its amendment would be lost.
     if parse_mark(line.text) is not none {
@@ -39,6 +41,13 @@ fn read_body(lines: [Line]) -> List<Block> {
 }
 
 fn read_amendment(layer: Layer, mark: Line, lines: [Line]) -> Amendment {
+  proved require blocks.are_in_order(lines)
+  claim if succeeds {
+    are_from(layer, result.new_text()) and every paragraph in result.new_text() {
+      any line in lines { line.number == paragraph.source.line }
+    }
+  }
+
   (verb, aim) = parse_mark(mark.text[1..]) else fail Mistake {
     line: mark.number,
     message: `write @replace section "Heading", @add after "phrase", @strike "phrase" or @note`,
@@ -64,9 +73,13 @@ fn read_amendment(layer: Layer, mark: Line, lines: [Line]) -> Amendment {
 }
 
 pub fn read(layer: Layer, file: Str) -> List<Amendment> {
+  claim if succeeds { are_from(layer, new_texts(result)) }
+
   lines = blocks.lines(file)
   var starts = List<Size>()
   for at, line in lines {
+    invariant every i, start in starts { start < at and (i == 0 or starts[i - 1] < start) }
+
     if line.is_mark() {
       starts.push(at)
     } else if starts.is_empty() and not line.text.is_empty() {
@@ -77,6 +90,11 @@ pub fn read(layer: Layer, file: Str) -> List<Amendment> {
 
   var amendments = List<Amendment>()
   for index, start in starts {
+    invariant are_from(layer, new_texts(amendments))
+    invariant every paragraph in new_texts(amendments) {
+      index == starts.size or paragraph.source.line < lines[starts[index]].number
+    }
+
     end = starts.get(index + 1) else lines.size
     amendments.push(read_amendment(layer, lines[start], lines[start + 1..end]))
   }

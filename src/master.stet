@@ -1,9 +1,11 @@
 // Reads the master handbook.
 import ./blocks { Mistake }
-import ./handbook { Paragraph }
+import ./handbook { Paragraph, are_from }
 import ./references
 
 pub fn read(file: Str) -> List<Paragraph> {
+  claim if succeeds { are_from(:master, result) }
+
   all = blocks.group(blocks.lines(file))
   for at, block in all {
     if block.kind == :title and at > 0 {

@@ -160,6 +160,14 @@ fn Splitter.split(take self, text: Str) -> List<Piece> {
 
 // `passage` is the whole master, or the text of one amendment.
 pub fn tie(layer: Layer, passage: [Block]) -> List<Paragraph> {
+  claim if succeeds {
+    result.size == passage.size and every at, block in passage {
+      result[at].source == Source { layer, line: block.line }
+        and result[at].kind == block.kind
+        and result[at].is_locked == block.is_locked
+    }
+  }
+
   index = Index(layer, passage)
   var paragraphs = List<Paragraph>(), section = 0
   for block in passage {
