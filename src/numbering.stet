@@ -1,18 +1,43 @@
 // Numbers the sections and steps of a finished handbook.
-import ./handbook { Paragraph, Source }
+import ./handbook { Paragraph, Source, are_distinct }
 
 // Section 0 is what comes before the first heading.
 pub data Number { section: Int, step: Int }
 
-pub fn Number.label(self) -> Text { "{@section}.{@step}" }
+pub spec fn Number.pair(self) -> (Int, Int) { (@section, @step) }
+
+pub spec fn printed(number: (Int, Int)) -> [u8] {
+  signed_decimal(number.0) + "." + signed_decimal(number.1)
+}
+
+pub fn Number.label(self) -> Text {
+  claim result == printed(@pair())
+
+  "{@section}.{@step}"
+}
 
 spec fn is_before(a: Number, b: Number) -> Bool {
   a.section < b.section or (a.section == b.section and a.step < b.step)
 }
 
+// Sections are counted from the top, and steps from the last heading.
+pub spec fn number_at(paragraphs: [Paragraph], at: Int) -> (Int, Int) {
+  require 0 <= at < paragraphs.size
+
+  so_far = paragraphs[..at + 1]
+  (so_far.count(paragraph => paragraph.kind == :heading), steps_since_heading(so_far))
+}
+
+spec fn steps_since_heading(paragraphs: [Paragraph]) -> Int {
+  last = paragraphs.last() else return 0
+  if last.kind == :heading { return 0 }
+  steps_since_heading(paragraphs[..paragraphs.size - 1]) + Int(last.kind == :step)
+}
+
 // Returns a number for each paragraph. Only those of headings and steps are printed.
 pub fn numbers(paragraphs: [Paragraph]) -> List<Number> {
   claim result.size == paragraphs.size
+  claim every at, number in result { number.pair() == number_at(paragraphs, at) }
 
   // Steps are numbered in rising order, so no two have the same number.
   claim every later in 0..paragraphs.size {
@@ -22,7 +47,9 @@ pub fn numbers(paragraphs: [Paragraph]) -> List<Number> {
   }
 
   var all = List<Number>(), section = 0, step = 0
-  for paragraph in paragraphs {
+  for at, paragraph in paragraphs {
+    invariant section == paragraphs[..at].count(earlier => earlier.kind == :heading)
+    invariant step == steps_since_heading(paragraphs[..at])
     invariant every number in all {
       is_before(number, Number { section, step }) or number == Number { section, step }
     }
@@ -45,8 +72,9 @@ pub fn numbers(paragraphs: [Paragraph]) -> List<Number> {
 // Returns the number that a reference to each step has to show.
 pub fn by_source(paragraphs: [Paragraph], numbered: [Number]) -> Map<Source, Number> {
   require numbered.size == paragraphs.size
-  claim every paragraph in paragraphs {
-    if paragraph.kind == :step { result.has(paragraph.source) }
+  proved require are_distinct(paragraphs)
+  claim every at, paragraph in paragraphs {
+    if paragraph.kind == :step { result.get(paragraph.source) == numbered[at] }
   }
 
   claim every source, number in result {
@@ -61,4 +89,9 @@ pub fn by_source(paragraphs: [Paragraph], numbered: [Number]) -> Map<Source, Num
   }
 
   steps
+}
+
+// Different numbers are never printed alike.
+pub proof fn labels_differ(a: Number, b: Number) {
+  claim if printed(a.pair()) == printed(b.pair()) { a == b }
 }
