@@ -2,7 +2,8 @@
 import unicode
 import ./edition { Edition, Unapplied }
 import ./handbook { Kind, Paragraph, Quotation, Source }
-import ./numbering { Number }
+import ./spelling
+import ./numbering { Number, number_at }
 
 pub data Entry { source: Source, kind: Kind, is_locked: Bool, number: Number, text: Text }
 
@@ -18,16 +19,37 @@ pub data CrewCopy { entries: List<Entry>, unapplied: List<Unapplied>, broken: Li
 // Enough of a removed step for the crew to tell which it was.
 const reminder_columns = 40
 
+pub fn reminder(removed: Paragraph) -> Text {
+  unicode.truncate(removed.opening().trim(), reminder_columns)
+}
+
 type Speller { edition: read Edition, numbers: Map<Source, Number>, broken: List<Broken> = [] }
+  claim every step: Source {
+    @numbers.get(step).map(number => number.pair()) == spelling.number_of(@edition, step)
+  }
+
+spec fn Speller.has_listed(self, within: Source) -> Bool {
+  any entry in @broken { entry.source == within }
+}
+
+spec fn Speller.follows(self, earlier: Speller) -> Bool {
+  identical(@edition, earlier.edition) and earlier.broken.is_prefix_of(@broken)
+}
 
 fn Speller.step(edit self, within: Source, step: Source) -> Text {
+  claim result == spelling.step(@edition, step) and @follows(old self)
+  claim if spelling.is_gone(@edition, step) { @has_listed(within) }
+
   if @numbers.get(step) is some(number) { return number.label() }
   removal = @edition.removals.get(step) else panic("only an amendment removes a step")
   @broken.push(Broken { source: within, fault: :removed(step, removal.by) })
-  "[REMOVED: {unicode.truncate(removal.paragraph.opening().trim(), reminder_columns)}]"
+  "[REMOVED: {reminder(removal.paragraph)}]"
 }
 
 fn Speller.are_consecutive(self, steps: [Source]) -> Bool {
+  require steps.size > 0
+  claim result == spelling.is_unbroken(@edition, steps)
+
   first = @numbers.get(steps[0]) else return false
   for offset, step in steps {
     if @numbers.get(step) != Number { ..first, step: first.step + offset } { return false }
@@ -40,6 +62,8 @@ fn Speller.are_consecutive(self, steps: [Source]) -> Bool {
 // author named.
 fn Speller.steps(edit self, within: Source, steps: [Source]) -> Text {
   require steps.size > 0
+  claim result == spelling.steps(@edition, steps) and @follows(old self)
+  claim if (any step in steps { spelling.is_gone(@edition, step) }) { @has_listed(within) }
 
   labels = steps.map(step => @step(within, step))
   last = labels[labels.size - 1]
@@ -49,6 +73,9 @@ fn Speller.steps(edit self, within: Source, steps: [Source]) -> Text {
 }
 
 fn Speller.quoted(edit self, within: Source, at: Size, quotation: Quotation) -> Text {
+  claim result == spelling.quoted(@edition, within, at, quotation) and @follows(old self)
+  claim if spelling.is_broken(@edition, within, at, :quoted(quotation)) { @has_listed(within) }
+
   steps = @edition.matches.get((within, at)) else panic("every quotation has been looked up")
   if steps is [step] { return @step(within, step) }
   @broken.push(Broken { source: within, fault: :unmatched(quotation.written, steps) })
@@ -56,6 +83,9 @@ fn Speller.quoted(edit self, within: Source, at: Size, quotation: Quotation) -> 
 }
 
 fn Speller.text(edit self, paragraph: Paragraph) -> Text {
+  claim result == spelling.text(@edition, paragraph.source, paragraph.pieces) and @follows(old self)
+  claim if spelling.has_broken(@edition, paragraph) { @has_listed(paragraph.source) }
+
   var text = ""
   for at, piece in paragraph.pieces {
     match piece {
@@ -73,6 +103,19 @@ pub fn CrewCopy.new(edition: Edition) -> CrewCopy {
   claim every at, entry in result.entries {
     entry.source == edition.paragraphs[at].source
       and entry.is_locked == edition.paragraphs[at].is_locked
+  }
+
+  // Each paragraph has its own number, its own words and the right number for each reference.
+  claim every at, paragraph in edition.paragraphs {
+    result.entries[at].kind == paragraph.kind
+      and result.entries[at].number.pair() == number_at(edition.paragraphs, at)
+      and result.entries[at].text == spelling.text(edition, paragraph.source, paragraph.pieces)
+  }
+
+  claim every paragraph in edition.paragraphs {
+    if spelling.has_broken(edition, paragraph) {
+      any entry in result.broken { entry.source == paragraph.source }
+    }
   }
 
   claim result.unapplied == edition.unapplied

@@ -92,6 +92,16 @@ pub fn by_source(paragraphs: [Paragraph], numbered: [Number]) -> Map<Source, Num
 }
 
 // Different numbers are never printed alike.
-pub proof fn labels_differ(a: Number, b: Number) {
-  claim if printed(a.pair()) == printed(b.pair()) { a == b }
+pub proof fn labels_differ(a: (Int, Int), b: (Int, Int)) {
+  claim if printed(a) == printed(b) { a == b }
+}
+
+pub proof fn numbers_rise(paragraphs: [Paragraph], earlier: Int, later: Int) {
+  require 0 <= earlier < later < paragraphs.size
+  claim number_at(paragraphs, earlier) <= number_at(paragraphs, later)
+  claim if paragraphs[later].kind == :step {
+    number_at(paragraphs, earlier) < number_at(paragraphs, later)
+  }
+
+  if earlier < later - 1 { numbers_rise(paragraphs, earlier, later - 1) }
 }
