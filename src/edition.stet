@@ -12,14 +12,16 @@ pub type Reason =
 pub data Unapplied { source: Source, mark: Text, reason: Reason }
 pub data Removal { paragraph: Paragraph, by: Source }
 
+// The steps that each quoted reference matched, by its paragraph and its position there.
+pub type Matches = Map<(Source, Size), List<Source>>
+
 pub type Edition {
   master: List<Paragraph>,
   history: ProofOnly<List<Amendment>> = proof_only([]),  // every amendment that has had its turn
   pub readonly paragraphs: List<Paragraph>,
   pub readonly removals: Map<Source, Removal> = Map(),
   pub readonly unapplied: List<Unapplied> = [],
-  // The steps that each quoted reference matched, by its paragraph and its position there.
-  pub readonly matches: Map<(Source, Size), List<Source>> = Map(),
+  pub readonly matches: Matches = Map(),
 }
   claim keeps_locked(@master, @paragraphs)
   claim @paragraphs == amended(@master, @history)
@@ -63,7 +65,11 @@ fn Edition.explain(self, amendment: Amendment, refusal: Refusal) -> Reason {
 fn Edition.apply(edit self, amendment: Amendment) {
   proved require are_distinct(@master + new_texts(@history) + amendment.new_text())
   claim keeps_locked(old @paragraphs, @paragraphs) and @master == old @master
-  claim @history == old @history + [amendment]
+  claim @history == old @history + [amendment] and identical(@matches, old @matches)
+  claim every paragraph in @paragraphs {
+    (old @paragraphs).has(paragraph) or amendment.new_text().has(paragraph)
+  }
+
   claim if amendment.can_apply(old @paragraphs) {
     @unapplied == old @unapplied
   } else {
@@ -85,18 +91,86 @@ fn Edition.apply(edit self, amendment: Amendment) {
   }
 }
 
-// A paragraph can't refer to itself, so it may repeat the words that it quotes.
-fn steps_matching(paragraphs: [Paragraph], quotation: Quotation, within: Source) -> List<Source> {
-  quotation.target.places(paragraphs)
+// The other steps of a handbook that a quotation in `within` matches.
+pub spec fn quoted_steps(
+  paragraphs: [Paragraph],
+  quotation: Quotation,
+  within: Source,
+) -> [Source] {
+  opaque
+
+  range_list(0, paragraphs.size)
+    .filter(at => quotation.target.is_at(paragraphs, at))
     .filter(at => paragraphs[at].kind == :step and paragraphs[at].source != within)
     .map(at => paragraphs[at].source)
+}
+
+// Each quoted reference in this paragraph is tied to what it matched in `paragraphs`.
+pub spec fn Edition.looked_up(self, paragraph: Paragraph, paragraphs: [Paragraph]) -> Bool {
+  every at in 0..paragraph.pieces.size {
+    if paragraph.pieces[at] is :quoted(quotation) {
+      @matches.get((paragraph.source, at)) is some(steps)
+        and steps == quoted_steps(paragraphs, quotation, paragraph.source)
+    }
+  }
+}
+
+// A paragraph can't refer to itself, so it may repeat the words that it quotes.
+fn steps_matching(paragraphs: [Paragraph], quotation: Quotation, within: Source) -> List<Source> {
+  claim result == quoted_steps(paragraphs, quotation, within)
+
+  places = quotation.target.places(paragraphs)
+  steps = places.filter(at => paragraphs[at].kind == :step and paragraphs[at].source != within)
+  spec plain = range_list(0, paragraphs.size).filter(at => quotation.target.is_at(paragraphs, at))
+  prove places == plain
+  prove steps
+    == plain.filter(at => paragraphs[at].kind == :step and paragraphs[at].source != within)
+  steps.map(at => paragraphs[at].source)
+}
+
+// Each quoted reference among the paragraph's first pieces has been looked up.
+spec fn has_matches(matches: Matches, paragraph: Paragraph, count: Int) -> Bool {
+  every at, piece in paragraph.pieces {
+    if at < count and piece is :quoted(_) { matches.has((paragraph.source, at)) }
+  }
+}
+
+// What had been looked up stands, and the rest was looked up in `paragraphs`.
+spec fn adds_matches(before: Matches, after: Matches, paragraphs: [Paragraph]) -> Bool {
+  (every key, steps in before { after.get(key) == steps }) and every key, steps in after {
+    before.has(key) or any paragraph in paragraphs {
+      paragraph.source == key.0
+        and paragraph.pieces.get(key.1) is some(:quoted(quotation))
+        and steps == quoted_steps(paragraphs, quotation, paragraph.source)
+    }
+  }
 }
 
 // A quoted reference is looked up once, as soon as its own file has been applied. So a later file
 // can't draw it to another step that has the same words.
 fn Edition.match_new_quotations(edit self) {
-  for paragraph in @paragraphs {
+  claim identical(self, Edition { ..old self, matches: @matches })
+  claim adds_matches(old @matches, @matches, @paragraphs)
+  claim every paragraph in @paragraphs {
+    if every key, _ in old @matches { key.0 != paragraph.source } {
+      @looked_up(paragraph, @paragraphs)
+    }
+  }
+
+  for done, paragraph in @paragraphs {
+    invariant adds_matches(old @matches, @matches, @paragraphs)
+    invariant every i in 0..done {
+      has_matches(@matches, @paragraphs[i], @paragraphs[i].pieces.size)
+    }
+
     for at, piece in paragraph.pieces {
+      invariant adds_matches(old @matches, @matches, @paragraphs)
+      invariant every i in 0..done {
+        has_matches(@matches, @paragraphs[i], @paragraphs[i].pieces.size)
+      }
+
+      invariant has_matches(@matches, paragraph, at)
+
       if piece is :quoted(quotation) and not @matches.has((paragraph.source, at)) {
         @matches[(paragraph.source, at)] = steps_matching(@paragraphs, quotation, paragraph.source)
       }
@@ -108,19 +182,23 @@ fn Edition.match_new_quotations(edit self) {
 fn Edition.amend(edit self, amendments: [Amendment]) {
   proved require are_distinct(@master + new_texts(@history) + new_texts(amendments))
   claim keeps_locked(old @paragraphs, @paragraphs) and @master == old @master
-  claim @history == old @history + amendments
+  claim @history == old @history + amendments and identical(@matches, old @matches)
+  claim every paragraph in @paragraphs {
+    (old @paragraphs).has(paragraph) or new_texts(amendments).has(paragraph)
+  }
 
   for at, amendment in amendments {
     invariant @master == old @master and @history == old @history + amendments[..at]
-    invariant keeps_locked(old @paragraphs, @paragraphs)
+    invariant keeps_locked(old @paragraphs, @paragraphs) and identical(@matches, old @matches)
+    invariant every paragraph in @paragraphs {
+      (old @paragraphs).has(paragraph) or new_texts(amendments[..at]).has(paragraph)
+    }
 
     // What's been written so far is the start of all that will be.
     prove @master + new_texts(old @history) + new_texts(amendments)
       == (@master + new_texts(@history) + amendment.new_text()) + new_texts(amendments[at + 1..])
     @apply(amendment)
   }
-
-  @match_new_quotations()
 }
 
 pub fn Edition.new(master: [Paragraph], region: [Amendment], building: [Amendment]) -> Edition {
@@ -132,9 +210,42 @@ pub fn Edition.new(master: [Paragraph], region: [Amendment], building: [Amendmen
   claim result.paragraphs == amended(master, region + building)
   claim lists(result.unapplied, refused(master, region + building))
 
+  // A quoted reference names what it matched once its own file had been applied.
+  claim every paragraph in result.paragraphs {
+    match paragraph.source.layer {
+      :master => result.looked_up(paragraph, master)
+      :region => result.looked_up(paragraph, amended(master, region))
+      :building => result.looked_up(paragraph, result.paragraphs)
+    }
+  }
+
   var edition = Edition { master: copy master, paragraphs: copy master }
   edition.match_new_quotations()
+  prove every paragraph in master { edition.looked_up(paragraph, master) }
+  prove every key, _ in edition.matches { key.0.layer == :master }
+
   edition.amend(region)
+  edition.match_new_quotations()
+  prove every paragraph in master { edition.looked_up(paragraph, master) }
+  prove every paragraph in edition.paragraphs {
+    if paragraph.source.layer == :master {
+      master.has(paragraph)
+    } else {
+      paragraph.source.layer == :region and edition.looked_up(paragraph, amended(master, region))
+    }
+  }
+
+  prove every key, _ in edition.matches { key.0.layer != :building }
+
+  spec regional = edition
   edition.amend(building)
+  edition.match_new_quotations()
+  prove every paragraph in edition.paragraphs {
+    if paragraph.source.layer == :region {
+      regional.paragraphs.has(paragraph) and regional.looked_up(paragraph, amended(master, region))
+    }
+  }
+
+  prove every key, steps in regional.matches { edition.matches.get(key) == steps }
   edition
 }

@@ -59,6 +59,7 @@ pub fn Target.places(self, paragraphs: [Paragraph]) -> List<Size> {
   }
 
   claim every i in 1..result.size { result[i - 1] < result[i] }
+  claim result == range_list(0, paragraphs.size).filter(at => @is_at(paragraphs, at))
 
   var found = List<Size>()
   for at in 0..paragraphs.size {
