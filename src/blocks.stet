@@ -18,6 +18,11 @@ pub data Block {
   text: Text,
 }
 
+// Only a step or a heading has a number, and only a step or prose has a lock.
+pub spec fn Block.is_sound(self) -> Bool {
+  (@number is none or @kind is :step | :heading) and (not @is_locked or @kind is :step | :prose)
+}
+
 const lock = "[locked]"
 const digits = ascii_set("0123456789")
 
@@ -218,6 +223,10 @@ spec fn Block.leads_on(self) -> Bool {
 
 pub fn group(passage: [Line]) -> List<Block> {
   proved require are_in_order(passage)
+
+  claim if succeeds {
+    every block in result { block.is_sound() }
+  }
 
   // Each block begins on a line of its own.
   claim if succeeds {

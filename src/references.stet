@@ -18,11 +18,63 @@ type Index {
   headings: Map<Int, Int> = Map(),           // from a section's number to its heading's line
   positions: Map<(Int, Int), Size> = Map(),  // from a section and a step's number into `steps`
   steps: List<Source> = [],
+  passage: ProofOnly<List<Block>>,
+}
+
+// The line of the last heading among these blocks, or 0 if there's none.
+spec fn section_of(above: [Block]) -> Int {
+  last = above.last() else return 0
+  if last.kind == :heading { last.line } else { section_of(above[..above.size - 1]) }
+}
+
+// The block at `at` is the step that's typed with this number, in the section that begins there.
+spec fn is_typed_as(passage: [Block], at: Int, section: Int, number: Int) -> Bool {
+  block = passage.get(at) else return false
+  block.kind == :step and block.number == number and section_of(passage[..at]) == section
+}
+
+spec fn steps_of(layer: Layer, passage: [Block]) -> [Source] {
+  passage.filter(block => block.kind == :step).map(block => Source { layer, line: block.line })
+}
+
+spec fn Index.describes(self, passage: [Block]) -> Bool {
+  @steps == steps_of(@layer, passage)
+    and (every number, line in @headings {
+      any block in passage {
+        block.kind == :heading and block.number == number and block.line == line
+      }
+    })
+    and (every key, position in @positions {
+      position < @steps.size and any at, block in passage {
+        is_typed_as(passage, at, key.0, key.1) and @steps[position].line == block.line
+      }
+    })
 }
 
 fn Index.new(layer: Layer, passage: [Block]) -> Index {
-  var index = Index { layer }, section = 0
-  for block in passage {
+  proved require every block in passage { block.is_sound() }
+  claim if succeeds {
+    result.layer == layer and result.passage == passage and result.describes(passage)
+  }
+
+  var index = Index { layer, passage: proof_only(passage) }, section = 0
+  for at, block in passage {
+    invariant index.layer == layer
+      and index.passage == passage
+      and section == section_of(passage[..at])
+    invariant index.steps == steps_of(layer, passage[..at])
+    invariant every number, line in index.headings {
+      any heading in passage {
+        heading.kind == :heading and heading.number == number and heading.line == line
+      }
+    }
+
+    invariant every key, position in index.positions {
+      position < index.steps.size and any typed, step in passage {
+        is_typed_as(passage, typed, key.0, key.1) and index.steps[position].line == step.line
+      }
+    }
+
     if block.kind == :heading { section = block.line }
     if block.number is some(number) {
       is_taken = if block.kind == :heading {
@@ -42,8 +94,28 @@ fn Index.new(layer: Layer, passage: [Block]) -> Index {
   index
 }
 
+// In the section that begins at line `section`, `written` names the step at `at`.
+spec fn names(passage: [Block], section: Int, written: Str, at: Int) -> Bool {
+  (first, second) = written.cut('.')
+  number = first.parse_digits(10) else return false
+  after_stop = second else return is_typed_as(passage, at, section, number)
+  step = after_stop.parse_digits(10) else return false
+  any heading in passage {
+    heading.kind == :heading
+      and heading.number == number
+      and is_typed_as(passage, at, heading.line, step)
+  }
+}
+
 // Finds "3", which is in `section`, or "2.3".
 fn Index.find(self, section: Int, written: Str) -> Size? {
+  proved require @describes(@passage)
+  claim if result is some(position) {
+    position < @steps.size and any at, block in @passage {
+      names(@passage, section, written, at) and @steps[position].line == block.line
+    }
+  }
+
   (first, second) = written.cut('.')
   number = try first.parse_digits(10)
   step = second else return @positions.get((section, number))
@@ -58,6 +130,7 @@ type Splitter {
   pieces: List<Piece> = [],
   words: Text = "",  // what has been read since the last reference
 }
+  claim @index.describes(@index.passage)
 
 fn Splitter.mistake(self, message: Str) -> Mistake { Mistake { line: @line, message } }
 
@@ -76,12 +149,37 @@ fn Splitter.position(self, written: Str) -> Size {
   )
 }
 
-// Reads "2", "2 to 4" or "1, 2-4 and 3.1".
-fn Splitter.add_numbers(edit self, written: Str) {
-  spaced = written.replace("-", " to ").replace(" through ", " to ").replace(",", " , ")
-  tokens = spaced.words().list()
+spec fn is_joint(token: Str) -> Bool { token is "," | "and" | "or" }
+
+// The steps that each number or range names. A range has all that was typed between its ends.
+spec fn Index.ranges(self, section: Int, tokens: [Str]) -> [[Source]] {
+  require @describes(@passage)
+
+  token = tokens.first() else return []
+  if is_joint(token) { return @ranges(section, tokens[1..]) }
+  size = if tokens.size > 2 and tokens[1] == "to" { 3 } else { 1 }
+  first = @find(section, token) else return []
+  last = @find(section, tokens[size - 1]) else return []
+  if last < first { return [] }
+  [@steps[first..=last]] + @ranges(section, tokens[size..])
+}
+
+spec fn ranges_in(pieces: [Piece]) -> [[Source]] {
+  pieces.flat_map(piece => if piece is :steps(steps) { [steps] } else { [] })
+}
+
+// Reads "2", "2 to 4" or "1 , 2 to 4 and 3.1", a word at a time.
+fn Splitter.add_numbers(edit self, tokens: [Str], written: Str) {
+  claim if succeeds {
+    ranges_in(@pieces) == ranges_in(old @pieces) + @index.ranges(@section, tokens)
+  }
+
   var at = 0
   while at < tokens.size {
+    invariant identical(@index, old @index) and @section == old @section and 0 <= at <= tokens.size
+    invariant ranges_in(@pieces) + @index.ranges(@section, tokens[at..])
+      == ranges_in(old @pieces) + @index.ranges(@section, tokens)
+
     if tokens[at] is "," | "and" | "or" and at > 0 and at + 1 < tokens.size {
       if tokens[at] != "," and @words.is_empty() { @words.add(" ") }
       @words.add("{tokens[at]} ")
@@ -113,7 +211,9 @@ fn Splitter.add_reference(edit self, inside: Str) {
     @end_words()
     @pieces.push(:quoted(Quotation { written: rest, target: aim }))
   } else {
-    @add_numbers(wording.straightened(rest).lower_ascii())
+    written = wording.straightened(rest).lower_ascii()
+    spaced = written.replace("-", " to ").replace(" through ", " to ").replace(",", " , ")
+    @add_numbers(spaced.words().list(), written)
   }
 }
 
@@ -160,6 +260,7 @@ fn Splitter.split(take self, text: Str) -> List<Piece> {
 
 // `passage` is the whole master, or the text of one amendment.
 pub fn tie(layer: Layer, passage: [Block]) -> List<Paragraph> {
+  proved require every block in passage { block.is_sound() }
   claim if succeeds {
     result.size == passage.size and every at, block in passage {
       result[at].source == Source { layer, line: block.line }
