@@ -89,7 +89,7 @@ fn Speller.text(edit self, paragraph: Paragraph) -> Text {
   var text = ""
   for at, piece in paragraph.pieces {
     match piece {
-      :words(words) => text.add(words)
+      :words(words) | :noun(words) | :joint(words) => text.add(words)
       :steps(steps) => text.add(@steps(paragraph.source, steps))
       :quoted(quotation) => text.add(@quoted(paragraph.source, at, quotation))
     }

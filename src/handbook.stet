@@ -15,7 +15,9 @@ pub type Kind = title | heading | prose | step
 pub data Quotation { written: Text, target: Target }
 
 pub type Piece =
-  | words(Text)
+  | words(Text)          // words from outside brackets
+  | noun(Text)           // the "step " or "steps " that begins a reference
+  | joint(Text)          // a comma, "and" or "or" within a reference
   | steps(List<Source>)  // a reference to one step, or to each step of a range
   | quoted(Quotation)    // a reference to a step by its words
 
@@ -27,9 +29,26 @@ pub data Paragraph {
   wording: Wording,
 }
 
-// Returns the words before the first reference.
-pub fn Paragraph.opening(self) -> Str {
-  if @pieces.first() is some(:words(text)) { text } else { "" }
+// Returns the words before the first reference's number.
+pub fn Paragraph.opening(self) -> Text {
+  var opening = ""
+  for piece in @pieces {
+    if piece is :words(text) | :noun(text) { opening.add(text) } else { break }
+  }
+
+  opening
+}
+
+// No file has this byte, so claims use it to stand for a whole reference.
+pub const reference_mark = u8(0)
+
+// A paragraph's own words, with a mark in place of each reference.
+pub spec fn outline(pieces: [Piece]) -> [u8] {
+  pieces.flat_map(piece => match piece {
+    :words(words) => words.bytes
+    :noun(_) => [reference_mark]
+    :joint(_) | :steps(_) | :quoted(_) => []
+  })
 }
 
 // Every locked paragraph of `before` is in `after`, word for word and still locked.

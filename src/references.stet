@@ -2,7 +2,7 @@
 // here on, the numbers that the author wrote play no part.
 import unicode
 import ./blocks { Block, Mistake }
-import ./handbook { Layer, Paragraph, Piece, Quotation, Source }
+import ./handbook { Layer, Paragraph, Piece, Quotation, Source, outline, reference_mark }
 import ./target
 import ./wording { Wording }
 
@@ -171,18 +171,23 @@ spec fn ranges_in(pieces: [Piece]) -> [[Source]] {
 // Reads "2", "2 to 4" or "1 , 2 to 4 and 3.1", a word at a time.
 fn Splitter.add_numbers(edit self, tokens: [Str], written: Str) {
   claim if succeeds {
+    outline(@pieces) == outline(old @pieces) and @words == old @words
+  }
+
+  claim if succeeds {
     ranges_in(@pieces) == ranges_in(old @pieces) + @index.ranges(@section, tokens)
   }
 
-  var at = 0
+  var at = 0, joint = ""
   while at < tokens.size {
+    invariant outline(@pieces) == outline(old @pieces) and @words == old @words
     invariant identical(@index, old @index) and @section == old @section and 0 <= at <= tokens.size
     invariant ranges_in(@pieces) + @index.ranges(@section, tokens[at..])
       == ranges_in(old @pieces) + @index.ranges(@section, tokens)
 
     if tokens[at] is "," | "and" | "or" and at > 0 and at + 1 < tokens.size {
-      if tokens[at] != "," and @words.is_empty() { @words.add(" ") }
-      @words.add("{tokens[at]} ")
+      if tokens[at] != "," and joint.is_empty() { joint.add(" ") }
+      joint.add("{tokens[at]} ")
       at += 1
       continue
     }
@@ -194,8 +199,11 @@ fn Splitter.add_numbers(edit self, tokens: [Str], written: Str) {
       fail @mistake("steps {tokens[at]} to {tokens[at + 2]} run backwards")
     }
 
-    if @words.is_empty() { fail @mistake("put a comma between the steps in {written}") }
-    @end_words()
+    if at > 0 {
+      if joint.is_empty() { fail @mistake("put a comma between the steps in {written}") }
+      @pieces.push(:joint(replace(edit joint, "")))
+    }
+
     @pieces.push(:steps(copy @index.steps[first..=last]))
     at += if is_range { 3 } else { 1 }
   }
@@ -203,12 +211,16 @@ fn Splitter.add_numbers(edit self, tokens: [Str], written: Str) {
 
 // Anything else in brackets is refused, so that a misspelled lock can't go unnoticed.
 fn Splitter.add_reference(edit self, inside: Str) {
+  claim if succeeds {
+    outline(@pieces) == outline(old @pieces) + old @words + [reference_mark] and @words == ""
+  }
+
   (noun, some(rest)) = inside.trim().cut(' ') else fail @mistake(unknown_brackets)
   if noun.lower_ascii() is not ("step" | "steps") { fail @mistake(unknown_brackets) }
 
-  @words.add("{noun} ")
+  @end_words()
+  @pieces.push(:noun("{noun} "))
   if target.parse(rest) is some(aim) and aim is :phrase(_, _) {
-    @end_words()
     @pieces.push(:quoted(Quotation { written: rest, target: aim }))
   } else {
     written = wording.straightened(rest).lower_ascii()
@@ -233,9 +245,43 @@ fn Splitter.refuse_bare_number(self) {
   }
 }
 
+// Typed text without its escaping backslashes, and with a mark in place of each reference.
+pub spec fn unescaped(text: [u8]) -> [u8] {
+  decreases text.size
+
+  first = text.first() else return []
+  if first == '[' {
+    end = text[1..].find(']') else return []
+    return [reference_mark] + unescaped(text[end + 2..])
+  }
+
+  if first == '\\' and text.get(1) is some('0'..='9' | '[' | ']' | '@' | '#' | '-' | '*') {
+    return [text[1]] + unescaped(text[2..])
+  }
+
+  [first] + unescaped(text[1..])
+}
+
+proof fn plain_run_is_kept(run: [u8], rest: [u8]) {
+  require not run.has('[') and not run.has('\\')
+  claim unescaped(run + rest) == run + unescaped(rest)
+
+  if run.size > 0 { plain_run_is_kept(run[1..], rest) }
+}
+
 fn Splitter.split(take self, text: Str) -> List<Piece> {
+  require @pieces.is_empty() and @words.is_empty()
+  claim if succeeds { outline(result) == unescaped(text) }
+
   var rest = text
-  while rest.next_char() is some(c) {
+  loop {
+    invariant outline(@pieces) + @words + unescaped(rest) == unescaped(text)
+
+    spec before = rest
+    c = rest.next_char() else break
+    spec run = before.bytes[..before.size - rest.size]
+    prove before == run + rest
+    prove run == "{c}"
     if c == '[' {
       (inside, after) = rest.cut(']')
       rest = after else fail @mistake(`this [ has no ]. If it's ordinary text, write \[`)
@@ -250,12 +296,18 @@ fn Splitter.split(take self, text: Str) -> List<Piece> {
       rest = rest[1..]
     } else {
       if c.is_digit() { @refuse_bare_number() }
+      proof if c != '\\' { plain_run_is_kept(run, rest) }
       @words.push_char(c)
     }
   }
 
   @end_words()
   @pieces
+}
+
+// A title or a heading has no references or escapes.
+pub spec fn words_of(block: Block) -> [u8] {
+  if block.kind is :title | :heading { block.text.bytes } else { unescaped(block.text) }
 }
 
 // `passage` is the whole master, or the text of one amendment.
@@ -266,6 +318,7 @@ pub fn tie(layer: Layer, passage: [Block]) -> List<Paragraph> {
       result[at].source == Source { layer, line: block.line }
         and result[at].kind == block.kind
         and result[at].is_locked == block.is_locked
+        and outline(result[at].pieces) == words_of(block)
     }
   }
 

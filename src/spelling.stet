@@ -56,7 +56,7 @@ pub spec fn text(edition: Edition, within: Source, pieces: [Piece]) -> [u8] {
   last = pieces.last() else return []
   at = pieces.size - 1
   text(edition, within, pieces[..at]) + match last {
-    :words(words) => words.bytes
+    :words(words) | :noun(words) | :joint(words) => words.bytes
     :steps(sources) => steps(edition, sources)
     :quoted(quotation) => quoted(edition, within, at, quotation)
   }
@@ -64,7 +64,7 @@ pub spec fn text(edition: Edition, within: Source, pieces: [Piece]) -> [u8] {
 
 pub spec fn is_broken(edition: Edition, within: Source, at: Int, piece: Piece) -> Bool {
   match piece {
-    :words(_) => false
+    :words(_) | :noun(_) | :joint(_) => false
     :steps(sources) => any source in sources { is_gone(edition, source) }
     :quoted(_) => not (matches(edition, within, at) is [only] and not is_gone(edition, only))
   }
