@@ -1,6 +1,7 @@
 // Groups a file's lines into blocks, each of which is a title, a heading, prose or a step.
 import unicode
 import ./handbook { Kind }
+import ./typing
 
 // Something in a file that its author has to correct.
 pub data Mistake { line: Int, message: Text }
@@ -159,6 +160,12 @@ pub fn lines(file: Str) -> List<Line> {
 
 // `section` is the number of the heading above the line, if it has one.
 fn read_block(line: Line, section: Int?) -> Block {
+  claim if succeeds {
+    result.is_sound()
+      and typing.begins_on(result, line)
+      and result.text == typing.first_words(result, line.text)
+  }
+
   if line.is_mark() {
     fail Mistake { line: line.number, message: "marks belong in a region's or a building's file" }
   }
@@ -228,6 +235,9 @@ pub fn group(passage: [Line]) -> List<Block> {
     every block in result { block.is_sound() }
   }
 
+  // No word is lost, added or moved, and no lock is lost or made up.
+  claim if succeeds { typing.are_read_from(result, passage) }
+
   // Each block begins on a line of its own.
   claim if succeeds {
     every at, block in result {
@@ -246,7 +256,17 @@ pub fn group(passage: [Line]) -> List<Block> {
   var blocks = List<Block>()
   var open_indent: Int? = none  // the last block's indent, until a blank line ends that block
   var section: Int? = none
-  for line in passage {
+  spec var firsts = List<Int>()  // where in the passage each block begins
+  for done, line in passage {
+    invariant firsts.size == blocks.size and (open_indent is none or blocks.size > 0)
+    invariant every at, block in blocks {
+      typing.is_read_from(block, passage, firsts[at], firsts.get(at + 1) else done)
+    }
+
+    invariant every earlier in passage[..done] {
+      earlier.text.is_empty() or (blocks.size > 0 and blocks[0].line <= earlier.number)
+    }
+
     // The last block may still grow, so it's checked only when the next begins, or at the end.
     invariant every at in 1..blocks.size {
       if blocks[at - 1].leads_on() { blocks[at].is_locked }
@@ -277,6 +297,7 @@ pub fn group(passage: [Line]) -> List<Block> {
     } else {
       refuse_half_locked(blocks, block.is_locked)
       blocks.push(block)
+      spec firsts = firsts + [done]
       open_indent = line.indent
     }
   }
