@@ -134,9 +134,27 @@ pub spec fn are_in_order(passage: [Line]) -> Bool {
   }
 }
 
+pub fn single_spaced(raw: Str) -> Text { unicode.words(raw).join(" ") }
+
 // Returns a file's lines, apart from its notes.
 pub fn lines(file: Str) -> List<Line> {
   claim if succeeds { are_in_order(result) }
+  claim if succeeds {
+    every line in result {
+      file.lines().get(line.number - 1) is some(raw)
+        and line.text == single_spaced(raw)
+        and not typing.is_note(line.text)
+        and line.is_below_note
+          == (file.lines().get(line.number - 2) is some(above)
+            and typing.is_note(single_spaced(above)))
+    }
+  }
+
+  claim if succeeds {
+    every index, raw in file.lines() {
+      typing.is_note(single_spaced(raw)) or any line in result { line.number == index + 1 }
+    }
+  }
 
   var all = List<Line>(), is_below_note = false
   for index, raw in file.lines() {
@@ -144,7 +162,7 @@ pub fn lines(file: Str) -> List<Line> {
       fail Mistake { line: index + 1, message: "this line has a control character" }
     }
 
-    text = unicode.words(raw).join(" ")
+    text = single_spaced(raw)
     if text.cut(' ').0.lower_ascii() is "@note" | "@note:" {
       is_below_note = true
       continue
@@ -237,6 +255,12 @@ pub fn group(passage: [Line]) -> List<Block> {
 
   // No word is lost, added or moved, and no lock is lost or made up.
   claim if succeeds { typing.are_read_from(result, passage) }
+
+  claim if succeeds {
+    every line in passage {
+      if line.is_below_note { typing.may_follow_note(line.text) }
+    }
+  }
 
   // Each block begins on a line of its own.
   claim if succeeds {

@@ -43,6 +43,14 @@ fn read_body(lines: [Line]) -> List<Block> {
 fn read_amendment(layer: Layer, mark: Line, lines: [Line]) -> Amendment {
   proved require blocks.are_in_order(lines)
   claim if succeeds {
+    result.source == Source { layer, line: mark.number } and result.mark == mark.text
+  }
+
+  claim if succeeds {
+    references.are_made_of(result.new_text(), layer, blocks.group(lines))
+  }
+
+  claim if succeeds {
     are_from(layer, result.new_text()) and every paragraph in result.new_text() {
       any line in lines { line.number == paragraph.source.line }
     }
@@ -72,12 +80,29 @@ fn read_amendment(layer: Layer, mark: Line, lines: [Line]) -> Amendment {
   Amendment { source: Source { layer, line: mark.number }, mark: mark.text, target: aim, action }
 }
 
+spec fn mark_positions(lines: [Line]) -> [Int] {
+  range_list(0, lines.size).filter(at => lines[at].text.starts_with("@"))
+}
+
 pub fn read(layer: Layer, file: Str) -> List<Amendment> {
   claim if succeeds { are_from(layer, new_texts(result)) }
+
+  // Every mark becomes an amendment, in order, whose text is all the lines up to the next mark.
+  claim if succeeds and blocks.lines(file) returns all {
+    result.size == mark_positions(all).size and every index, start in mark_positions(all) {
+      result[index].source == Source { layer, line: all[start].number }
+        and references.are_made_of(
+          result[index].new_text(),
+          layer,
+          blocks.group(all[start + 1..mark_positions(all).get(index + 1) else all.size]),
+        )
+    }
+  }
 
   lines = blocks.lines(file)
   var starts = List<Size>()
   for at, line in lines {
+    invariant starts == range_list(0, at).filter(i => lines[i].text.starts_with("@"))
     invariant every i, start in starts { start < at and (i == 0 or starts[i - 1] < start) }
 
     if line.is_mark() {

@@ -5,6 +5,9 @@ import ./references
 
 pub fn read(file: Str) -> List<Paragraph> {
   claim if succeeds { are_from(:master, result) }
+  claim if succeeds {
+    references.are_made_of(result, :master, blocks.group(blocks.lines(file)))
+  }
 
   all = blocks.group(blocks.lines(file))
   for at, block in all {

@@ -310,16 +310,21 @@ pub spec fn words_of(block: Block) -> [u8] {
   if block.kind is :title | :heading { block.text.bytes } else { unescaped(block.text) }
 }
 
+// There's a paragraph for each block, with its line, its lock and its words.
+pub spec fn are_made_of(paragraphs: [Paragraph], layer: Layer, passage: [Block]) -> Bool {
+  paragraphs.size == passage.size and every at, block in passage {
+    paragraphs[at].source == Source { layer, line: block.line }
+      and paragraphs[at].is_locked == block.is_locked
+      and outline(paragraphs[at].pieces) == words_of(block)
+  }
+}
+
 // `passage` is the whole master, or the text of one amendment.
 pub fn tie(layer: Layer, passage: [Block]) -> List<Paragraph> {
   proved require every block in passage { block.is_sound() }
+  claim if succeeds { are_made_of(result, layer, passage) }
   claim if succeeds {
-    result.size == passage.size and every at, block in passage {
-      result[at].source == Source { layer, line: block.line }
-        and result[at].kind == block.kind
-        and result[at].is_locked == block.is_locked
-        and outline(result[at].pieces) == words_of(block)
-    }
+    every at, paragraph in result { paragraph.kind == passage[at].kind }
   }
 
   index = Index(layer, passage)

@@ -67,3 +67,13 @@ pub spec fn are_read_from(all: [Block], passage: [Line]) -> Bool {
       }
     }
 }
+
+pub spec fn is_note(text: [u8]) -> Bool {
+  word = text.cut(' ').0.lower_ascii()
+  word == "@note" or word == "@note:"
+}
+
+// Anything else directly below a note might be the rest of that note.
+pub spec fn may_follow_note(text: [u8]) -> Bool {
+  text.size == 0 or text[0] == '#' or has_lock(text) or begins_with_label(text)
+}
