@@ -1,6 +1,7 @@
 // Applies one amendment to a handbook.
 import ./handbook { Paragraph, Source, keeps_locked }
 import ./target { Target }
+import ./warnings
 
 pub type Action = add(List<Paragraph>) | replace(List<Paragraph>) | strike
 
@@ -148,6 +149,38 @@ pub fn Amendment.apply(self, edit paragraphs: List<Paragraph>) -> List<Paragraph
       // A heading stays if there's a locked paragraph to go under it.
       keeps_heading = paragraphs[at + 1..end].any(paragraph => paragraph.is_locked)
       splice(edit paragraphs, if keeps_heading { at + 1 } else { at }, end, [])
+    }
+  }
+}
+
+// What the reader makes sure of in an amendment's text.
+pub spec fn Amendment.is_whole(self) -> Bool {
+  warnings.are_whole(@new_text()) and warnings.have_no_heading(@new_text())
+}
+
+// No amendment parts a warning from all of the locked text after it.
+pub proof fn keeps_warnings_whole(amendment: Amendment, before: [Paragraph]) {
+  require amendment.is_whole() and warnings.are_whole(before)
+  claim warnings.are_whole(amendment.applied_to(before))
+
+  prove every at in 0..before.size { warnings.are_whole(amendment.action.done_at(before, at)) } by {
+    end = place_end(before, at)
+    (inside, below) = (before[at + 1..end], before[end..])
+    locked = inside.filter(paragraph => paragraph.is_locked)
+    added = amendment.new_text()
+    warnings.adding(added, below)
+    if amendment.action is :add(_) {
+      warnings.same_start(before[..end], below, added + below)
+      prove before == before[..end] + below
+    } else if amendment.action is :replace(_) or before[at].is_locked or locked.size > 0 {
+      warnings.removing_unlocked(inside, below, added + below)
+      warnings.same_start(before[..at + 1], inside + below, locked + (added + below))
+      prove before == before[..at + 1] + (inside + below)
+    } else {
+      warnings.removing_unlocked(inside, below, below)
+      prove before[at..][1..] == inside + below and locked + below == below
+      warnings.same_start(before[..at], before[at..], below)
+      prove before == before[..at] + before[at..]
     }
   }
 }

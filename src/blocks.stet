@@ -242,7 +242,7 @@ fn refuse_half_locked(before: [Block], is_next_locked: Bool) {
   }
 }
 
-spec fn Block.leads_on(self) -> Bool {
+pub spec fn Block.leads_on(self) -> Bool {
   @is_locked and (@text.ends_with(":") or @text.ends_with("："))
 }
 

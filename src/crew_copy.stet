@@ -3,6 +3,7 @@ import unicode
 import ./edition { Edition, Unapplied }
 import ./handbook { Kind, Paragraph, Quotation, Source }
 import ./spelling
+import ./warnings
 import ./numbering { Number, number_at }
 
 pub data Entry { source: Source, kind: Kind, is_locked: Bool, number: Number, text: Text }
@@ -115,6 +116,16 @@ pub fn CrewCopy.new(edition: Edition) -> CrewCopy {
   claim every paragraph in edition.paragraphs {
     if spelling.has_broken(edition, paragraph) {
       any entry in result.broken { entry.source == paragraph.source }
+    }
+  }
+
+  // A locked warning that ends with a colon has locked text after it, before the next heading.
+  claim every at, paragraph in edition.paragraphs {
+    if warnings.leads_on(paragraph) {
+      any next in at + 1..result.entries.size {
+        result.entries[next].is_locked
+          and every between in at + 1..=next { result.entries[between].kind != :heading }
+      }
     }
   }
 

@@ -1,6 +1,7 @@
 // One crew's handbook: the master, with the amendments that have been applied to it so far.
-import ./amendment { Amendment, Refusal, new_texts }
+import ./amendment { Amendment, Refusal, keeps_warnings_whole, new_texts }
 import ./handbook { Paragraph, Quotation, Source, are_distinct, are_from, keeps_locked }
+import ./warnings
 
 // Why an amendment wasn't applied.
 pub type Reason =
@@ -26,6 +27,7 @@ pub type Edition {
   claim keeps_locked(@master, @paragraphs)
   claim @paragraphs == amended(@master, @history)
   claim lists(@unapplied, refused(@master, @history))
+  claim warnings.are_whole(@paragraphs)
   // A source means one paragraph. Not even one that's been removed has passed its source on.
   claim are_distinct(@master + new_texts(@history)) and are_distinct(@paragraphs)
   claim every paragraph in @paragraphs { (@master + new_texts(@history)).has(paragraph) }
@@ -64,6 +66,7 @@ fn Edition.explain(self, amendment: Amendment, refusal: Refusal) -> Reason {
 
 fn Edition.apply(edit self, amendment: Amendment) {
   proved require are_distinct(@master + new_texts(@history) + amendment.new_text())
+  proved require amendment.is_whole()
   claim keeps_locked(old @paragraphs, @paragraphs) and @master == old @master
   claim @history == old @history + [amendment] and identical(@matches, old @matches)
   claim every paragraph in @paragraphs {
@@ -78,6 +81,9 @@ fn Edition.apply(edit self, amendment: Amendment) {
         == (old @unapplied).map(entry => entry.source) + [amendment.source]
   }
 
+  proof keeps_warnings_whole(amendment, @paragraphs)
+  spec before = @paragraphs + amendment.new_text()
+  proof handbook.some_are_distinct(@master + new_texts(@history), @paragraphs, amendment.new_text())
   removed = amendment.apply(edit @paragraphs) catch refusal {
     reason = @explain(amendment, refusal)
     @unapplied.push(Unapplied { source: amendment.source, mark: amendment.mark, reason })
@@ -85,6 +91,7 @@ fn Edition.apply(edit self, amendment: Amendment) {
     return
   }
 
+  proof handbook.rearranged_are_distinct(before, @paragraphs, removed)
   @history = proof_only(@history + [amendment])
   for paragraph in removed {
     @removals[paragraph.source] = Removal { paragraph, by: amendment.source }
@@ -181,6 +188,7 @@ fn Edition.match_new_quotations(edit self) {
 // Applies a file's amendments from top to bottom, each to what the ones before it left.
 fn Edition.amend(edit self, amendments: [Amendment]) {
   proved require are_distinct(@master + new_texts(@history) + new_texts(amendments))
+  proved require every amendment in amendments { amendment.is_whole() }
   claim keeps_locked(old @paragraphs, @paragraphs) and @master == old @master
   claim @history == old @history + amendments and identical(@matches, old @matches)
   claim every paragraph in @paragraphs {
@@ -202,6 +210,8 @@ fn Edition.amend(edit self, amendments: [Amendment]) {
 }
 
 pub fn Edition.new(master: [Paragraph], region: [Amendment], building: [Amendment]) -> Edition {
+  proved require warnings.are_whole(master)
+  proved require every amendment in region + building { amendment.is_whole() }
   proved require are_from(:master, master)
   proved require are_from(:region, new_texts(region)) and are_from(:building, new_texts(building))
   claim keeps_locked(master, result.paragraphs)

@@ -7,6 +7,7 @@ import ./handbook { Layer, Paragraph, Source, are_from }
 import ./marks
 import ./master
 import ./site { Site }
+import ./warnings
 
 // Something that keeps a handbook from being made.
 pub data Trouble { message: Text }
@@ -58,13 +59,13 @@ fn read_layer<T: Owned>(
 }
 
 pub fn read_master(folder: Path) -> List<Paragraph> {
-  claim if succeeds { are_from(:master, result) }
+  claim if succeeds { are_from(:master, result) and warnings.are_whole(result) }
 
   read_layer(folder, Site {}, :master, text => master.read(text))
 }
 
 pub fn read_copy(folder: Path, master_paragraphs: [Paragraph], site: Site) -> CrewCopy {
-  proved require are_from(:master, master_paragraphs)
+  proved require are_from(:master, master_paragraphs) and warnings.are_whole(master_paragraphs)
 
   // Each file is read as the layer that it is, and all of its amendments go to the edition.
   claim before marks.read(layer, text) {

@@ -72,3 +72,14 @@ pub spec fn are_from(layer: Layer, paragraphs: [Paragraph]) -> Bool {
       and every earlier in 0..at { paragraphs[earlier].source.line < paragraph.source.line }
   }
 }
+
+pub proof fn some_are_distinct(all: [Paragraph], chosen: [Paragraph], added: [Paragraph]) {
+  require are_distinct(all + added) and are_distinct(chosen)
+  require every paragraph in chosen { all.has(paragraph) }
+  claim are_distinct(chosen + added)
+}
+
+pub proof fn rearranged_are_distinct(before: [Paragraph], kept: [Paragraph], removed: [Paragraph]) {
+  require are_distinct(before) and is_permutation(kept + removed, before)
+  claim are_distinct(kept)
+}

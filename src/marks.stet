@@ -42,6 +42,7 @@ fn read_body(lines: [Line]) -> List<Block> {
 
 fn read_amendment(layer: Layer, mark: Line, lines: [Line]) -> Amendment {
   proved require blocks.are_in_order(lines)
+  claim if succeeds { result.is_whole() }
   claim if succeeds {
     result.source == Source { layer, line: mark.number } and result.mark == mark.text
   }
@@ -86,6 +87,9 @@ spec fn mark_positions(lines: [Line]) -> [Int] {
 
 pub fn read(layer: Layer, file: Str) -> List<Amendment> {
   claim if succeeds { are_from(layer, new_texts(result)) }
+  claim if succeeds {
+    every amendment in result { amendment.is_whole() }
+  }
 
   // Every mark becomes an amendment, in order, whose text is all the lines up to the next mark.
   claim if succeeds and blocks.lines(file) returns all {

@@ -2,9 +2,10 @@
 import ./blocks { Mistake }
 import ./handbook { Paragraph, are_from }
 import ./references
+import ./warnings
 
 pub fn read(file: Str) -> List<Paragraph> {
-  claim if succeeds { are_from(:master, result) }
+  claim if succeeds { are_from(:master, result) and warnings.are_whole(result) }
   claim if succeeds {
     references.are_made_of(result, :master, blocks.group(blocks.lines(file)))
   }

@@ -4,6 +4,7 @@ import unicode
 import ./blocks { Block, Mistake }
 import ./handbook { Layer, Paragraph, Piece, Quotation, Source, outline, reference_mark }
 import ./target
+import ./warnings { has_final_colon }
 import ./wording { Wording }
 
 const escapable = ascii_set("0123456789[]@#-*")
@@ -251,7 +252,7 @@ pub spec fn unescaped(text: [u8]) -> [u8] {
 
   first = text.first() else return []
   if first == '[' {
-    end = text[1..].find(']') else return []
+    end = text[1..].find(']') else return [reference_mark]
     return [reference_mark] + unescaped(text[end + 2..])
   }
 
@@ -260,6 +261,37 @@ pub spec fn unescaped(text: [u8]) -> [u8] {
   }
 
   [first] + unescaped(text[1..])
+}
+
+proof fn colon_was_typed(text: [u8]) {
+  claim if has_final_colon(unescaped(text)) { has_final_colon(text) }
+
+  ending_was_typed(text, ":")
+  ending_was_typed(text, "：")
+}
+
+proof fn ending_was_typed(text: [u8], ending: [u8]) {
+  require every c in ending { c == ':' or c >= 0x80 }
+  decreases text.size
+  claim if unescaped(text).ends_with(ending) { text.ends_with(ending) }
+  claim if unescaped(text) == ending { text == ending }
+
+  if text.size > 0 {
+    size = if text[0] == '[' {
+      text[1..].find(']').map(end => end + 2) else text.size
+    } else if text[0] == '\\'
+        and text.get(1) is some('0'..='9' | '[' | ']' | '@' | '#' | '-' | '*') {
+      2
+    } else {
+      1
+    }
+
+    ending_was_typed(text[size..], ending)
+    if ending.size > 0 { ending_was_typed(text[size..], ending[1..]) }
+    prove unescaped(text).size > 0 and unescaped(text)[1..] == unescaped(text[size..])
+    prove if ending.has(unescaped(text)[0]) { size == 1 and unescaped(text)[0] == text[0] }
+    prove text == text[..size] + text[size..]
+  }
 }
 
 proof fn plain_run_is_kept(run: [u8], rest: [u8]) {
@@ -322,7 +354,14 @@ pub spec fn are_made_of(paragraphs: [Paragraph], layer: Layer, passage: [Block])
 // `passage` is the whole master, or the text of one amendment.
 pub fn tie(layer: Layer, passage: [Block]) -> List<Paragraph> {
   proved require every block in passage { block.is_sound() }
-  claim if succeeds { are_made_of(result, layer, passage) }
+  proved require every at, block in passage {
+    if block.leads_on() { at + 1 < passage.size and passage[at + 1].is_locked }
+  }
+
+  claim if succeeds {
+    are_made_of(result, layer, passage) and warnings.are_whole(result)
+  }
+
   claim if succeeds {
     every at, paragraph in result { paragraph.kind == passage[at].kind }
   }
@@ -343,6 +382,14 @@ pub fn tie(layer: Layer, passage: [Block]) -> List<Paragraph> {
       pieces,
       wording: Wording(block.text),
     })
+  }
+
+  prove every at, paragraph in paragraphs {
+    if warnings.leads_on(paragraph) {
+      passage[at].leads_on() and warnings.reach_locked(paragraphs[at + 1..])
+    }
+  } by {
+    colon_was_typed(passage[at].text)
   }
 
   paragraphs
