@@ -7,6 +7,15 @@ import ./page
 import ./problems
 import ./site { Site }
 
+// All that's ever written is a site's own handbook, under an --out that's apart from the master.
+claim never uses files except [files.read, save]
+
+claim before save(out, site, handbook) {
+  any folder.read_copy(root, _, read_for) returned made {
+    read_for == site and identical(made, handbook) and require_apart(root, out) returned _
+  }
+}
+
 // Makes each crew's handbook from a master handbook and local amendments.
 data Options { command: Command }
 
@@ -41,6 +50,14 @@ fn find_building(root: Path, name: Str) -> Site {
 }
 
 fn print(root: Path, building: Text?) -> Outcome {
+  claim if succeeds {
+    any folder.read_copy(_, _, site) returned handbook {
+      io.printed() == page.lay_out(site, handbook)
+        and complain.calls.size == handbook.unapplied.size + handbook.broken.size
+        and (result == :clean) == (complain.calls.size == 0)
+    }
+  }
+
   master = folder.read_master(root)
   site = if building is some(name) { find_building(root, name) } else { Site {} }
   handbook = folder.read_copy(root, master, site)
@@ -89,12 +106,23 @@ fn check_all(root: Path) -> Outcome {
 
 // A handbook is saved under its building's own file name, so it mustn't land among such files.
 fn require_apart(root: Path, out: Path) {
+  claim if succeeds {
+    io.is_within(out, root) returned false and io.is_within(root, out) returned false
+  }
+
   if io.is_within(out, root) or io.is_within(root, out) or io.exists("{out}/{site.master_file}") {
     fail Trouble { message: "--out has to be a folder that's apart from any master and amendments" }
   }
 }
 
 fn save(out: Path, site: Site, handbook: CrewCopy) {
+  claim never uses files except [io.make_folders, io.save]
+  claim before io.save(path, contents, _) {
+    site.file(:building) is some(file)
+      and path == out.inside(file)
+      and contents == page.lay_out(site, handbook)
+  }
+
   file = site.file(:building) else return
   io.make_folders(if site.region is some(region) { "{out}/{region}" } else { out })
   io.save(out.inside(file) else fail io.error(out, :invalid), page.lay_out(site, handbook))

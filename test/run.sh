@@ -35,6 +35,22 @@ expect_exit 2 "$PROGRAM" write book --out crews
 expect_text err 'no new handbook for north/library.txt'
 diff expected book/north/library.txt
 
+# Nor can a link in place of the handbook itself, whether it's a symbolic or a hard one.
+rm crews/north
+mkdir crews/north
+ln -s ../../book/north/library.txt crews/north/library.txt
+expect_exit 2 "$PROGRAM" write book --out crews
+diff expected book/north/library.txt
+rm crews/north/library.txt
+ln book/north/library.txt crews/north/library.txt
+expect_exit 0 "$PROGRAM" write book --out crews
+diff expected book/north/library.txt
+
+# An --out that's a link into the master's folder isn't apart from it.
+ln -s book/north elsewhere
+expect_exit 2 "$PROGRAM" write book --out elsewhere
+expect_text err 'apart from any master'
+
 printf 'caf\351\n' > book/north/library.txt
 expect_exit 2 "$PROGRAM" check book
 expect_text out 'UTF-8'
