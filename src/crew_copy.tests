@@ -24,6 +24,7 @@ test "a reference follows its step through both files" {
   expect spelled("[step 2.3]", "@add after \"sweep\"\nDust.", `@strike section "Porch"`)
     == "step 1.4"
   expect spelled("[steps 2,3, or 4]", `@strike "sweep"`) == "steps 2.1, 2.2, or 2.3"
+  expect spelled("[steps 1, 2 and 4]") == "steps 2.1, 2.2 and 2.4"
 }
 
 test "a range names the same steps, and no others" {
@@ -84,10 +85,9 @@ test "a number is used once, so that a reference has one meaning" {
 }
 
 test "a lock that's misspelled or misplaced is a mistake" {
-  expect spelled(each("[lockd] Vent.", "Vent. [locked]", "[locked Vent.")) fails Mistake {
-    line: 9,
-    ..,
-  }
+  expect spelled(
+    each("[lockd] Vent.", "Vent. [locked]", "[locked Vent.", "[locked 1] Vent.")
+  ) fails Mistake { line: 9, .. }
 }
 
 test "a quoted reference finds its step, even one that comes later in its file" {

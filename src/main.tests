@@ -117,6 +117,32 @@ test "write saves each building's handbook" with scenarios {
   })
 }
 
+test "a master with no buildings is still checked" with scenarios {
+  with_tool(() => {
+    write_file("alone/master.txt", `- Repeat [step "wax"].`)
+    expect run_command("check alone")
+      == CommandResult { exit_code: 1, stdout: "master.txt:1: [step \"wax\"] matches no step\n" }
+  })
+}
+
+test "write lists what didn't apply, and saves every building even so" with scenarios {
+  with_tool(() => {
+    write_file("book/north/school.txt", `@strike "wax"`)
+    write_file("book/west/region.txt", `@strike "buff"`)
+    expect run_command("write book --out crews") == CommandResult {
+      exit_code: 1,
+      stdout: "saved depot.txt\nsaved north/library.txt\nsaved north/school.txt\n",
+      stderr: """
+        north/school.txt:1: not applied, as its target isn't in the master: @strike "wax"
+        west/region.txt:1: not applied, as its target isn't in the master: @strike "buff"
+
+        """,
+    }
+
+    expect read_file("crews/west/region.txt") is none
+  })
+}
+
 test "a mistake holds up only the buildings that it affects" with scenarios {
   with_tool(() => {
     write_file("book/north/region.txt", "Lay grit.")

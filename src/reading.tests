@@ -3,6 +3,8 @@ import ./blocks { Mistake }
 import ./crew_copy { CrewCopy }
 import ./handbook { Layer }
 import ./helpers { copy_of }
+import ./page
+import ./site { Site }
 
 type Lock = unlocked | before_number | after_number
 
@@ -266,4 +268,38 @@ test "a note makes no difference to any other line below it" (layer: Layer, abov
         == words_with(layer, "{before}{indent}{below}")
     }
   }
+}
+
+table Term | typed: Str    | printed: Str {
+  plain    | "bleach"      | "bleach"
+  capitals | "NEVER"       | "NEVER"
+  ratio    | "1:10"        | "1:10"
+  amount   | `\1.5`        | "1.5"
+  brackets | `\[acid]`     | "[acid]"
+  path     | `C:\keys`     | `C:\keys`
+  curled   | "“don’t”"     | "“don’t”"
+  accented | "cafe\u{301}" | "cafe\u{301}"
+  wide     | "请拖地板。"  | "请拖地板。"
+  symbol   | "⚠\u{fe0f}"   | "⚠\u{fe0f}"
+}
+
+const spaces: List<Text> = [" ", "   ", "\t", "\u{a0}", "\u{3000}", "\n", "\r\n", " \n  "]
+
+// The proofs take a line's words as the library splits them, so this tries every kind of space.
+test "a locked paragraph is printed in the words that were typed" (
+  terms: List<(Term, u8)>,
+  layer: Layer,
+) {
+  rest = terms.map(((term, space)) => spaces[Int(space) % spaces.size] + term.typed).join("")
+  added = "@replace section \"Halls\"\n[locked] Mind{rest}\n"
+  strike = `@strike section "Halls"`
+  handbook = match layer {
+    :master => copy_of("## Halls\n[locked] Mind{rest}", strike, strike)
+    :region => copy_of("## Halls", added, strike)
+    :building => copy_of("## Halls", "", added + strike)
+  }
+
+  var printed = page.lay_out(Site {}, handbook).cut_text("SAFETY:").1?.words().list() else []
+  printed.retain(word => word != "{layer.name}:2")
+  expect printed == ["Mind"] + terms.map(((term, _)) => term.printed)
 }
