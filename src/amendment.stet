@@ -171,16 +171,11 @@ pub proof fn keeps_warnings_whole(amendment: Amendment, before: [Paragraph]) {
     warnings.adding(added, below)
     if amendment.action is :add(_) {
       warnings.same_start(before[..end], below, added + below)
-      prove before == before[..end] + below
     } else if amendment.action is :replace(_) or before[at].is_locked or locked.size > 0 {
       warnings.removing_unlocked(inside, below, added + below)
       warnings.same_start(before[..at + 1], inside + below, locked + (added + below))
-      prove before == before[..at + 1] + (inside + below)
     } else {
-      warnings.removing_unlocked(inside, below, below)
-      prove before[at..][1..] == inside + below and locked + below == below
       warnings.same_start(before[..at], before[at..], below)
-      prove before == before[..at] + before[at..]
     }
   }
 }

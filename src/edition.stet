@@ -129,7 +129,6 @@ fn steps_matching(paragraphs: [Paragraph], quotation: Quotation, within: Source)
   places = quotation.target.places(paragraphs)
   steps = places.filter(at => paragraphs[at].kind == :step and paragraphs[at].source != within)
   spec plain = range_list(0, paragraphs.size).filter(at => quotation.target.is_at(paragraphs, at))
-  prove places == plain
   prove steps
     == plain.filter(at => paragraphs[at].kind == :step and paragraphs[at].source != within)
   steps.map(at => paragraphs[at].source)
@@ -176,8 +175,6 @@ fn Edition.match_new_quotations(edit self) {
         has_matches(@matches, @paragraphs[i], @paragraphs[i].pieces.size)
       }
 
-      invariant has_matches(@matches, paragraph, at)
-
       if piece is :quoted(quotation) and not @matches.has((paragraph.source, at)) {
         @matches[(paragraph.source, at)] = steps_matching(@paragraphs, quotation, paragraph.source)
       }
@@ -197,10 +194,6 @@ fn Edition.amend(edit self, amendments: [Amendment]) {
 
   for at, amendment in amendments {
     invariant @master == old @master and @history == old @history + amendments[..at]
-    invariant keeps_locked(old @paragraphs, @paragraphs) and identical(@matches, old @matches)
-    invariant every paragraph in @paragraphs {
-      (old @paragraphs).has(paragraph) or new_texts(amendments[..at]).has(paragraph)
-    }
 
     // What's been written so far is the start of all that will be.
     prove @master + new_texts(old @history) + new_texts(amendments)

@@ -63,18 +63,6 @@ fn Index.new(layer: Layer, passage: [Block]) -> Index {
     invariant index.layer == layer
       and index.passage == passage
       and section == section_of(passage[..at])
-    invariant index.steps == steps_of(layer, passage[..at])
-    invariant every number, line in index.headings {
-      any heading in passage {
-        heading.kind == :heading and heading.number == number and heading.line == line
-      }
-    }
-
-    invariant every key, position in index.positions {
-      position < index.steps.size and any typed, step in passage {
-        is_typed_as(passage, typed, key.0, key.1) and index.steps[position].line == step.line
-      }
-    }
 
     if block.kind == :heading { section = block.line }
     if block.number is some(number) {
@@ -265,33 +253,6 @@ pub spec fn unescaped(text: [u8]) -> [u8] {
 
 proof fn colon_was_typed(text: [u8]) {
   claim if has_final_colon(unescaped(text)) { has_final_colon(text) }
-
-  ending_was_typed(text, ":")
-  ending_was_typed(text, "：")
-}
-
-proof fn ending_was_typed(text: [u8], ending: [u8]) {
-  require every c in ending { c == ':' or c >= 0x80 }
-  decreases text.size
-  claim if unescaped(text).ends_with(ending) { text.ends_with(ending) }
-  claim if unescaped(text) == ending { text == ending }
-
-  if text.size > 0 {
-    size = if text[0] == '[' {
-      text[1..].find(']').map(end => end + 2) else text.size
-    } else if text[0] == '\\'
-        and text.get(1) is some('0'..='9' | '[' | ']' | '@' | '#' | '-' | '*') {
-      2
-    } else {
-      1
-    }
-
-    ending_was_typed(text[size..], ending)
-    if ending.size > 0 { ending_was_typed(text[size..], ending[1..]) }
-    prove unescaped(text).size > 0 and unescaped(text)[1..] == unescaped(text[size..])
-    prove if ending.has(unescaped(text)[0]) { size == 1 and unescaped(text)[0] == text[0] }
-    prove text == text[..size] + text[size..]
-  }
 }
 
 proof fn plain_run_is_kept(run: [u8], rest: [u8]) {

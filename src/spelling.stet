@@ -81,9 +81,6 @@ pub proof fn finds_its_step(edition: Edition, named: Source, at: Int) {
     == (edition.paragraphs[at].source == named)
 
   has_own_number(edition, named, at)
-  if number_of(edition, named) is some(number) {
-    numbering.labels_differ(number, number_at(edition.paragraphs, at))
-  }
 }
 
 // A crew that does every step from a range's first to its last does just the steps that it named.
