@@ -114,6 +114,8 @@ pub spec fn quoted_steps(
 
 // Each quoted reference in this paragraph is tied to what it matched in `paragraphs`.
 pub spec fn Edition.looked_up(self, paragraph: Paragraph, paragraphs: [Paragraph]) -> Bool {
+  opaque
+
   every at in 0..paragraph.pieces.size {
     if paragraph.pieces[at] is :quoted(quotation) {
       @matches.get((paragraph.source, at)) is some(steps)
@@ -224,31 +226,39 @@ pub fn Edition.new(master: [Paragraph], region: [Amendment], building: [Amendmen
 
   var edition = Edition { master: copy master, paragraphs: copy master }
   edition.match_new_quotations()
-  prove every paragraph in master { edition.looked_up(paragraph, master) }
-  prove every key, _ in edition.matches { key.0.layer == :master }
+  spec unamended = edition
 
   edition.amend(region)
   edition.match_new_quotations()
-  prove every paragraph in master { edition.looked_up(paragraph, master) }
-  prove every paragraph in edition.paragraphs {
-    if paragraph.source.layer == :master {
-      master.has(paragraph)
-    } else {
-      paragraph.source.layer == :region and edition.looked_up(paragraph, amended(master, region))
-    }
-  }
-
-  prove every key, _ in edition.matches { key.0.layer != :building }
-
   spec regional = edition
+
   edition.amend(building)
   edition.match_new_quotations()
+
+  // A file's paragraphs are new at its own stage, so they're looked up then, and that stands.
+  prove every key, _ in unamended.matches { key.0.layer == :master }
+  prove every paragraph in regional.paragraphs { paragraph.source.layer != :building }
+  prove every key, _ in regional.matches { key.0.layer != :building }
   prove every paragraph in edition.paragraphs {
-    if paragraph.source.layer == :region {
-      regional.paragraphs.has(paragraph) and regional.looked_up(paragraph, amended(master, region))
-    }
+    if paragraph.source.layer == :master { edition.looked_up(paragraph, master) }
+  } by {
+    prove regional.paragraphs.has(paragraph) and master.has(paragraph)
+    stays_looked_up(unamended, regional, paragraph, master)
+    stays_looked_up(regional, edition, paragraph, master)
   }
 
-  prove every key, steps in regional.matches { edition.matches.get(key) == steps }
+  prove every paragraph in edition.paragraphs {
+    if paragraph.source.layer == :region { edition.looked_up(paragraph, regional.paragraphs) }
+  } by {
+    prove regional.paragraphs.has(paragraph)
+    stays_looked_up(regional, edition, paragraph, regional.paragraphs)
+  }
+
   edition
+}
+
+proof fn stays_looked_up(before: Edition, after: Edition, paragraph: Paragraph, then: [Paragraph]) {
+  require every key, steps in before.matches { after.matches.get(key) == steps }
+  require before.looked_up(paragraph, then)
+  claim after.looked_up(paragraph, then)
 }
