@@ -90,6 +90,12 @@ test "a lock that's misspelled or misplaced is a mistake" {
   ) fails Mistake { line: 9, .. }
 }
 
+test "a lock that's indented into another paragraph is a mistake, and isn't lost" {
+  expect spelled(
+    "{each("- Mop.", "[locked] Vent.")}\n  {each("", "- ")}[locked] Wear gloves."
+  ) fails Mistake { line: 9, .. }
+}
+
 test "a quoted reference finds its step, even one that comes later in its file" {
   expect spelled(`Let the wax dry after [step “wax”].`, `@strike "sweep"`)
     == "Let the wax dry after step 2.2."

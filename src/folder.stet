@@ -59,6 +59,12 @@ fn read_layer<T: Owned>(
 }
 
 pub fn read_master(folder: Path) -> List<Paragraph> {
+  claim if succeeds {
+    any io.read_text(path, _) returned contents {
+      path == folder.inside(site.master_file) and result == master.read(contents)
+    }
+  }
+
   claim if succeeds { are_from(:master, result) and warnings.are_whole(result) }
 
   read_layer(folder, Site {}, :master, text => master.read(text))

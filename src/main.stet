@@ -16,6 +16,10 @@ claim before save(out, site, handbook) {
   }
 }
 
+claim before folder.read_copy(root, master, _) {
+  any folder.read_master(from) returned paragraphs { from == root and paragraphs == master }
+}
+
 // Makes each crew's handbook from a master handbook and local amendments.
 data Options { command: Command }
 

@@ -91,6 +91,13 @@ pub fn read(layer: Layer, file: Str) -> List<Amendment> {
     every amendment in result { amendment.is_whole() }
   }
 
+  // No text is lost for want of a mark above it.
+  claim if succeeds and blocks.lines(file) returns all {
+    every at, line in all {
+      line.text.is_empty() or (mark_positions(all).first() is some(first) and first <= at)
+    }
+  }
+
   // Every mark becomes an amendment, in order, whose text is all the lines up to the next mark.
   claim if succeeds and blocks.lines(file) returns all {
     result.size == mark_positions(all).size and every index, start in mark_positions(all) {
@@ -107,6 +114,7 @@ pub fn read(layer: Layer, file: Str) -> List<Amendment> {
   var starts = List<Size>()
   for at, line in lines {
     invariant starts == range_list(0, at).filter(i => lines[i].text.starts_with("@"))
+    invariant every earlier in 0..(starts.first() else at) { lines[earlier].text.is_empty() }
     invariant every i, start in starts { start < at and (i == 0 or starts[i - 1] < start) }
 
     if line.is_mark() {

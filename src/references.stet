@@ -120,6 +120,9 @@ type Splitter {
   words: Text = "",  // what has been read since the last reference
 }
   claim @index.describes(@index.passage)
+  claim any at, block in @index.passage {
+    block.line == @line and @section == section_of(@index.passage[..at])
+  }
 
 fn Splitter.mistake(self, message: Str) -> Mistake { Mistake { line: @line, message } }
 
@@ -329,7 +332,9 @@ pub fn tie(layer: Layer, passage: [Block]) -> List<Paragraph> {
 
   index = Index(layer, passage)
   var paragraphs = List<Paragraph>(), section = 0
-  for block in passage {
+  for done, block in passage {
+    invariant section == section_of(passage[..done])
+
     if block.kind == :heading { section = block.line }
     pieces: List<Piece> = match block.kind {
       :title | :heading => [:words(block.text)]

@@ -16,6 +16,13 @@ pub spec fn begins_with_label(text: [u8]) -> Bool {
   word == "-" or word == "*" or word == "•" or every c in word { c is '0'..='9' | '.' | ')' }
 }
 
+// The 3 in a first word of "3.", "3)", "2.3" or "2.3.".
+spec fn label_number(text: [u8]) -> Int? {
+  word = text.cut(' ').0
+  bare = if word.last() is some('.' | ')') { word[..word.size - 1] } else { word }
+  (bare.cut('.').1 else bare).parse_digits(10)
+}
+
 // What a block's first line gives to its text.
 pub spec fn first_words(block: Block, line: [u8]) -> [u8] {
   match block.kind {
@@ -27,12 +34,17 @@ pub spec fn first_words(block: Block, line: [u8]) -> [u8] {
   }
 }
 
-// The block begins on this line, and is locked just if the line says so.
+// The block begins on this line, and has the lock and the number that the line gives it.
 pub spec fn begins_on(block: Block, line: Line) -> Bool {
   block.line == line.number
     and block.is_locked
       == (has_lock(line.text) or (block.kind == :step and has_lock(after_first_word(line.text))))
-    and if block.kind == :step { begins_with_label(without_lock(line.text)) }
+    and match block.kind {
+      :step => begins_with_label(without_lock(line.text))
+        and block.number == label_number(without_lock(line.text))
+      :heading => block.number is none or block.number == label_number(after_first_word(line.text))
+      :title | :prose => block.number is none
+    }
 }
 
 // Each line that isn't blank is added whole, after a space.
