@@ -166,12 +166,14 @@ fn Edition.match_new_quotations(edit self) {
   }
 
   for done, paragraph in @paragraphs {
+    // Earlier look-ups stand, and the paragraphs that are done have all of theirs.
     invariant adds_matches(old @matches, @matches, @paragraphs)
     invariant every i in 0..done {
       has_matches(@matches, @paragraphs[i], @paragraphs[i].pieces.size)
     }
 
     for at, piece in paragraph.pieces {
+      // The same holds within a paragraph.
       invariant adds_matches(old @matches, @matches, @paragraphs)
       invariant every i in 0..done {
         has_matches(@matches, @paragraphs[i], @paragraphs[i].pieces.size)

@@ -33,6 +33,10 @@ pub fn list(site: Site, handbook: CrewCopy) -> List<Text> {
     result[at].starts_with(site.locate(entry.source)) and result[at].ends_with(entry.mark)
   }
 
+  claim every at, entry in handbook.broken {
+    result[handbook.unapplied.size + at].starts_with(site.locate(entry.source))
+  }
+
   unapplied = handbook.unapplied.map(entry => {
     "{site.locate(entry.source)}: not applied, as {explain(site, entry.reason)}: {entry.mark}"
   })
