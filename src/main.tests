@@ -168,6 +168,21 @@ test "write never saves among a supervisor's own files" with scenarios {
   })
 }
 
+test "write doesn't replace the amendments of another master" with scenarios {
+  with_tool(() => {
+    amendments = `@strike "mop"`
+    for file in ["other/master.txt", "other/west/region.txt", "clients/north/master.txt"] {
+      write_file(file, "")
+    }
+
+    (out, file) = each(("other/west", "depot.txt"), ("clients", "north/school.txt"))
+    write_file("{out}/{file}", amendments)
+    written = run_command("write book --out {out}")
+    expect read_file("{out}/{file}") == amendments
+    expect written.exit_code == 2 and written.stderr.contains("apart from any master")
+  })
+}
+
 test "whatever fails, a crew's handbook is the old one or the new one" with scenarios {
   files: List<(Str, [u8])> = [
     ("book/master.txt", "- Mop."),
