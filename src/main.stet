@@ -16,6 +16,14 @@ claim before save(out, site, handbook) {
   }
 }
 
+// Each of the supervisor's files is a master or a region's file, or has one beside it.
+claim before save(out, site, _) {
+  if site.building is not none {
+    io.exists(master_in(destination(out, site))) returned false
+      and io.exists(region_in(destination(out, site))) returned false
+  }
+}
+
 claim before folder.read_copy(root, master, _) {
   any folder.read_master(from) returned paragraphs { from == root and paragraphs == master }
 }
@@ -108,15 +116,23 @@ fn check_all(root: Path) -> Outcome {
   for_each_site(root, problem => say(problem), (_, _) => {})
 }
 
+fn master_in(place: Path) -> Path { "{place}/{site.master_file}" }
+fn region_in(place: Path) -> Path { "{place}/{site.region_file}" }
+
 // A handbook is saved under its building's own file name, so it mustn't land among such files.
 fn require_apart(root: Path, out: Path) {
   claim if succeeds {
     io.is_within(out, root) returned false and io.is_within(root, out) returned false
   }
 
-  if io.is_within(out, root) or io.is_within(root, out) or io.exists("{out}/{site.master_file}") {
+  if io.is_within(out, root) or io.is_within(root, out) or io.exists(master_in(out)) {
     fail Trouble { message: "--out has to be a folder that's apart from any master and amendments" }
   }
+}
+
+// The folder that a site's handbook is saved in.
+fn destination(out: Path, site: Site) -> Path {
+  if site.region is some(region) { "{out}/{region}" } else { out }
 }
 
 fn save(out: Path, site: Site, handbook: CrewCopy) {
@@ -128,7 +144,7 @@ fn save(out: Path, site: Site, handbook: CrewCopy) {
   }
 
   file = site.file(:building) else return
-  io.make_folders(if site.region is some(region) { "{out}/{region}" } else { out })
+  io.make_folders(destination(out, site))
   io.save(out.inside(file) else fail io.error(out, :invalid), page.lay_out(site, handbook))
   say("saved {file}")
 }
