@@ -81,7 +81,11 @@ fn print(root: Path, building: Text?) -> Outcome {
 
 // Passes each site's handbook to `deliver`, and each problem to `list`. A problem that several
 // sites share is listed once. Trouble at one site doesn't hold up the others.
-fn for_each_site(root: Path, list: fn(Str), deliver: fn(Site, CrewCopy) fails io.Error) -> Outcome {
+fn for_each_site(
+  root: Path,
+  list: fn(Str),
+  deliver: fn(Site, CrewCopy) fails io.Error | Trouble,
+) -> Outcome {
   master = folder.read_master(root)
   var sites = folder.sites(root)
   if sites.is_empty() { sites.push(Site {}) }  // The master is still checked.
@@ -119,15 +123,27 @@ fn check_all(root: Path) -> Outcome {
 fn master_in(place: Path) -> Path { "{place}/{site.master_file}" }
 fn region_in(place: Path) -> Path { "{place}/{site.region_file}" }
 
-// A handbook is saved under its building's own file name, so it mustn't land among such files.
+const not_apart = "--out has to be a folder that's apart from any master and amendments"
+
+// A handbook is saved under its building's own file name, so it mustn't land among such files, even
+// those of another master.
+fn require_no_sources(place: Path) {
+  claim if succeeds {
+    io.exists(master_in(place)) returned false and io.exists(region_in(place)) returned false
+  }
+
+  if io.exists(master_in(place)) or io.exists(region_in(place)) {
+    fail Trouble { message: not_apart }
+  }
+}
+
 fn require_apart(root: Path, out: Path) {
   claim if succeeds {
     io.is_within(out, root) returned false and io.is_within(root, out) returned false
   }
 
-  if io.is_within(out, root) or io.is_within(root, out) or io.exists(master_in(out)) {
-    fail Trouble { message: "--out has to be a folder that's apart from any master and amendments" }
-  }
+  if io.is_within(out, root) or io.is_within(root, out) { fail Trouble { message: not_apart } }
+  require_no_sources(out)
 }
 
 // The folder that a site's handbook is saved in.
@@ -151,7 +167,14 @@ fn save(out: Path, site: Site, handbook: CrewCopy) {
 
 fn write_all(root: Path, out: Path) -> Outcome {
   require_apart(root, out)
-  for_each_site(root, problem => complain(problem), (site, handbook) => save(out, site, handbook))
+  for_each_site(
+    root,
+    problem => complain(problem),
+    (site, handbook) => {
+      if site.building is not none { require_no_sources(destination(out, site)) }
+      save(out, site, handbook)
+    },
+  )
 }
 
 fn run(command: Command) -> Outcome {
