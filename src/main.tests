@@ -160,6 +160,26 @@ test "a mistake holds up only the buildings that it affects" with scenarios {
   })
 }
 
+test "a region's file beside the master holds up the buildings beside it" with scenarios {
+  with_tool(() => {
+    write_file("book/region.txt", `@strike "sweep"`)
+    expect run_command("print book depot")
+      == trouble("region.txt: put this in a region's folder, with that region's buildings")
+    expect run_command("print book north/library") == CommandResult { stdout: library }
+  })
+}
+
+test "a building that's in a folder within a region isn't passed over" with scenarios {
+  with_tool(() => {
+    write_file("book/north/campus/hall.txt", `@strike "wax"`)
+    expect run_command("check book") == CommandResult {
+      exit_code: 2,
+      stdout: "north/campus/hall.txt: move this up, as a region can't have folders within it\n",
+      stderr: "no new handbook for north/campus/hall.txt\n",
+    }
+  })
+}
+
 test "write never saves among a supervisor's own files" with scenarios {
   with_tool(() => {
     write_file("other/master.txt", "")
