@@ -47,6 +47,7 @@
 - Unknown brackets, unknown marks and text with no mark above it are mistakes. A backslash makes a
   digit or one of `[ ] @ # - *` ordinary text. Only a file's first mistake is reported.
 - Files that are hidden or don't end in .txt are ignored. Links can't lead out of the folder.
+- A region.txt beside the master holds up the buildings beside it, and no others.
 - `write` saves nothing in a folder that has a master.txt or a region.txt.
 - `write` replaces each handbook whole, and deletes nothing. A building that has a mistake, or whose
   file was removed, keeps its old handbook.

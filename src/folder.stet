@@ -6,35 +6,79 @@ import ./edition { Edition }
 import ./handbook { Layer, Paragraph, Source, are_from }
 import ./marks
 import ./master
-import ./site { Site }
+import ./site { Site, master_file, region_file }
 import ./warnings
 
 // Something that keeps a handbook from being made.
 pub data Trouble { message: Text }
 
 // Editors and version control leave files of their own about.
+fn is_hidden(name: Str) -> Bool { name.starts_with(".") or name.starts_with("~$") }
+
 fn names_in(folder: Path) -> List<Text> {
-  io.list_names(folder).filter(name => not name.starts_with(".") and not name.starts_with("~$"))
+  io.list_names(folder).filter(name => not is_hidden(name))
 }
 
 fn is_text_file(name: Str) -> Bool { name.lower_ascii().ends_with(".txt") }
 
-// Returns every building, in order of name. A region that has no buildings is listed by itself,
-// so that its file is still checked.
+fn region_files_in(folder: Path) -> List<Text> {
+  names_in(folder).filter(name => name.lower_ascii() == region_file)
+}
+
+// Returns a site for each text file in the folders within a region's. Those are for such things as
+// photos, so one that can't be read holds nothing up.
+fn sites_too_deep(folder: Path, region: Str) -> List<Site> {
+  entries = io.walk(
+    "{folder}/{region}",
+    enter: below => not below.split('/').any(name => is_hidden(name)),
+    on_failure: (_, _) => {},
+  )
+
+  entries.filter_map(entry => {
+    (below, some(name)) = entry.name.cut_last('/') else return none
+    if is_hidden(name) or not is_text_file(name) { return none }
+    Site { region: "{region}/{below}", building: name }
+  })
+}
+
+// Returns every building, a region at a time. A region that has no buildings is listed by itself,
+// so that its file is still checked. A file that's out of place is listed too, to be refused.
 pub fn sites(folder: Path) -> List<Site> {
   var all = List<Site>()
   for name in names_in(folder) {
     if is_text_file(name) {
-      if name.lower_ascii() != site.master_file { all.push(Site { building: name }) }
+      if name.lower_ascii() != master_file { all.push(Site { building: name }) }
     } else if io.stat("{folder}/{name}")?.kind == :folder {
       files = names_in("{folder}/{name}").filter(file => is_text_file(file))
-      buildings = files.filter(file => file.lower_ascii() != site.region_file)
+      buildings = files.filter(file => file.lower_ascii() != region_file)
       for building in buildings { all.push(Site { region: name, building }) }
       if buildings.is_empty() and not files.is_empty() { all.push(Site { region: name }) }
+      all.append(sites_too_deep(folder, name))
     }
   }
 
   all
+}
+
+// A crew mustn't get a handbook that leaves out a file that was meant for it.
+fn refuse_misplaced(folder: Path, site: Site) {
+  if site.region is some(region) {
+    if region.contains("/") {
+      fail Trouble {
+        message: "{site.name()}: move this up, as a region can't have folders within it",
+      }
+    }
+
+    if site.building?.lower_ascii() == master_file {
+      fail Trouble { message: "{site.name()}: a region can't have a master of its own" }
+    }
+
+    if region_files_in("{folder}/{region}") is [first, second, ..] {
+      fail Trouble { message: "{region}: keep only one of {first} and {second}" }
+    }
+  } else if site.building is not none and region_files_in(folder) is [stray, ..] {
+    fail Trouble { message: "{stray}: put this in a region's folder, with that region's buildings" }
+  }
 }
 
 // A layer that the site doesn't have reads as an empty file. One that it has must be there.
@@ -61,7 +105,7 @@ fn read_layer<T: Owned>(
 pub fn read_master(folder: Path) -> List<Paragraph> {
   claim if succeeds {
     any io.read_text(path, _) returned contents {
-      path == folder.inside(site.master_file) and result == master.read(contents)
+      path == folder.inside(master_file) and result == master.read(contents)
     }
   }
 
@@ -93,6 +137,7 @@ pub fn read_copy(folder: Path, master_paragraphs: [Paragraph], site: Site) -> Cr
     }
   }
 
+  refuse_misplaced(folder, site)
   region = read_layer(folder, site, :region, text => marks.read(:region, text))
   building = read_layer(folder, site, :building, text => marks.read(:building, text))
   CrewCopy(Edition(master_paragraphs, region, building))
