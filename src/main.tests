@@ -330,3 +330,28 @@ test "the second line of a remark isn't printed as an instruction" with scenario
     )
   })
 }
+
+test "an invisible character doesn't hide a heading" with scenarios {
+  with_tool(() => {
+    book = "## Halls\n- Sweep.\n\n\u{200b}## Kitchen\n- Scrub the oven.\n"
+    expect print_depot(book, `@strike section "Halls"`) == depot_page("""
+      1      KITCHEN                                                    master:4
+
+      1.1    Scrub the oven.                                            master:5
+      """)
+  })
+}
+
+test "an invisible character doesn't turn a mark or a note into an instruction" with scenarios {
+  with_tool(() => {
+    depot = "@add after \"sweep\"\nDust.\n\u{feff}@strike \"sweep\"\n\u{200e}@note He is careless."
+    expect print_depot("- Sweep.", depot)
+      == depot_page("0.1    Dust.                                                      building:2")
+  })
+}
+
+test "a line separator can't join two steps" with scenarios {
+  with_tool(() => {
+    expect is_refused_at(print_depot("1. Sweep.\u{2028}2. Mop.", `@strike "sweep"`), "master.txt:1")
+  })
+}
