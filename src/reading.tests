@@ -303,3 +303,90 @@ test "a locked paragraph is printed in the words that were typed" (
   printed.retain(word => word != "{layer.name}:2")
   expect printed == ["Mind"] + terms.map(((term, _)) => term.printed)
 }
+
+const unseen: List<Text> = ["\u{200b}", "\u{feff}", "\u{200f}", "\u{ad}", "\u{2060}\u{fe0f}"]
+
+// These have every kind of line.
+const full_master = """
+  # Book
+  Be quiet.
+
+  Sign in.
+  ## 2. Halls
+  @note Agreed.
+  1. Sweep.
+  2.2 Mop, using
+    3) soap.
+  [locked] 3. Vent.
+  • [locked] Wear:
+  [locked] gloves
+  ## Roof
+  - Do [steps 2.1 to 2.2].
+  """
+
+const full_amendments = """
+  @add after "sweep"
+  Dust.
+  @note Agreed.
+
+  Do [step "vent"].
+  @strike "quiet"
+  """
+
+// Returns what the crew would see and what would be listed, or none for a mistake.
+fn seen(book: Str, building: Str) -> Text? {
+  handbook = copy_of(book, "", building) catch _ { return none }
+  var all = "{handbook.unapplied.size} {handbook.broken.size}\n"
+  for entry in handbook.entries {
+    all.add("{entry.source} {entry.kind} {entry.number} {entry.is_locked} {entry.text}\n")
+  }
+
+  for hidden in unseen { all = all.replace(hidden, "") }
+  all
+}
+
+// Returns `text` with `hidden` put in at each place in turn, and whether that's a line's start.
+fn insertions(text: Str, hidden: Str) -> List<(Text, Bool)> {
+  List.filled_by(text.char_count() + 1, count => {
+    start = text.first_chars(count)
+    ("{start}{hidden}{text[start.size..]}", start.is_empty() or start.ends_with("\n"))
+  })
+}
+
+test "a file with an invisible character is read as it looks, or is refused" {
+  hidden = unseen[each(0..unseen.size)]
+  expected = seen(full_master, full_amendments)
+  expect expected is not none
+  for (book, is_at_start) in insertions(full_master, hidden) {
+    actual = seen(book, full_amendments)
+    expect actual == expected or (actual is none and not is_at_start)
+  }
+
+  for (building, is_at_start) in insertions(full_amendments, hidden) {
+    actual = seen(full_master, building)
+    expect actual == expected or (actual is none and not is_at_start)
+  }
+}
+
+test "an invisible character doesn't hide a mistake" {
+  mistaken = each(
+    "3.Mop",
+    "2.1.1 Mop",
+    "See step 1.",
+    "See section 2.",
+    "[step 1] and 2",
+    "[step 1]0",
+    "[locked] Wear:",
+    "@note He\nis late.",
+    `Strike "mop"`,
+  )
+  for (text, _) in insertions(mistaken, unseen[each(0..unseen.size)]) {
+    expect seen("- Sweep.", "@add after \"sweep\"\n1. Dust.\n{text}") is none
+  }
+}
+
+test "what some editors show as a new line is never read as a space" {
+  separator = each("\r", "\u{b}", "\u{c}", "\u{85}", "\u{2028}", "\u{2029}")
+  expect seen(full_master.replace("\n", separator), "") is none
+  expect seen(full_master, "@note Agreed.{separator}@strike \"quiet\"") is none
+}
