@@ -31,6 +31,8 @@
 - In a replaced section, the locked paragraphs come first, and then the new text.
 - The wide colon of Chinese and Japanese counts as a colon at the end of a locked warning. So does
   a colon that has only invisible characters after it.
+- Invisible characters before a line's first word are dropped. Unicode's line and paragraph
+  separators are mistakes, as control characters are.
 - A section is matched by its whole heading, without its number. A phrase never matches a heading.
 - A phrase is compared with the text as it was typed, not with the renumbered page.
 - Sections don't nest, and only the master has headings. Steps above the first are 0.1, 0.2 and so on.

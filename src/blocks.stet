@@ -134,7 +134,38 @@ pub spec fn are_in_order(passage: [Line]) -> Bool {
   }
 }
 
-pub fn single_spaced(raw: Str) -> Text { unicode.words(raw).join(" ") }
+// Pasted text may have characters that nobody can see, such as a zero-width space.
+pub fn visible(text: Str) -> Text {
+  var seen = ""
+  for c in text.chars {
+    if not unicode.is_default_ignorable(c) { seen.push_char(c) }
+  }
+
+  seen
+}
+
+fn is_unseen(c: Char) -> Bool { c.is_space() or unicode.is_default_ignorable(c) }
+
+// Splits off what could be a line's indent, and its number, bullet, "##" or "@".
+fn split_label(text: Str) -> (Str, Str) {
+  unicode.split_prefix_where(text, c => {
+    is_unseen(c) or c is '0'..='9' | '.' | ')' | '-' | '*' | '•' | '#' | '@'
+  })
+}
+
+// Leaves single spaces between a line's words, and nothing invisible before them, where it would
+// hide what kind of line this is. Among the words it stays, since some scripts need it.
+pub fn tidied(raw: Str) -> Text {
+  (label, rest) = split_label(raw)
+  uncovered = if rest.first_bytes(lock.size).lower_ascii() == lock {
+    (late_label, words) = split_label(rest[lock.size..])
+    visible(label) + rest[..lock.size] + visible(late_label) + words
+  } else {
+    visible(label) + rest
+  }
+
+  unicode.words(uncovered).join(" ")
+}
 
 // Returns a file's lines, apart from its notes.
 pub fn lines(file: Str) -> List<Line> {
@@ -142,17 +173,16 @@ pub fn lines(file: Str) -> List<Line> {
   claim if succeeds {
     every line in result {
       file.lines().get(line.number - 1) is some(raw)
-        and line.text == single_spaced(raw)
+        and line.text == tidied(raw)
         and not typing.is_note(line.text)
         and line.is_below_note
-          == (file.lines().get(line.number - 2) is some(above)
-            and typing.is_note(single_spaced(above)))
+          == (file.lines().get(line.number - 2) is some(above) and typing.is_note(tidied(above)))
     }
   }
 
   claim if succeeds {
     every index, raw in file.lines() {
-      typing.is_note(single_spaced(raw)) or any line in result { line.number == index + 1 }
+      typing.is_note(tidied(raw)) or any line in result { line.number == index + 1 }
     }
   }
 
@@ -162,13 +192,18 @@ pub fn lines(file: Str) -> List<Line> {
       fail Mistake { line: index + 1, message: "this line has a control character" }
     }
 
-    text = single_spaced(raw)
+    // Some editors show these as a new line, and others as a space or as nothing.
+    if raw.contains("\u{2028}") or raw.contains("\u{2029}") {
+      fail Mistake { line: index + 1, message: "this line has a soft line break. Use Enter alone" }
+    }
+
+    text = tidied(raw)
     if text.cut(' ').0.lower_ascii() is "@note" | "@note:" {
       is_below_note = true
       continue
     }
 
-    indent = unicode.split_prefix_where(raw, c => c.is_space()).0.char_count()
+    indent = visible(unicode.split_prefix_where(raw, is_unseen).0).char_count()
     all.push(Line { number: index + 1, indent, text, is_below_note })
     is_below_note = false
   }
@@ -223,7 +258,7 @@ fn ends_with_colon(text: Str) -> Bool {
     invariant rest == text or not (text.ends_with(":") or text.ends_with("："))
 
     last = rest.next_back() else return false
-    if not (last.is_space() or unicode.is_default_ignorable(last)) { return false }
+    if not is_unseen(last) { return false }
   }
 
   true

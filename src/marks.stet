@@ -26,7 +26,7 @@ fn read_body(lines: [Line]) -> List<Block> {
 
   for line in lines {
     // Otherwise the mark would be printed as an instruction, and its amendment would be lost.
-    if parse_mark(line.text) is not none {
+    if parse_mark(blocks.visible(line.text)) is not none {
       blocks.refuse_run_on_note(line)
       fail Mistake { line: line.number, message: "this looks like a mark that has lost its @" }
     }

@@ -224,7 +224,8 @@ fn Splitter.add_reference(edit self, inside: Str) {
 // Only the author knows whether "steps 2-3" names steps, or goes on "times a week". So a number
 // that might need renumbering has to be in brackets, or else follow a backslash.
 fn Splitter.refuse_bare_number(self) {
-  before = @words.trim_end_chars(ascii_set(" #"))
+  seen = blocks.visible(@words)
+  before = seen.trim_end_chars(ascii_set(" #"))
   noun = unicode.split_suffix_where(before, c => unicode.is_letter(c)).1.lower_ascii()
   extends_reference = not @pieces.is_empty()
     and before.trim().lower_ascii() is "and" | "or" | "to" | "through" | "-" | "–"
@@ -284,7 +285,8 @@ fn Splitter.split(take self, text: Str) -> List<Piece> {
       @add_reference(inside)
 
       // "[step 1]0" would be printed as step 1.10.
-      if rest.trim_prefix(`\`).get(0) is some('0'..='9') {
+      next_seen = unicode.split_prefix_where(rest, unicode.is_default_ignorable).1
+      if next_seen.trim_prefix(`\`).get(0) is some('0'..='9') {
         fail @mistake("put a space between a reference and the number after it")
       }
     } else if c == '\\' and rest.get(0) is some(next) and escapable.has(next) {
