@@ -355,3 +355,25 @@ test "a line separator can't join two steps" with scenarios {
     expect is_refused_at(print_depot("1. Sweep.\u{2028}2. Mop.", `@strike "sweep"`), "master.txt:1")
   })
 }
+
+test "a step's number in a heading doesn't go stale" with scenarios {
+  with_tool(() => {
+    book = "## 1. Halls\n1. Sweep.\n2. Mop.\n## 2. If STEP leaves marks\n"
+    expect print_depot(book.replace("STEP", "[step 1.2]"), `@strike "sweep"`) == depot_page("""
+      1      HALLS                                                      master:1
+
+      1.1    Mop.                                                       master:3
+
+      2      IF STEP 1.1 LEAVES MARKS                                   master:4
+      """)
+    expect is_refused_at(print_depot(book.replace("STEP", "step 1.2")), "master.txt:4")
+  })
+}
+
+test "a step's number that's left outside the brackets doesn't go stale" with scenarios {
+  with_tool(() => {
+    reference = each("[step 1], 2 and 3", "[step 1] & 3", "step no. 3")
+    book = "1. Sweep.\n2. Mop.\n3. Wax.\n4. Repeat {reference}."
+    expect is_refused_at(print_depot(book, "@add after \"sweep\"\nDust."), "master.txt:4")
+  })
+}
