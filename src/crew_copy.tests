@@ -66,6 +66,42 @@ test "a number after a reference can't be read as part of it" {
     == "step 2.1 10 times, or step 2.2 through 4 doors"
 }
 
+// What may stand between two steps that are named together.
+const joints: List<Text> = [
+  ",", "and", "OR", "to", "through", "then", "&", "+", "/", "-", "‑", "–", "—",
+]
+
+test "in any kind of paragraph, a step's number is renumbered or refused" {
+  pattern = each("# Book X\nBOOK", "BOOK\n## If X", "BOOK\n\nIf X", "BOOK\n- [locked] If X")
+  around = pattern.replace("BOOK", book)
+  entries = copy_of(around.replace("X", "[step 2.3]"), `@strike section "Porch"`).entries
+  expect entries.count(entry => entry.text.ends_with(" step 1.3")) == 1
+
+  for name in ["step", "Steps", "step no.", "step no", "steps nos.", "STEP NUMBER", "step №"] {
+    expect copy_of(around.replace("X", "{name} 2.3")) fails Mistake { .. }
+  }
+
+  for first in joints {
+    for second in joints + [""] {
+      for space in ["", " "] {
+        between = "{space}{first} {second}{space}"
+        expect copy_of(around.replace("X", "[step 2.1]{between}2.3")) fails Mistake { .. }
+      }
+    }
+  }
+}
+
+test "a number that can't be a step's needs no backslash" {
+  rest = each(" for 5 minutes", ". 2 people lift", " (5 minutes)", ", in room 2, 3 or 4", ". No. 3")
+  expect spelled("[step 1]{rest}") == "step 2.1{rest}"
+}
+
+test "a heading may begin with a number of its own" {
+  heading = each("Step 1: Prepare", "Section 12", "Steps 1-3")
+  expect copy_of("{each("#", "##")} {heading}").entries[0].text == heading
+  expect copy_of("## Step 1.2 in winter") fails Mistake { line: 1, .. }
+}
+
 test "a reference has to name steps that were written" {
   inside = each(
     "step 9",

@@ -303,17 +303,12 @@ fn Splitter.split(take self, text: Str) -> List<Piece> {
   @pieces
 }
 
-// A title or a heading has no references or escapes.
-pub spec fn words_of(block: Block) -> [u8] {
-  if block.kind is :title | :heading { block.text.bytes } else { unescaped(block.text) }
-}
-
 // There's a paragraph for each block, with its line, its lock and its words.
 pub spec fn are_made_of(paragraphs: [Paragraph], layer: Layer, passage: [Block]) -> Bool {
   paragraphs.size == passage.size and every at, block in passage {
     paragraphs[at].source == Source { layer, line: block.line }
       and paragraphs[at].is_locked == block.is_locked
-      and outline(paragraphs[at].pieces) == words_of(block)
+      and outline(paragraphs[at].pieces) == unescaped(block.text)
   }
 }
 
