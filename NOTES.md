@@ -44,7 +44,8 @@
 - A quoted reference is looked up once, after its own file is applied, and never matches its own
   paragraph. If it matches no step or several, it's printed as NOT FOUND or UNCLEAR, and listed.
 - A digit directly after a reference is a mistake, even with a backslash, as it would lengthen the
-  step's number. After "and", "or", "to", "through" or a short dash, it needs brackets or a backslash.
+  step's number. It needs brackets or a backslash if all that's between them is "and", "or", "to",
+  "through", "then", dashes or `, & + /`.
 - "section 2" is refused like a bare "step 2". Sections are renumbered, so name them by heading.
 - Unknown brackets, unknown marks and text with no mark above it are mistakes. A backslash makes a
   digit or one of `[ ] @ # - *` ordinary text. Only a file's first mistake is reported.

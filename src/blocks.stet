@@ -25,7 +25,7 @@ pub spec fn Block.is_sound(self) -> Bool {
 }
 
 const lock = "[locked]"
-const digits = ascii_set("0123456789")
+pub const digits = ascii_set("0123456789")
 
 // Takes "3. " or "3) " off the front of a line.
 fn strip_number(text: Str) -> (Int, Str)? {

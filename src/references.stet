@@ -116,12 +116,13 @@ type Splitter {
   index: read Index,
   section: Int,
   line: Int,
+  is_heading: Bool,  // or a title
   pieces: List<Piece> = [],
   words: Text = "",  // what has been read since the last reference
 }
   claim @index.describes(@index.passage)
   claim any at, block in @index.passage {
-    block.line == @line and @section == section_of(@index.passage[..at])
+    block.line == @line and @section == section_of(@index.passage[..at + 1])
   }
 
 fn Splitter.mistake(self, message: Str) -> Mistake { Mistake { line: @line, message } }
@@ -221,14 +222,38 @@ fn Splitter.add_reference(edit self, inside: Str) {
   }
 }
 
+// Says whether a number after this text would be read as one more step of the reference before it.
+fn joins_steps(between: Str) -> Bool {
+  words = between.split_in(ascii_set(" ,&+/-"))
+  not between.is_blank()
+    and words.all(word => word is "" | "and" | "or" | "to" | "through" | "then")
+}
+
+// Returns the "step" in "see step", "see step #" or "see step no.", and all that's before it.
+fn split_noun(text: Str) -> (Str, Str) {
+  var before = text.trim_end_chars(ascii_set(" #"))
+  if before.cut_last(' ')
+      is (start, some("no" | "no." | "nos" | "nos." | "number" | "numbers" | "№")) {
+    before = start
+  }
+
+  unicode.split_suffix_where(before, c => unicode.is_letter(c))
+}
+
 // Only the author knows whether "steps 2-3" names steps, or goes on "times a week". So a number
-// that might need renumbering has to be in brackets, or else follow a backslash.
-fn Splitter.refuse_bare_number(self) {
-  seen = blocks.visible(@words)
-  before = seen.trim_end_chars(ascii_set(" #"))
-  noun = unicode.split_suffix_where(before, c => unicode.is_letter(c)).1.lower_ascii()
-  extends_reference = not @pieces.is_empty()
-    and before.trim().lower_ascii() is "and" | "or" | "to" | "through" | "-" | "–"
+// that might need renumbering has to be in brackets, or else follow a backslash. `rest` is what
+// follows the digit that has just been read.
+fn Splitter.refuse_bare_number(self, rest: Str) {
+  (earlier, since_digit) = unicode.split_suffix_where(@words, c => not c.is_digit())
+  recent = wording.straightened(blocks.visible(since_digit)).lower_ascii()
+  (lead, noun) = split_noun(recent)
+
+  // A heading such as "Step 1: Prepare" begins with its own name, but "Step 1.2" is a reference.
+  is_opening = @pieces.is_empty() and earlier.is_empty() and lead.is_empty()
+  is_in_full = rest[rest.skip(0, blocks.digits)..].bytes is ['.', '0'..='9', ..]
+  if @is_heading and is_opening and not is_in_full { return }
+
+  extends_reference = not @pieces.is_empty() and earlier.is_empty() and joins_steps(recent)
   if noun is "step" | "steps" or extends_reference {
     fail @mistake(`write [step 3] or [steps 3 and 4] for a reference, or \3 for any other number`)
   }
@@ -293,7 +318,7 @@ fn Splitter.split(take self, text: Str) -> List<Piece> {
       @words.add(rest[..1])
       rest = rest[1..]
     } else {
-      if c.is_digit() { @refuse_bare_number() }
+      if c.is_digit() { @refuse_bare_number(rest) }
       proof if c != '\\' { plain_run_is_kept(run, rest) }
       @words.push_char(c)
     }
@@ -333,11 +358,8 @@ pub fn tie(layer: Layer, passage: [Block]) -> List<Paragraph> {
     invariant section == section_of(passage[..done])
 
     if block.kind == :heading { section = block.line }
-    pieces: List<Piece> = match block.kind {
-      :title | :heading => [:words(block.text)]
-      :prose | :step => Splitter { index, section, line: block.line }.split(block.text)
-    }
-
+    is_heading = block.kind is :title | :heading
+    pieces = Splitter { index, section, line: block.line, is_heading }.split(block.text)
     paragraphs.push(Paragraph {
       source: Source { layer, line: block.line },
       kind: block.kind,
