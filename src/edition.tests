@@ -38,3 +38,14 @@ test "what the region locks survives the building" {
   expect edition.words() == "Halls Sweep. Mop. Roof Clip on."
   expect edition.reasons() == [:locked(Source { layer: :region, line: 2 })]
 }
+
+test "an amendment to an old amount is listed once the master has a new one" {
+  edition = edition_of("- Add 2.5 ml of bleach.", `@strike "5 ml of bleach"`)
+  expect edition.words() == "Add 2.5 ml of bleach." and edition.reasons() == [:disappeared]
+}
+
+test "an amendment to a step that's gone doesn't fall on a paragraph that quoted it" {
+  edition =
+    edition_of(`- Lock up after [step "sweep the steps \2 times a day"].`, `@strike "a day"`)
+  expect edition.words() == "Lock up after step " and edition.reasons() == [:disappeared]
+}
