@@ -2,6 +2,7 @@
 import unicode
 import ./handbook { Kind }
 import ./typing
+import ./wording { visible }
 
 // Something in a file that its author has to correct.
 pub data Mistake { line: Int, message: Text }
@@ -132,16 +133,6 @@ pub spec fn are_in_order(passage: [Line]) -> Bool {
   every later in 0..passage.size {
     every earlier in 0..later { passage[earlier].number < passage[later].number }
   }
-}
-
-// Pasted text may have characters that nobody can see, such as a zero-width space.
-pub fn visible(text: Str) -> Text {
-  var seen = ""
-  for c in text.chars {
-    if not unicode.is_default_ignorable(c) { seen.push_char(c) }
-  }
-
-  seen
 }
 
 fn is_unseen(c: Char) -> Bool { c.is_space() or unicode.is_default_ignorable(c) }

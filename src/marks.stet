@@ -4,6 +4,7 @@ import ./blocks { Block, Line, Mistake }
 import ./handbook { Layer, Source, are_from }
 import ./references
 import ./target { Target }
+import ./wording
 
 table Verb | words: Str {
   add      | "add after "
@@ -26,7 +27,7 @@ fn read_body(lines: [Line]) -> List<Block> {
 
   for line in lines {
     // Otherwise the mark would be printed as an instruction, and its amendment would be lost.
-    if parse_mark(blocks.visible(line.text)) is not none {
+    if parse_mark(wording.visible(line.text)) is not none {
       blocks.refuse_run_on_note(line)
       fail Mistake { line: line.number, message: "this looks like a mark that has lost its @" }
     }

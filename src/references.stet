@@ -245,7 +245,7 @@ fn split_noun(text: Str) -> (Str, Str) {
 // follows the digit that has just been read.
 fn Splitter.refuse_bare_number(self, rest: Str) {
   (earlier, since_digit) = unicode.split_suffix_where(@words, c => not c.is_digit())
-  recent = wording.straightened(blocks.visible(since_digit)).lower_ascii()
+  recent = wording.straightened(wording.visible(since_digit)).lower_ascii()
   (lead, noun) = split_noun(recent)
 
   // A heading such as "Step 1: Prepare" begins with its own name, but "Step 1.2" is a reference.
