@@ -296,6 +296,13 @@ test "a locked warning can't leave its list unlocked" with scenarios {
   })
 }
 
+test "a warning that ends with a colon and a dash can't leave its list unlocked" with scenarios {
+  with_tool(() => {
+    book = "## Chemicals\n[locked] Never mix bleach with:-\n- ammonia\n"
+    expect is_refused_at(print_depot(book, `@strike section "Chemicals"`), "master.txt:2")
+  })
+}
+
 test "a warning's list survives if it's indented, or each item is locked" with scenarios {
   with_tool(() => {
     warning = "## Chemicals\n[locked] Never mix bleach with:\n"
