@@ -39,6 +39,18 @@ test "an invisible character doesn't hide a warning's colon" {
   expect read("[locked] Danger: stay out{unseen}\n- Mop.").size == 2
 }
 
+const flourishes: List<Text> = ["-", "–", "—", "*", "_", " ", "\u{200b}"]
+
+test "a warning is unfinished until something that can be read follows its colon" (
+  picks: List<u8>,
+) {
+  flourish = picks.map(pick => flourishes[Int(pick) % flourishes.size]).join("")
+  warning = "[locked] Never mix bleach with{each(":", "：")}{flourish}"
+  expect read("{warning}\n- ammonia") fails Mistake { line: 1, .. }
+  expect read("{warning}\n- [locked] ammonia").size == 2
+  expect read("{warning}{each("acid", "5", "☣")}{flourish}\n- Mop.").size == 2
+}
+
 test "steps may be indented under prose" {
   expect texts("Daily:\n  1. Sweep.\n  2. Mop.") == ["Daily:", "Sweep.", "Mop."]
 }
