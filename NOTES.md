@@ -30,7 +30,7 @@
   it. That isn't listed as a problem.
 - In a replaced section, the locked paragraphs come first, and then the new text.
 - The wide colon of Chinese and Japanese counts as a colon at the end of a locked warning. So does
-  a colon that has only invisible characters after it.
+  a colon that has only dashes, `*`, `_` or invisible characters after it.
 - Invisible characters before a line's first word are dropped. Unicode's line and paragraph
   separators are mistakes, as control characters are.
 - A section is matched by its whole heading, without its number. A phrase never matches a heading.

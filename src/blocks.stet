@@ -240,7 +240,8 @@ fn may_be_wrapped(before: [Block], block: Block) -> Bool {
   before.last_where(earlier => earlier.number is not none)?.number != number - 1
 }
 
-// Chinese and Japanese have a wider colon. Pasted text may have invisible characters after one.
+// Chinese and Japanese have a wider colon. One may be written ":-" or "**Wear:**", and pasted text
+// may have invisible characters after it.
 fn ends_with_colon(text: Str) -> Bool {
   claim if text.ends_with(":") or text.ends_with("：") { result }
 
@@ -249,7 +250,7 @@ fn ends_with_colon(text: Str) -> Bool {
     invariant rest == text or not (text.ends_with(":") or text.ends_with("："))
 
     last = rest.next_back() else return false
-    if not is_unseen(last) { return false }
+    if not (is_unseen(last) or last is '-' | '–' | '—' | '*' | '_') { return false }
   }
 
   true
