@@ -328,12 +328,14 @@ fn Splitter.split(take self, text: Str) -> List<Piece> {
   @pieces
 }
 
-// There's a paragraph for each block, with its line, its lock and its words.
+// There's a paragraph for each block, with its line, its lock and its words. Those are also the
+// words that a target is compared with.
 pub spec fn are_made_of(paragraphs: [Paragraph], layer: Layer, passage: [Block]) -> Bool {
   paragraphs.size == passage.size and every at, block in passage {
     paragraphs[at].source == Source { layer, line: block.line }
       and paragraphs[at].is_locked == block.is_locked
       and outline(paragraphs[at].pieces) == unescaped(block.text)
+      and paragraphs[at].wording == Wording(block.text)
   }
 }
 
