@@ -4,6 +4,24 @@
 - **May an amendment add a step between a locked warning and its locked list?** Here it may. With
   `@add after "never mix bleach with"`, the new step is printed above "SAFETY: ammonia", and nothing
   is listed. The locked text still follows, but not directly. An indented list can't be split.
+- **Should every item of a warning's list have to be locked?** Here only the first does. With
+  `- [locked] ammonia` and then `- acid`, striking the section leaves a warning that looks whole, but
+  has no acid. Refusing that would also refuse an ordinary step that follows the list.
+- **Should a dash directly below an unfinished locked line be refused?** Here it begins an unlocked
+  step. So `[locked] Do not enter` loses `- unless the engineer is with you` with its section.
+- **Should lists that begin with `a)`, `(1)`, `3.)`, `–`, `◦` or `-Mop` be refused?** Here they're run
+  together, so striking one item strikes them all. So is a step that's indented by one stray space,
+  or by spaces below a tab. Refusing them would also refuse wrapped lines that begin that way.
+- **Should `@note` or a mark after a line's start be refused?** Here `Lock up. @note He is careless`
+  and `- @strike "wax"` are printed for the crew. So is a remark's second line if it begins with `-`.
+- **Should unlocked text that begins with "SAFETY:" be refused?** Here it's printed just like a
+  locked paragraph, but can be struck.
+- **What does `[steps 1.1-3]` mean in section 2?** Here the 3 is that section's own, so the range runs
+  from 1.1 to 2.3. The same goes for `[steps 1.1, 2 and 3]`. It could mean 1.3, or be refused.
+- **Should "as in 2.3", "step (3)" and "step: 3" be refused?** Here they're printed as typed, and go
+  stale. Refusing them would put a backslash in every "2.5 litres" and "steps (2 flights)".
+- **Does a hyphen or an apostrophe end a word?** Here it does, so `@strike "slip mats"` matches
+  "non-slip mats", and "you can" matches "you can't". Otherwise "caretaker" would miss "caretaker's".
 
 ## Rules that must always hold
 1. An amendment applies only when its target matches exactly one place. Otherwise it changes nothing.
@@ -44,8 +62,8 @@
 - A quoted reference is looked up once, after its own file is applied, and never matches its own
   paragraph. If it matches no step or several, it's printed as NOT FOUND or UNCLEAR, and listed.
 - A digit directly after a reference is a mistake, even with a backslash, as it would lengthen the
-  step's number. It needs brackets or a backslash if all that's between them is "and", "or", "to",
-  "through", "then", dashes or `, & + /`.
+  step's number. A later number needs brackets or a backslash if only "and", "or", "to", "through",
+  "then", dashes or `, & + /` come between.
 - "section 2" is refused like a bare "step 2". Sections are renumbered, so name them by heading.
 - Unknown brackets, unknown marks and text with no mark above it are mistakes. A backslash makes a
   digit or one of `[ ] @ # - *` ordinary text. Only a file's first mistake is reported.
