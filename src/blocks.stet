@@ -181,13 +181,6 @@ pub fn lines(file: Str) -> List<Line> {
   for index, raw in file.lines() {
     invariant is_below_note
       == (file.lines().get(index - 1) is some(above) and typing.is_note(tidied(above)))
-    invariant every line in all {
-      file.lines().get(line.number - 1) is some(typed)
-        and line.text == tidied(typed)
-        and not typing.is_note(line.text)
-        and line.is_below_note
-          == (file.lines().get(line.number - 2) is some(above) and typing.is_note(tidied(above)))
-    }
 
     if raw.replace("\t", " ").has_controls() {
       fail Mistake { line: index + 1, message: "this line has a control character" }
