@@ -384,3 +384,37 @@ test "a step's number that's left outside the brackets doesn't go stale" with sc
     expect is_refused_at(print_depot(book, "@add after \"sweep\"\nDust."), "master.txt:4")
   })
 }
+
+test "a step can't be added inside a warning" with scenarios {
+  book =
+    "## Chemicals\n[locked] Never mix bleach with:\n- [locked] ammonia\n- [locked] acid\n\n- Mop.\n"
+  depot = """
+    @add after "never mix bleach"
+    Rinse the bucket.
+    @add after "ammonia"
+    [locked] vinegar
+    @add after "acid"
+    Open a window.
+    """
+  page = depot_page("""
+    1      CHEMICALS                                                  master:1
+
+           SAFETY: Never mix bleach with:                             master:2
+
+    1.1    SAFETY: ammonia                                            master:3
+    1.2    SAFETY: acid                                               master:4
+    1.3    Open a window.                                             building:6
+    1.4    Mop.                                                       master:6
+    """)
+  with_tool(() => {
+    expect print_depot(book, depot) == CommandResult {
+      exit_code: 1,
+      stdout: page.stdout,
+      stderr: """
+        depot.txt:1: not applied, as it would split a locked warning (master.txt:2): @add after "never mix bleach"
+        depot.txt:3: not applied, as it would split a locked warning (master.txt:2): @add after "ammonia"
+
+        """,
+    }
+  })
+}
