@@ -110,6 +110,7 @@ pub spec fn Amendment.applied_to(self, before: [Paragraph]) -> [Paragraph] {
 // Returns the paragraphs that it removed, or fails with a Refusal.
 pub fn Amendment.apply(self, edit paragraphs: List<Paragraph>) -> List<Paragraph> {
   claim keeps_locked(old paragraphs, paragraphs)
+  claim warnings.keeps_lists(old paragraphs, paragraphs)
   claim if fails { paragraphs == old paragraphs }
   claim succeeds == @can_apply(old paragraphs)
   claim paragraphs == @applied_to(old paragraphs)

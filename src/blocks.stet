@@ -259,11 +259,17 @@ fn ends_with_colon(text: Str) -> Bool {
   true
 }
 
+pub fn Block.is_warning(self) -> Bool {
+  claim if @leads_on() { result }
+
+  @is_locked and ends_with_colon(@text)
+}
+
 // A lock covers one paragraph. If the list after a warning's colon isn't locked too, an amendment
 // could remove it and leave half a warning.
 fn refuse_half_locked(before: [Block], is_next_locked: Bool) {
   warning = before.last() else return
-  if warning.is_locked and ends_with_colon(warning.text) and not is_next_locked {
+  if warning.is_warning() and not is_next_locked {
     fail Mistake {
       line: warning.line,
       message: "this warning ends with a colon, but what follows isn't locked. "

@@ -25,6 +25,7 @@ pub data Paragraph {
   source: Source,
   kind: Kind,
   is_locked: Bool,
+  is_warning: Bool,  // It's locked and ends with a colon, so a list follows it.
   pieces: List<Piece>,
   wording: Wording,
 }

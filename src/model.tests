@@ -11,7 +11,22 @@ type Pick = Int where 0 <= it < 12
 type Cite = quoted(Word) | one(Pick) | pair(Pick, Pick) | range(Pick, Pick)
 type Form = numbered | bullet | prose
 
-data Draft { word: Word, form: Form, is_locked: Bool, cites: Cite?, is_in_full: Bool }
+table Colon | typed: Str {
+  plain     | ":"
+  dashed    | ":-"
+  wide      | "："
+}
+
+// A draft keeps its colon only if it and the next are both locked, which makes it a warning.
+data Draft {
+  word: Word,
+  form: Form,
+  is_locked: Bool,
+  cites: Cite?,
+  is_in_full: Bool,
+  colon: Colon?,
+}
+
 type Drafts = List<Draft> where 1 <= it.size <= 4
 data Chapter { name: Name, drafts: List<Draft>, is_numbered: Bool }
 
@@ -24,7 +39,7 @@ type Mark =
 
 // `cited` is the origins of the steps that the draft's reference names. A quoted one has none until
 // it's looked up.
-data Item { draft: Draft, origin: Text, is_step: Bool, cited: List<Text>? = none }
+data Item { draft: Draft, origin: Text, is_step: Bool, colon: Text, cited: List<Text>? = none }
 data Section { name: Name, origin: Text, items: List<Item> }
 
 // A step of the master or of one amendment, with the numbers that were typed for it and its
@@ -119,9 +134,12 @@ fn File.write_passage(edit self, chapters: [Chapter], is_added: Bool = false) ->
 
       lock = if draft.is_locked { "[locked] " } else { "" }
       (reference, cited) = draft.reference(slots, c)
+      has_list = draft.is_locked and chapter.drafts.get(at + 1)?.is_locked == true
+      colon = if has_list { draft.colon?.typed else "" } else { "" }
       items.push(Item {
         draft,
-        origin: @write("{label}{lock}{draft.word.typed()} {reference}"),
+        origin: @write("{label}{lock}{draft.word.typed()} {reference}{colon}"),
+        colon,
         is_step: is_added or draft.form != :prose,
         cited,
       })
@@ -156,6 +174,18 @@ fn Model.find_section(self, name: Name) -> Size? {
   @sections.find_where(section => section.name == name)
 }
 
+// Says whether the item is a warning, or any but the last of the locked items after one.
+fn Section.has_more_of_list(self, at: Size) -> Bool {
+  for start, item in @items {
+    if item.colon.is_empty() { continue }
+    var last = start
+    while @items.get(last + 1)?.draft.is_locked == true { last += 1 }
+    if start <= at < last { return true }
+  }
+
+  false
+}
+
 fn quote(word: Word, under: Name?) -> Text {
   if under is some(name) { "\"{word}\" in section \"{name}\"" } else { "\"{word}\"" }
 }
@@ -167,6 +197,7 @@ fn Model.apply(edit self, mark: Mark, edit file: File) -> Bool {
       _ = file.write("@add after {quote(word, under)}")
       items = file.write_text(drafts, is_added: true)
       [(s, i)] = @find(word, under) else return false
+      if @sections[s].has_more_of_list(i) { return false }
       for at, item in items { @sections[s].items.insert(i + 1 + at, item) }
     }
     :add_to_section(name, drafts) => {
@@ -283,7 +314,8 @@ fn Model.page(self) -> Text {
     for item in section.items {
       label = @label(item.origin) else ""
       warning = if item.draft.is_locked { "SAFETY:" } else { "" }
-      page.add("{label} {warning} {item.draft.word.typed()} {@reference(item)} {item.origin}\n")
+      words = "{item.draft.word.typed()} {@reference(item)}{item.colon}"
+      page.add("{label} {warning} {words} {item.origin}\n")
     }
   }
 

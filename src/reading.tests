@@ -163,7 +163,7 @@ fn Typescript.write(edit self, opening: Str, name: Str, items: [(Item, Gap)]) {
   }
 }
 
-test "a warning that ends with a colon always has locked text after it" (
+test "a warning that ends with a colon always has its own locked text directly after it" (
   halls: Items,
   added: Items,
 ) {
@@ -181,9 +181,9 @@ test "a warning that ends with a colon always has locked text after it" (
 
   for at, entry in entries {
     if entry.is_locked and entry.text.char_list().last() is some(':' | '：') {
-      expect entries[at + 1..].first_where(later => later.is_locked or later.kind == :heading)
-          is some(next)
+      expect entries.get(at + 1) is some(next)
         and next.is_locked
+        and next.source.layer == entry.source.layer
     }
   }
 

@@ -334,6 +334,7 @@ pub spec fn are_made_of(paragraphs: [Paragraph], layer: Layer, passage: [Block])
   paragraphs.size == passage.size and every at, block in passage {
     paragraphs[at].source == Source { layer, line: block.line }
       and paragraphs[at].is_locked == block.is_locked
+      and paragraphs[at].is_warning == block.is_warning()
       and outline(paragraphs[at].pieces) == unescaped(block.text)
       and paragraphs[at].wording == Wording(block.text)
   }
@@ -366,6 +367,7 @@ pub fn tie(layer: Layer, passage: [Block]) -> List<Paragraph> {
       source: Source { layer, line: block.line },
       kind: block.kind,
       is_locked: block.is_locked,
+      is_warning: block.is_warning(),
       pieces,
       wording: Wording(block.text),
     })

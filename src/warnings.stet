@@ -1,5 +1,5 @@
-// The rule that a locked warning's colon leads on to locked text, and the lemmas that carry it from
-// the files to a crew's handbook. None of this runs.
+// The rules that a locked warning's colon leads on to locked text, and that nothing comes between
+// them, with the lemmas that carry these from the files to a crew's handbook. None of this runs.
 import ./handbook { Paragraph, outline }
 
 pub spec fn has_final_colon(text: [u8]) -> Bool { text.ends_with(":") or text.ends_with("：") }
@@ -61,4 +61,26 @@ pub proof fn removing_unlocked(place: [Paragraph], before: [Paragraph], after: [
   claim stands_in(place + before, place.filter(paragraph => paragraph.is_locked) + after)
 
   if place.size > 0 { removing_unlocked(place[1..], before, after) }
+}
+
+// The paragraphs in `from..to` are a warning, and some or all of its list.
+pub spec fn is_list(paragraphs: [Paragraph], from: Int, to: Int) -> Bool {
+  0 <= from < to <= paragraphs.size
+    and paragraphs[from].is_warning
+    and every at in from..to { paragraphs[at].is_locked and paragraphs[at].kind != :heading }
+}
+
+pub spec fn has_run(paragraphs: [Paragraph], run: [Paragraph]) -> Bool {
+  any at in 0..=paragraphs.size - run.size { paragraphs[at..at + run.size] == run }
+}
+
+// Each warning of `before` is in `after` with its whole list, and with nothing in between.
+pub spec fn keeps_lists(before: [Paragraph], after: [Paragraph]) -> Bool {
+  opaque
+
+  every from in 0..before.size {
+    every to in 0..=before.size {
+      if is_list(before, from, to) { has_run(after, before[from..to]) }
+    }
+  }
 }
