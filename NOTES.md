@@ -1,9 +1,6 @@
 # Notes
 
 ## Open questions
-- **May an amendment add a step between a locked warning and its locked list?** Here it may. With
-  `@add after "never mix bleach with"`, the new step is printed above "SAFETY: ammonia", and nothing
-  is listed. The locked text still follows, but not directly. An indented list can't be split.
 - **Should every item of a warning's list have to be locked?** Here only the first does. With
   `- [locked] ammonia` and then `- acid`, striking the section leaves a warning that looks whole, but
   has no acid. Refusing that would also refuse an ordinary step that follows the list.
@@ -37,6 +34,7 @@
    paragraph isn't a step.
 9. A locked warning that ends with a colon is never printed without locked text after it.
 10. Plain prose directly below a note never reaches a crew.
+11. No amendment puts anything between a locked warning and its list, or between two of its items.
 
 ## Other rules
 - A phrase that occurs twice in one paragraph is one place.

@@ -12,7 +12,7 @@ pub data Amendment {
   action: Action,
 }
 
-pub type Refusal = not_found | ambiguous(List<Source>) | locked(Source)
+pub type Refusal = not_found | ambiguous(List<Source>) | locked(Source) | splits(warning: Source)
 
 pub spec fn Amendment.new_text(self) -> [Paragraph] {
   if @action is :add(text) | :replace(text) { text } else { [] }
@@ -50,6 +50,25 @@ fn end_of_place(paragraphs: [Paragraph], at: Size) -> Size {
   end
 }
 
+// Returns the nearest warning that would be split if text were put in above the paragraph at `at`.
+fn warning_split_at(paragraphs: [Paragraph], at: Size) -> Size? {
+  claim (result is not none) == warnings.is_item(paragraphs, at)
+  claim if result is some(warning) {
+    warning < at
+      and warnings.is_list(paragraphs, warning, at + 1)
+      and every nearer in warning + 1..at { not paragraphs[nearer].is_warning }
+  }
+
+  if at >= paragraphs.size { return none }
+  for above in reverse 0..at + 1 {
+    paragraph = paragraphs[above]
+    if not paragraph.is_locked or paragraph.kind == :heading { return none }
+    if paragraph.is_warning and above < at { return above }
+  }
+
+  none
+}
+
 // Removes the unlocked paragraphs in `from..to`, and returns them. `added` goes after the locked
 // ones, so that a crew reads the warnings first. No other code takes a paragraph out of a handbook.
 fn splice(
@@ -66,7 +85,11 @@ fn splice(
       + added
       + (old paragraphs)[to..]
   claim is_permutation(paragraphs + result, old paragraphs + added)
+  claim if added.size == 0 or not warnings.is_item(old paragraphs, to) {
+    warnings.keeps_lists(old paragraphs, paragraphs)
+  }
 
+  proof warnings.splicing(paragraphs, from, to, added)
   kept = paragraphs[from..to].filter(paragraph => paragraph.is_locked)
   removed = paragraphs[from..to].filter(paragraph => not paragraph.is_locked)
   paragraphs.replace_range(from, to, kept + added)
@@ -80,7 +103,12 @@ spec fn is_only_match(aim: Target, paragraphs: [Paragraph], at: Int) -> Bool {
 
 pub spec fn Amendment.can_apply(self, paragraphs: [Paragraph]) -> Bool {
   any at in 0..paragraphs.size {
-    is_only_match(@target, paragraphs, at) and not (@action is :strike and paragraphs[at].is_locked)
+    is_only_match(@target, paragraphs, at)
+      and if @action is :strike {
+        not paragraphs[at].is_locked
+      } else {
+        not warnings.is_item(paragraphs, place_end(paragraphs, at))
+      }
   }
 }
 
@@ -133,6 +161,7 @@ pub fn Amendment.apply(self, edit paragraphs: List<Paragraph>) -> List<Paragraph
     }
   }
 
+  proof warnings.keeps_own_lists(paragraphs)
   places = @target.places(paragraphs)
   if places.is_empty() { fail Refusal.not_found }
   if places.size > 1 {
@@ -141,6 +170,12 @@ pub fn Amendment.apply(self, edit paragraphs: List<Paragraph>) -> List<Paragraph
 
   at = places[0]
   end = end_of_place(paragraphs, at)
+
+  // New text always goes in at the end of its place.
+  if @action is not :strike and warning_split_at(paragraphs, end) is some(warning) {
+    fail Refusal.splits(paragraphs[warning].source)
+  }
+
   match @action {
     :add(steps) => splice(edit paragraphs, end, end, steps)
     :replace(body) => splice(edit paragraphs, at + 1, end, body)

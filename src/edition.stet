@@ -9,6 +9,7 @@ pub type Reason =
   | removed(by: Source)  // its target is in the master, but an earlier amendment took it out
   | ambiguous(List<Source>)
   | locked(Source)
+  | splits(warning: Source)
 
 pub data Unapplied { source: Source, mark: Text, reason: Reason }
 pub data Removal { paragraph: Paragraph, by: Source }
@@ -24,7 +25,7 @@ pub type Edition {
   pub readonly unapplied: List<Unapplied> = [],
   pub readonly matches: Matches = Map(),
 }
-  claim keeps_locked(@master, @paragraphs)
+  claim keeps_locked(@master, @paragraphs) and warnings.keeps_lists(@master, @paragraphs)
   claim @paragraphs == amended(@master, @history)
   claim lists(@unapplied, refused(@master, @history))
   claim warnings.are_whole(@paragraphs)
@@ -56,6 +57,7 @@ fn Edition.explain(self, amendment: Amendment, refusal: Refusal) -> Reason {
   match refusal {
     :ambiguous(places) => :ambiguous(places)
     :locked(place) => :locked(place)
+    :splits(warning) => :splits(warning)
     :not_found => {
       at = amendment.target.places(@master).first() else return :disappeared
       removal = @removals.get(@master[at].source) else panic("only an amendment removes a target")
@@ -68,6 +70,7 @@ fn Edition.apply(edit self, amendment: Amendment) {
   proved require are_distinct(@master + new_texts(@history) + amendment.new_text())
   proved require amendment.is_whole()
   claim keeps_locked(old @paragraphs, @paragraphs) and @master == old @master
+  claim warnings.keeps_lists(old @paragraphs, @paragraphs)
   claim @history == old @history + [amendment] and identical(@matches, old @matches)
   claim every paragraph in @paragraphs {
     (old @paragraphs).has(paragraph) or amendment.new_text().has(paragraph)
@@ -91,6 +94,7 @@ fn Edition.apply(edit self, amendment: Amendment) {
     return
   }
 
+  proof warnings.keeps_lists_in_turn(@master, old @paragraphs, @paragraphs)
   proof handbook.rearranged_are_distinct(before, @paragraphs, removed)
   @history = proof_only(@history + [amendment])
   for paragraph in removed {
@@ -211,7 +215,7 @@ pub fn Edition.new(master: [Paragraph], region: [Amendment], building: [Amendmen
   proved require every amendment in region + building { amendment.is_whole() }
   proved require are_from(:master, master)
   proved require are_from(:region, new_texts(region)) and are_from(:building, new_texts(building))
-  claim keeps_locked(master, result.paragraphs)
+  claim keeps_locked(master, result.paragraphs) and warnings.keeps_lists(master, result.paragraphs)
 
   // Every amendment has one turn, the region's first, and is applied then or else listed.
   claim result.paragraphs == amended(master, region + building)
@@ -226,6 +230,7 @@ pub fn Edition.new(master: [Paragraph], region: [Amendment], building: [Amendmen
     }
   }
 
+  proof warnings.keeps_own_lists(master)
   var edition = Edition { master: copy master, paragraphs: copy master }
   edition.match_new_quotations()
   spec unamended = edition

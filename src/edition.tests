@@ -49,3 +49,29 @@ test "an amendment to a step that's gone doesn't fall on a paragraph that quoted
     edition_of(`- Lock up after [step "sweep the steps \2 times a day"].`, `@strike "a day"`)
   expect edition.words() == "Lock up after step " and edition.reasons() == [:disappeared]
 }
+
+test "a warning's list is taken as the handbook then stands" {
+  warned = "[locked] Wear:\n- [locked] gloves\n\n- Mop.\n- [locked] Vent."
+  add = "@add after \"gloves\"\nDust."
+  expect edition_of(warned, "", add).reasons() == []
+
+  lengthen = each("@add after \"gloves\"\n[locked] goggles", `@strike "mop"`)
+  expect edition_of(warned, lengthen, add).reasons()
+    == [:splits(Source { layer: :master, line: 1 })]
+}
+
+test "the warning that's named is the nearest at or above the target" {
+  warned =
+    "[locked] Vent.\n[locked] Wear:\n[locked] gloves\n[locked] Avoid:-\n[locked] acid\n[locked] lye"
+  (phrase, line) = each(("wear", 2), ("gloves", 2), ("avoid", 4), ("acid", 4))
+  expect edition_of(warned, "@add after \"{phrase}\"\nDust.").reasons()
+    == [:splits(Source { layer: :master, line })]
+  expect edition_of(warned, "@add after \"{each("vent", "lye")}\"\nDust.").reasons() == []
+}
+
+test "a building can't split its region's warning" {
+  region = "@add after \"mop\"\n[locked] Wear:\n[locked] gloves"
+  edition = edition_of(book, region, "@add after \"wear\"\n[locked] Vent.")
+  expect edition.words() == "Halls Sweep. Mop. Wear: gloves Roof Clear the drains."
+  expect edition.reasons() == [:splits(Source { layer: :region, line: 2 })]
+}

@@ -70,6 +70,11 @@ pub spec fn is_list(paragraphs: [Paragraph], from: Int, to: Int) -> Bool {
     and every at in from..to { paragraphs[at].is_locked and paragraphs[at].kind != :heading }
 }
 
+// The paragraph at `at` is in the list of a warning above it.
+pub spec fn is_item(paragraphs: [Paragraph], at: Int) -> Bool {
+  any warning in 0..at { is_list(paragraphs, warning, at + 1) }
+}
+
 pub spec fn has_run(paragraphs: [Paragraph], run: [Paragraph]) -> Bool {
   any at in 0..=paragraphs.size - run.size { paragraphs[at..at + run.size] == run }
 }
@@ -82,5 +87,83 @@ pub spec fn keeps_lists(before: [Paragraph], after: [Paragraph]) -> Bool {
     every to in 0..=before.size {
       if is_list(before, from, to) { has_run(after, before[from..to]) }
     }
+  }
+}
+
+pub proof fn keeps_own_lists(paragraphs: [Paragraph]) { claim keeps_lists(paragraphs, paragraphs) }
+
+pub proof fn keeps_lists_in_turn(first: [Paragraph], second: [Paragraph], third: [Paragraph]) {
+  require keeps_lists(first, second) and keeps_lists(second, third)
+  claim keeps_lists(first, third)
+
+  prove every from in 0..first.size {
+    every to in 0..=first.size {
+      if is_list(first, from, to) { has_run(third, first[from..to]) }
+    }
+  } by {
+    prove has_run(second, first[from..to])
+    prove every at in 0..=second.size - (to - from) {
+      if second[at..at + (to - from)] == first[from..to] { has_run(third, first[from..to]) }
+    } by {
+      prove is_list(second, at, at + (to - from))
+    }
+  }
+}
+
+spec fn locked(paragraphs: [Paragraph]) -> [Paragraph] {
+  paragraphs.filter(paragraph => paragraph.is_locked)
+}
+
+// Taking out unlocked paragraphs can't part a list, so only new text in the middle of one could.
+pub proof fn splicing(before: [Paragraph], from: Int, to: Int, added: [Paragraph]) {
+  require 0 <= from <= to <= before.size
+  claim if added.size == 0 or not is_item(before, to) {
+    keeps_lists(before, before[..from] + locked(before[from..to]) + added + before[to..])
+  }
+
+  after = before[..from] + locked(before[from..to]) + added + before[to..]
+  prove every start in 0..before.size {
+    every end in 0..=before.size {
+      if is_list(before, start, end) and (added.size == 0 or not is_item(before, to)) {
+        has_run(after, before[start..end])
+      }
+    }
+  } by {
+    splicing_around(before, from, to, added, start, end)
+  }
+}
+
+proof fn splicing_around(
+  before: [Paragraph],
+  from: Int,
+  to: Int,
+  added: [Paragraph],
+  start: Int,
+  end: Int,
+) {
+  require 0 <= from <= to <= before.size and is_list(before, start, end)
+  require added.size == 0 or not is_item(before, to)
+  claim has_run(
+    before[..from] + locked(before[from..to]) + added + before[to..],
+    before[start..end],
+  )
+
+  run = before[start..end]
+  after = before[..from] + locked(before[from..to]) + added + before[to..]
+  if end <= from {
+    at = start
+    prove after[at..at + run.size] == run
+  } else if to <= start {
+    at = from + locked(before[from..to]).size + added.size + start - to
+    prove after[at..at + run.size] == run
+  } else {
+    (low, high) = (max(from, start), min(to, end))
+    prove if to < end { is_list(before, start, to + 1) and added.size == 0 }
+    filter_all(before[low..high], paragraph => paragraph.is_locked)
+    prove before[from..to] == before[from..low] + before[low..high] + before[high..to]
+    prove locked(before[from..to])
+      == locked(before[from..low]) + before[low..high] + locked(before[high..to])
+    at = min(from, start) + locked(before[from..low]).size
+    prove after[at..at + run.size] == run
   }
 }
