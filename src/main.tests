@@ -418,3 +418,24 @@ test "a step can't be added inside a warning" with scenarios {
     }
   })
 }
+
+const lock_or_blank = "Lock it, or put a blank line above it"
+
+test "a later item of a warning's list can't be left unlocked" with scenarios {
+  with_tool(() => {
+    gap = each("", "\n")
+    book = "## Chemicals\n[locked] Never mix bleach with:\n{gap}- [locked] ammonia\n- acid\n"
+    expect print_depot(book, `@strike section "Chemicals"`) == trouble(
+      "master.txt:{4 + gap.size}: this line is in a locked warning's list. {lock_or_blank}"
+    )
+  })
+}
+
+test "a locked line can't lose the half that wrapped onto a dash" with scenarios {
+  with_tool(() => {
+    book = "## Plant room\n[locked] Do not enter\n- unless the engineer is with you.\n"
+    expect print_depot(book, `@strike section "Plant room"`) == trouble(
+      "master.txt:3: this line may be part of the locked paragraph above. {lock_or_blank}"
+    )
+  })
+}
