@@ -145,18 +145,35 @@ table Gap | written: Str {
   note    | "\n@note Why:\n"
 }
 
-type Items = List<(Item, Gap)> where 1 <= it.size <= 3
+type Items = List<(Item, Gap)> where 1 <= it.size <= 4
 
-// A file that's being written, and the first line of each warning in it that leads nowhere.
-type Typescript { text: Text = "", unfinished: List<Int> = [] }
+// A file that's being written, and the first line of each paragraph in it that's a mistake.
+type Typescript { text: Text = "", mistakes: List<Int> = [] }
+
+fn Item.is_warning(self) -> Bool { @is_locked and @has_colon }
+fn Item.has_bullet(self) -> Bool { @pattern.starts_with("-") }
+
+// Says whether a reader could take the item for more of the locked text above it.
+fn looks_attached(items: [(Item, Gap)], at: Size) -> Bool {
+  (above, gap) = items.get(at - 1) else return false
+  if gap == :blank { return false }
+  if above.is_locked and not above.has_bullet() and items[at].0.has_bullet() { return true }
+  for first in 1..at {
+    is_unbroken = items[first..at].all(((_, below)) => below != :blank)
+    if items[first - 1].0.is_warning() and is_unbroken { return true }
+  }
+
+  false
+}
 
 // Writes a heading or a mark, and paragraphs whose words are `name` and their position.
 fn Typescript.write(edit self, opening: Str, name: Str, items: [(Item, Gap)]) {
   @text.add("{opening}\n")
   for at, (item, gap) in items {
     is_followed = items.get(at + 1) is some((next, _)) and next.is_locked
-    if item.is_locked and item.has_colon and not is_followed {
-      @unfinished.push(@text.count("\n") + 1)
+    if (item.is_warning() and not is_followed)
+        or (not item.is_locked and looks_attached(items, at)) {
+      @mistakes.push(@text.count("\n") + 1)
     }
 
     @text.add("{item.pattern.replace("W", "{name}{at}")}{gap.written}")
@@ -173,9 +190,9 @@ test "a warning that ends with a colon always has its own locked text directly a
   region.write(each(`@add after "hall0"`, `@replace section "Halls"`), "added", added)
   region.write(`@add after "roof0"`, "last", [(:locked_step, :close)])
   building = each("", `@strike section "Halls"`, "@strike \"hall1\"\n@strike \"added1\"")
-  unfinished = book.unfinished + region.unfinished
+  mistakes = book.mistakes + region.mistakes
   entries = copy_of(book.text, region.text, building).entries catch mistake {
-    expect mistake.line == unfinished.first()
+    expect mistake.line == mistakes.first()
     return
   }
 
@@ -187,7 +204,34 @@ test "a warning that ends with a colon always has its own locked text directly a
     }
   }
 
-  expect unfinished.is_empty()
+  expect mistakes.is_empty()
+}
+
+// The ways to begin a paragraph, where N is its number.
+const labels: List<Text> = ["- ", "* ", "• ", "N. ", "N) ", ""]
+
+type Label = Int where 0 <= it < 6
+type Entries = List<(Label, Lock, Bool)> where 1 <= it.size <= 4
+
+test "a list that's typed without a gap is refused, or survives whole" (entries: Entries) {
+  var text = "[locked] Avoid:{each(Gap.all).written}{each("", "- ", "1. ")}[locked] Acid.\n"
+  for at, (label, lock, has_note) in entries {
+    if has_note { text.add("@note Agreed.\n") }
+    text.add("{lock.write(labels[label].replace("N", "{at + 2}"), "Item{at}.")}\n")
+  }
+
+  strike = `@strike section "Halls"`
+  handbook = {
+    if each(true, false) {
+      copy_of("## Halls\n{text}", strike)
+    } else {
+      copy_of("## Halls", "@replace section \"Halls\"\n{text}", strike)
+    }
+  } catch _ {
+    return
+  }
+
+  expect handbook.entries.sum(entry => entry.text.count("Item")) == entries.size
 }
 
 // Where a note may stand. The first is the top of any file.
