@@ -1,11 +1,6 @@
 # Notes
 
 ## Open questions
-- **Should every item of a warning's list have to be locked?** Here only the first does. With
-  `- [locked] ammonia` and then `- acid`, striking the section leaves a warning that looks whole, but
-  has no acid. Refusing that would also refuse an ordinary step that follows the list.
-- **Should a dash directly below an unfinished locked line be refused?** Here it begins an unlocked
-  step. So `[locked] Do not enter` loses `- unless the engineer is with you` with its section.
 - **Should lists that begin with `a)`, `(1)`, `3.)`, `–`, `◦` or `-Mop` be refused?** Here they're run
   together, so striking one item strikes them all. So is a step that's indented by one stray space,
   or by spaces below a tab. Refusing them would also refuse wrapped lines that begin that way.
@@ -19,6 +14,8 @@
   stale. Refusing them would put a backslash in every "2.5 litres" and "steps (2 flights)".
 - **Does a hyphen or an apostrophe end a word?** Here it does, so `@strike "slip mats"` matches
   "non-slip mats", and "you can" matches "you can't". Otherwise "caretaker" would miss "caretaker's".
+- **How far down does a locked paragraph refuse an unlocked bullet?** Here only the next paragraph is
+  checked. So `[locked] Vent.`, `1. Dust.` and `- Mop.` may stand on three lines in a row.
 
 ## Rules that must always hold
 1. An amendment applies only when its target matches exactly one place. Otherwise it changes nothing.

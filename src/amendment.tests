@@ -3,7 +3,7 @@ import ./master
 const book = """
   ## Halls
   - Sweep.
-  [locked] Ventilate.
+  - [locked] Ventilate.
   - Mop.
   ## Kitchen
   - Mop.

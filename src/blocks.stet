@@ -278,6 +278,25 @@ fn refuse_half_locked(before: [Block], is_next_locked: Bool) {
   }
 }
 
+fn Block.has_bullet(self) -> Bool { @kind == :step and @number is none }
+
+// An unlocked paragraph that looks like more of the locked text directly above it could be removed,
+// and what's left would look whole.
+fn refuse_loose_part(above: Block, block: Block, is_in_list: Bool) {
+  // A paragraph with no words is an earlier mistake.
+  if block.is_locked or block.kind is :title | :heading or above.text.is_empty() { return }
+
+  reason = if is_in_list {
+    "this line is in a locked warning's list"
+  } else if above.is_locked and not above.has_bullet() and block.has_bullet() {
+    "this line may be part of the locked paragraph above"
+  } else {
+    return
+  }
+
+  fail Mistake { line: block.line, message: "{reason}. Lock it, or put a blank line above it" }
+}
+
 pub spec fn Block.leads_on(self) -> Bool {
   @is_locked and (@text.ends_with(":") or @text.ends_with("："))
 }
@@ -316,6 +335,7 @@ pub fn group(passage: [Line]) -> List<Block> {
   var blocks = List<Block>()
   var open_indent: Int? = none  // the last block's indent, until a blank line ends that block
   var section: Int? = none
+  var is_in_list = false         // from a warning's first item to the next blank line or heading
   spec var firsts = List<Int>()  // where in the passage each block begins
   for done, line in passage {
     invariant firsts.size == blocks.size and (open_indent is none or blocks.size > 0)
@@ -334,6 +354,7 @@ pub fn group(passage: [Line]) -> List<Block> {
 
     if line.text.is_empty() {
       open_indent = none
+      is_in_list = false
       continue
     }
 
@@ -356,6 +377,11 @@ pub fn group(passage: [Line]) -> List<Block> {
       }
     } else {
       refuse_half_locked(blocks, block.is_locked)
+      if blocks.last() is some(above) {
+        if open_indent is not none { refuse_loose_part(above, block, is_in_list) }
+        is_in_list = block.is_locked and (is_in_list or above.is_warning())
+      }
+
       blocks.push(block)
       spec firsts = firsts + [done]
       open_indent = line.indent

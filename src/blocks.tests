@@ -24,10 +24,10 @@ test "a lock goes before or after a step's number, in any case" {
 }
 
 test "a lock begins a new paragraph, and covers an indented list" {
-  expect read("Be quick.\n[locked] Wear:\n  - gloves\n  - goggles\n- Mop.") == [
+  expect read("Be quick.\n[locked] Wear:\n  - gloves\n  - goggles\n1. Mop.") == [
     Block { line: 1, kind: :prose, text: "Be quick." },
     Block { line: 2, kind: :prose, is_locked: true, text: "Wear: - gloves - goggles" },
-    Block { line: 5, kind: :step, text: "Mop." },
+    Block { line: 5, kind: :step, number: 1, text: "Mop." },
   ]
 }
 
@@ -36,7 +36,7 @@ test "an invisible character doesn't hide a warning's colon" {
   warning = "[locked] Never mix bleach with{each(":", "：")}{unseen}"
   expect read("{warning}\n- ammonia") fails Mistake { line: 1, .. }
   expect read("{warning}\n- [locked] ammonia").size == 2
-  expect read("[locked] Danger: stay out{unseen}\n- Mop.").size == 2
+  expect read("[locked] Danger: stay out{unseen}\n\n- Mop.").size == 2
 }
 
 const flourishes: List<Text> = ["-", "–", "—", "*", "_", " ", "\u{200b}"]
@@ -48,7 +48,7 @@ test "a warning is unfinished until something that can be read follows its colon
   warning = "[locked] Never mix bleach with{each(":", "：")}{flourish}"
   expect read("{warning}\n- ammonia") fails Mistake { line: 1, .. }
   expect read("{warning}\n- [locked] ammonia").size == 2
-  expect read("{warning}{each("acid", "5", "☣")}{flourish}\n- Mop.").size == 2
+  expect read("{warning}{each("acid", "5", "☣")}{flourish}\n\n- Mop.").size == 2
 }
 
 test "steps may be indented under prose" {
@@ -94,4 +94,22 @@ test "other lines that begin with a digit are still text" {
 test "a full number needn't have a capital after it, so long as there's no lower-case letter" {
   words = each("20 towels", "(daily) mop", "拖地", "[locked] ammonia")
   expect read("## 2. Halls\n2.1 {words}") == read("## 2. Halls\n1. {words}")
+}
+
+test "a warning's list ends at a blank line or a heading" {
+  list = "[locked] Wear:\n- [locked] gloves.\n- [locked] goggles.\n"
+  step = each("- Mop.", "1. Mop.")
+  expect read("{list}{each("", "@note Agreed.\n")}{step}") fails mistake
+    and mistake.message.contains("in a locked warning's list")
+  expect texts("{list}{each("\n", "## Halls\n", "\n- [locked] Vent.\n")}{step}").last() == "Mop."
+}
+
+test "a bullet may be directly below a locked paragraph only if that has a bullet too" {
+  bullet = each("-", "*", "•")
+  locked = each("[locked] Stay out", "1. [locked] Stay out", "[locked] Stay\nout\n@note Agreed.")
+  expect read("{locked}\n{bullet} unless told.") fails mistake
+    and mistake.line == locked.count("\n") + 2
+  for above in ["{locked}\n", "- [locked] Vent", "[locked] * Vent", "[locked] Vent\n1. Dust"] {
+    expect texts("{above}\n{bullet} Mop.").last() == "Mop."
+  }
 }

@@ -307,8 +307,12 @@ test "a warning's list survives if it's indented, or each item is locked" with s
   with_tool(() => {
     warning = "## Chemicals\n[locked] Never mix bleach with:\n"
     strike = `@strike section "Chemicals"`
-    locked = "\n- [locked] ammonia\n- [locked] acid descaler\n- Rinse the bucket.\n"
-    expect print_depot("{warning}{locked}", strike) == depot_page("""
+    locked = "\n- [locked] ammonia\n- [locked] acid descaler\n"
+    expect is_refused_at(
+      print_depot("{warning}{locked}- Rinse the bucket.\n", strike),
+      "master.txt:6",
+    )
+    expect print_depot("{warning}{locked}\n- Rinse the bucket.\n", strike) == depot_page("""
       1      CHEMICALS                                                  master:1
 
              SAFETY: Never mix bleach with:                             master:2

@@ -3,7 +3,7 @@ import ./helpers { copy_of }
 const library = Site { region: "north", building: "library.txt" }
 
 test "each amendment that didn't apply is listed, with its reason" {
-  book = "[locked] Ventilate.\n- Mop here.\n- Mop there.\n- Dust."
+  book = "- [locked] Ventilate.\n- Mop here.\n- Mop there.\n- Dust."
   building = """
     @strike "dust"
     @strike "mop"
