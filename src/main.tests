@@ -443,3 +443,12 @@ test "a locked line can't lose the half that wrapped onto a dash" with scenarios
     )
   })
 }
+
+test "a paragraph can't look locked unless it is" with scenarios {
+  with_tool(() => {
+    depot = "@add after \"sweep\"\n- Mop.\n- SAFETY: Wear gloves.\n"
+    expect print_depot("## Halls\n1. Sweep.\n", depot) == trouble(
+      "depot.txt:3: this would look locked, but isn't. Write [locked] in place of SAFETY:"
+    )
+  })
+}
