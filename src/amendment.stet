@@ -191,7 +191,9 @@ pub fn Amendment.apply(self, edit paragraphs: List<Paragraph>) -> List<Paragraph
 
 // What the reader makes sure of in an amendment's text.
 pub spec fn Amendment.is_whole(self) -> Bool {
-  warnings.are_whole(@new_text()) and warnings.have_no_heading(@new_text())
+  warnings.are_whole(@new_text())
+    and warnings.have_no_heading(@new_text())
+    and warnings.have_true_locks(@new_text())
 }
 
 // No amendment parts a warning from all of the locked text after it.

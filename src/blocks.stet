@@ -301,6 +301,10 @@ pub spec fn Block.leads_on(self) -> Bool {
   @is_locked and (@text.ends_with(":") or @text.ends_with("："))
 }
 
+pub spec fn Block.feigns_lock(self) -> Bool {
+  @kind is :prose | :step and not @is_locked and @text.starts_with("SAFETY:")
+}
+
 pub fn group(passage: [Line]) -> List<Block> {
   proved require are_in_order(passage)
 
@@ -330,6 +334,10 @@ pub fn group(passage: [Line]) -> List<Block> {
     every at, block in result {
       if block.leads_on() { at + 1 < result.size and result[at + 1].is_locked }
     }
+  }
+
+  claim if succeeds {
+    every block in result { not block.feigns_lock() }
   }
 
   var blocks = List<Block>()

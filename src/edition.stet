@@ -28,7 +28,7 @@ pub type Edition {
   claim keeps_locked(@master, @paragraphs) and warnings.keeps_lists(@master, @paragraphs)
   claim @paragraphs == amended(@master, @history)
   claim lists(@unapplied, refused(@master, @history))
-  claim warnings.are_whole(@paragraphs)
+  claim warnings.are_whole(@paragraphs) and warnings.have_true_locks(@paragraphs)
   // A source means one paragraph. Not even one that's been removed has passed its source on.
   claim are_distinct(@master + new_texts(@history)) and are_distinct(@paragraphs)
   claim every paragraph in @paragraphs { (@master + new_texts(@history)).has(paragraph) }
@@ -211,7 +211,7 @@ fn Edition.amend(edit self, amendments: [Amendment]) {
 }
 
 pub fn Edition.new(master: [Paragraph], region: [Amendment], building: [Amendment]) -> Edition {
-  proved require warnings.are_whole(master)
+  proved require warnings.are_whole(master) and warnings.have_true_locks(master)
   proved require every amendment in region + building { amendment.is_whole() }
   proved require are_from(:master, master)
   proved require are_from(:region, new_texts(region)) and are_from(:building, new_texts(building))

@@ -109,13 +109,16 @@ pub fn read_master(folder: Path) -> List<Paragraph> {
     }
   }
 
-  claim if succeeds { are_from(:master, result) and warnings.are_whole(result) }
+  claim if succeeds {
+    are_from(:master, result) and warnings.are_whole(result) and warnings.have_true_locks(result)
+  }
 
   read_layer(folder, Site {}, :master, text => master.read(text))
 }
 
 pub fn read_copy(folder: Path, master_paragraphs: [Paragraph], site: Site) -> CrewCopy {
   proved require are_from(:master, master_paragraphs) and warnings.are_whole(master_paragraphs)
+  proved require warnings.have_true_locks(master_paragraphs)
 
   // Each file is read as the layer that it is, and all of its amendments go to the edition.
   claim before marks.read(layer, text) {

@@ -5,7 +5,10 @@ import ./references
 import ./warnings
 
 pub fn read(file: Str) -> List<Paragraph> {
-  claim if succeeds { are_from(:master, result) and warnings.are_whole(result) }
+  claim if succeeds {
+    are_from(:master, result) and warnings.are_whole(result) and warnings.have_true_locks(result)
+  }
+
   claim if succeeds {
     references.are_made_of(result, :master, blocks.group(blocks.lines(file)))
   }

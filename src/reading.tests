@@ -5,6 +5,7 @@ import ./handbook { Layer }
 import ./helpers { copy_of }
 import ./page
 import ./site { Site }
+import ./wording
 
 type Lock = unlocked | before_number | after_number
 
@@ -433,4 +434,31 @@ test "what some editors show as a new line is never read as a space" {
   separator = each("\r", "\u{b}", "\u{c}", "\u{85}", "\u{2028}", "\u{2029}")
   expect seen(full_master.replace("\n", separator), "") is none
   expect seen(full_master, "@note Agreed.{separator}@strike \"quiet\"") is none
+}
+
+// Each of these may come before a paragraph's first word, and none is printed as a word.
+const openings: List<Text> = [
+  "- ",
+  "1. ",
+  "-\n",
+  "\n",
+  "  ",
+  "\u{200b}",
+  "\\",
+  "[locked] ",
+  "@note\n",
+]
+
+test "only a locked paragraph is printed as beginning with SAFETY:" (
+  picks: List<u8>,
+  layer: Layer,
+) {
+  opening = picks.first_items(4).map(pick => openings[Int(pick) % openings.size]).join("")
+  mark = if layer == :master { "" } else { "@add after \"sweep\"\n" }
+  for (label, _) in insertions("SAFETY:", each("", "\u{200b}")) {
+    handbook = copy_with(layer, "{mark}{opening}{label} Vent.") catch _ { continue }
+    printed = wording.visible(page.lay_out(Site {}, handbook)).lines()
+    expect printed.count(row => row.size > 7 and row[7..].starts_with("SAFETY:"))
+      == handbook.entries.count(entry => entry.is_locked)
+  }
 }

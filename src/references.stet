@@ -284,6 +284,10 @@ proof fn colon_was_typed(text: [u8]) {
   claim if has_final_colon(unescaped(text)) { has_final_colon(text) }
 }
 
+proof fn label_was_typed(text: [u8]) {
+  claim if unescaped(text).starts_with("SAFETY:") { text.starts_with("SAFETY:") }
+}
+
 proof fn plain_run_is_kept(run: [u8], rest: [u8]) {
   require not run.has('[') and not run.has('\\')
   claim unescaped(run + rest) == run + unescaped(rest)
@@ -342,13 +346,15 @@ pub spec fn are_made_of(paragraphs: [Paragraph], layer: Layer, passage: [Block])
 
 // `passage` is the whole master, or the text of one amendment.
 pub fn tie(layer: Layer, passage: [Block]) -> List<Paragraph> {
-  proved require every block in passage { block.is_sound() }
+  proved require every block in passage { block.is_sound() and not block.feigns_lock() }
   proved require every at, block in passage {
     if block.leads_on() { at + 1 < passage.size and passage[at + 1].is_locked }
   }
 
   claim if succeeds {
-    are_made_of(result, layer, passage) and warnings.are_whole(result)
+    are_made_of(result, layer, passage)
+      and warnings.are_whole(result)
+      and warnings.have_true_locks(result)
   }
 
   claim if succeeds {
@@ -379,6 +385,10 @@ pub fn tie(layer: Layer, passage: [Block]) -> List<Paragraph> {
     }
   } by {
     colon_was_typed(passage[at].text)
+  }
+
+  prove every at, paragraph in paragraphs { not warnings.feigns_lock(paragraph) } by {
+    label_was_typed(passage[at].text)
   }
 
   paragraphs

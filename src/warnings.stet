@@ -1,5 +1,6 @@
-// The rules that a locked warning's colon leads on to locked text, and that nothing comes between
-// them, with the lemmas that carry these from the files to a crew's handbook. None of this runs.
+// The rules that a locked warning's colon leads on to locked text, that nothing comes between them,
+// and that only locked text looks locked. The lemmas carry these from the files to a crew's
+// handbook. None of this runs.
 import ./handbook { Paragraph, outline }
 
 pub spec fn has_final_colon(text: [u8]) -> Bool { text.ends_with(":") or text.ends_with("：") }
@@ -34,6 +35,19 @@ pub spec fn are_whole(paragraphs: [Paragraph]) -> Bool {
 
 pub spec fn have_no_heading(paragraphs: [Paragraph]) -> Bool {
   every paragraph in paragraphs { paragraph.kind != :heading }
+}
+
+// It's unlocked, but its own words begin as a locked paragraph's are printed.
+pub spec fn feigns_lock(paragraph: Paragraph) -> Bool {
+  opaque
+
+  paragraph.kind is :prose | :step
+    and not paragraph.is_locked
+    and outline(paragraph.pieces).starts_with("SAFETY:")
+}
+
+pub spec fn have_true_locks(paragraphs: [Paragraph]) -> Bool {
+  every paragraph in paragraphs { not feigns_lock(paragraph) }
 }
 
 // `after` can take the place of `before` at the end of any handbook.
