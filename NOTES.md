@@ -6,8 +6,6 @@
   or by spaces below a tab. Refusing them would also refuse wrapped lines that begin that way.
 - **Should `@note` or a mark after a line's start be refused?** Here `Lock up. @note He is careless`
   and `- @strike "wax"` are printed for the crew. So is a remark's second line if it begins with `-`.
-- **Should unlocked text that begins with "SAFETY:" be refused?** Here it's printed just like a
-  locked paragraph, but can be struck.
 - **What does `[steps 1.1-3]` mean in section 2?** Here the 3 is that section's own, so the range runs
   from 1.1 to 2.3. The same goes for `[steps 1.1, 2 and 3]`. It could mean 1.3, or be refused.
 - **Should "as in 2.3", "step (3)" and "step: 3" be refused?** Here they're printed as typed, and go
@@ -32,6 +30,7 @@
 9. A locked warning that ends with a colon is never printed without locked text after it.
 10. Plain prose directly below a note never reaches a crew.
 11. No amendment puts anything between a locked warning and its list, or between two of its items.
+12. Any step or prose that's printed beginning "SAFETY:" is locked.
 
 ## Other rules
 - A phrase that occurs twice in one paragraph is one place.

@@ -305,6 +305,19 @@ pub spec fn Block.feigns_lock(self) -> Bool {
   @kind is :prose | :step and not @is_locked and @text.starts_with("SAFETY:")
 }
 
+// A crew and its supervisor know a locked paragraph only by its first word.
+fn refuse_false_lock(block: Block) {
+  claim if succeeds { not block.feigns_lock() }
+
+  if block.is_locked or block.kind is :title | :heading { return }
+  if block.text.starts_with("SAFETY:") or visible(block.text.cut(' ').0).starts_with("SAFETY:") {
+    fail Mistake {
+      line: block.line,
+      message: "this would look locked, but isn't. Write [locked] in place of SAFETY:",
+    }
+  }
+}
+
 pub fn group(passage: [Line]) -> List<Block> {
   proved require are_in_order(passage)
 
@@ -394,6 +407,9 @@ pub fn group(passage: [Line]) -> List<Block> {
       spec firsts = firsts + [done]
       open_indent = line.indent
     }
+
+    // A step's first word may be on the line below its number.
+    refuse_false_lock(blocks[blocks.size - 1])
   }
 
   if blocks.first_where(block => block.text.is_empty()) is some(empty) {

@@ -113,3 +113,17 @@ test "a bullet may be directly below a locked paragraph only if that has a bulle
     expect texts("{above}\n{bullet} Mop.").last() == "Mop."
   }
 }
+
+test "SAFETY: is a mistake only in capitals, at the start of unlocked text" {
+  expect read(
+    "Fine.\n\n{each("", "- ", "1.\n")}SAFETY:{each(" Vent.", "Vent.", "")}"
+  ) fails Mistake { line: 3, .. }
+  fine = each(
+    "Safety: vent.",
+    "SAFETY first.",
+    "For SAFETY: vent.",
+    "## SAFETY: Halls",
+    "# SAFETY: Book",
+  )
+  expect read(fine).size == 1 and texts("[locked] SAFETY: Vent.") == ["SAFETY: Vent."]
+}
