@@ -452,3 +452,12 @@ test "a paragraph can't look locked unless it is" with scenarios {
     )
   })
 }
+
+test "a list of a), b) and c) isn't run together and struck as one" with scenarios {
+  with_tool(() => {
+    book = "## Halls\na) Sweep.\nb) Mop.\nc) Wax.\n"
+    expect print_depot(book, `@strike "wax"`) == trouble(
+      `master.txt:2: begin a step like "3. Mop" or "- Mop". If this isn't a step, put a backslash before it`
+    )
+  })
+}
