@@ -416,6 +416,9 @@ test "a file with an invisible character is read as it looks, or is refused" {
 test "an invisible character doesn't hide a mistake" {
   mistaken = each(
     "3.Mop",
+    "(a) Mop",
+    "[locked] 3.) Mop",
+    "•Mop",
     "2.1.1 Mop",
     "See step 1.",
     "See section 2.",
@@ -461,4 +464,56 @@ test "only a locked paragraph is printed as beginning with SAFETY:" (
     expect printed.count(row => row.size > 7 and row[7..].starts_with("SAFETY:"))
       == handbook.entries.count(entry => entry.is_locked)
   }
+}
+
+// Ways to begin a list's item that don't begin a step. X is any letter, and N any number.
+const foreign_labels: List<Text> = [
+  "X) ",
+  "X. ",
+  "(X) ",
+  "(N) ",
+  "N.) ",
+  "– ",
+  "–",
+  "— ",
+  "—",
+  "◦ ",
+  "◦",
+  "▪ ",
+  "▪\u{fe0f} ",
+  "-",
+  "•",
+]
+
+test "an item that isn't a step is a mistake at its line, unless it's escaped or indented" (
+  letter: u8,
+  is_capital: Bool,
+  number: u16,
+  layer: Layer,
+) {
+  x = Char((if is_capital { u8('A') } else { u8('a') }) + letter % 26)
+  above = each("- Dust.\n", "[locked] Vent.\n", "Be quiet.\n", "- Dust.\n\n")
+  before = "{if layer == :master { "## Halls" } else { `@add after "sweep"` }}\n{above}"
+  is_open = above is "- Dust.\n" | "[locked] Vent.\n"
+  for label in foreign_labels {
+    item = "{label.replace("X", "{x}").replace("N", "{number}")}Écurer."
+    for lock in ["", "[locked] ", "[LOCKED]"] {
+      expect copy_with(layer, "{before}{lock}{item}") fails mistake
+        and mistake.line == before.count("\n") + 1
+      expect ends_as(copy_with(layer, "{before}{lock}\\{item}"), item)
+    }
+
+    if is_open {
+      for start in [" ", "  ", "\t", "  \\"] {
+        expect ends_as(copy_with(layer, "{before}{start}{item}"), ". {item}")
+      }
+    } else {
+      expect copy_with(layer, "{before}  {item}") fails Mistake { .. }
+    }
+  }
+}
+
+// Says whether the last paragraph ends with these words, and has no backslash.
+fn ends_as(handbook: CrewCopy, words: Str) -> Bool {
+  handbook.entries.last() is some(last) and last.text.ends_with(words) and not last.text.has('\\')
 }
