@@ -60,7 +60,8 @@
   "then", dashes or `, & + /` come between.
 - "section 2" is refused like a bare "step 2". Sections are renumbered, so name them by heading.
 - Unknown brackets, unknown marks and text with no mark above it are mistakes. A backslash makes a
-  digit or one of `[ ] @ # - *` ordinary text. Only a file's first mistake is reported.
+  digit or one of `[ ] @ # - *` ordinary text. Before a label such as `a)` or `–`, it does so only at
+  the start of a line or after its lock. Any other is printed. Only a file's first mistake is reported.
 - Files that are hidden or don't end in .txt are ignored. Links can't lead out of the folder.
 - A region.txt beside the master holds up the buildings beside it, and no others.
 - `write` saves nothing in a folder that has a master.txt or a region.txt.

@@ -8,7 +8,13 @@ import ./wording { visible }
 pub data Mistake { line: Int, message: Text }
 
 // `text` has single spaces between its words, and none around them.
-pub data Line { number: Int, indent: Int, text: Text, is_below_note: Bool }
+pub data Line {
+  number: Int,
+  indent: Int,
+  text: Text,
+  is_below_note: Bool,
+  is_escaped: Bool,  // A backslash has been taken from before a label such as "a)".
+}
 
 pub fn Line.is_mark(self) -> Bool { @text.starts_with("@") }
 
@@ -129,6 +135,45 @@ fn refuse_stray_number(block: Block, section: Int?) {
   }
 }
 
+// Says whether text begins like a list's item, but in a way that doesn't begin a step.
+fn has_foreign_label(text: Str) -> Bool {
+  seen = visible(text)
+  start = seen.first_chars(2).char_list()
+  if start is ['–' | '—' | '◦' | '▪', ..] { return true }
+  if start is ['-' | '•', next] { return unicode.is_letter(next) }
+
+  (word, some(_)) = seen.cut(' ') else return false
+  if word.bytes is [letter, ')' | '.'] { return letter.is_letter() }
+  if word.bytes is ['(', letter, ')'] and letter.is_letter() { return true }
+  number = word.strip_prefix("(")?.strip_suffix(")") else word.strip_suffix(".)") else return false
+  not number.is_empty() and number.skip(0, digits) == number.size
+}
+
+// Such items would be run together too.
+fn refuse_foreign_label(block: Block) {
+  if block.kind == :prose and has_foreign_label(block.text) {
+    fail Mistake {
+      line: block.line,
+      message: `begin a step like "3. Mop" or "- Mop". If this isn't a step, put a backslash before it`,
+    }
+  }
+}
+
+// Takes the backslash from a line that begins like "\a) Mop", after any lock. One that's before a
+// digit stays, since it also says that the number isn't a reference.
+fn without_escape(text: Str) -> Text {
+  claim result == text
+    or (text.cut('\\') is (before, some(after)) and result == before.bytes + after)
+
+  (before, some(after)) = text.cut('\\') else return text
+  is_first = before.is_empty() or before.trim().lower_ascii() == lock
+  if is_first and after.get(0) is not some('0'..='9') and has_foreign_label(after) {
+    "{before}{after}"
+  } else {
+    text
+  }
+}
+
 pub spec fn are_in_order(passage: [Line]) -> Bool {
   every later in 0..passage.size {
     every earlier in 0..later { passage[earlier].number < passage[later].number }
@@ -164,8 +209,8 @@ pub fn lines(file: Str) -> List<Line> {
   claim if succeeds {
     every line in result {
       file.lines().get(line.number - 1) is some(raw)
-        and line.text == tidied(raw)
-        and not typing.is_note(line.text)
+        and line.text == without_escape(tidied(raw))
+        and not typing.is_note(tidied(raw))
         and line.is_below_note
           == (file.lines().get(line.number - 2) is some(above) and typing.is_note(tidied(above)))
     }
@@ -191,14 +236,15 @@ pub fn lines(file: Str) -> List<Line> {
       fail Mistake { line: index + 1, message: "this line has a soft line break. Use Enter alone" }
     }
 
-    text = tidied(raw)
-    if text.cut(' ').0.lower_ascii() is "@note" | "@note:" {
+    typed = tidied(raw)
+    if typed.cut(' ').0.lower_ascii() is "@note" | "@note:" {
       is_below_note = true
       continue
     }
 
     indent = visible(unicode.split_prefix_where(raw, is_unseen).0).char_count()
-    all.push(Line { number: index + 1, indent, text, is_below_note })
+    text = without_escape(typed)
+    all.push(Line { number: index + 1, indent, text, is_below_note, is_escaped: text != typed })
     is_below_note = false
   }
 
@@ -385,7 +431,10 @@ pub fn group(passage: [Line]) -> List<Block> {
 
     is_inside =
       open_indent is some(above) and is_nested(blocks[blocks.size - 1], block, line.indent > above)
-    if not is_inside { refuse_stray_number(block, section) }
+    if not is_inside and not line.is_escaped {
+      refuse_stray_number(block, section)
+      refuse_foreign_label(block)
+    }
 
     if is_inside or (open_indent is not none and continues(blocks[blocks.size - 1], block)) {
       edit last = blocks[blocks.size - 1]

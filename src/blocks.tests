@@ -127,3 +127,29 @@ test "SAFETY: is a mistake only in capitals, at the start of unlocked text" {
   )
   expect read(fine).size == 1 and texts("[locked] SAFETY: Vent.") == ["SAFETY: Vent."]
 }
+
+test "other lines that look a little like items are still text, and keep their backslashes" {
+  line = each(
+    "B.",
+    "e.g. this",
+    "ab) this",
+    "A.Shah",
+    "é) this",
+    "(ab) this",
+    "() this",
+    "(1.2) this",
+    "(1)",
+    "-5 outside",
+    "--",
+    "•5",
+    "*Mop*",
+    "keys",
+  )
+  expect texts("- Ask\n{line}") == ["Ask {line}"]
+  expect texts("- Ask\n\\{line}") == ["Ask \\{line}"]
+}
+
+test "a label counts only at the start of a line" {
+  words = each("a) this", `\a) this`, `C:\a. b`, `up \– then`)
+  expect texts("- {words}") == [words] and texts("Ask {words}") == ["Ask {words}"]
+}

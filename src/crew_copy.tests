@@ -199,3 +199,7 @@ test "any text gives a handbook or a mistake" (picks: List<u8>, layer: Layer) {
     return
   }
 }
+
+test "a backslash before a label also says that its number isn't a reference" {
+  expect spelled("Sweep the steps\n\\3.) Mop.") == "Sweep the steps 3.) Mop."
+}
