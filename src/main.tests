@@ -461,3 +461,39 @@ test "a list of a), b) and c) isn't run together and struck as one" with scenari
     )
   })
 }
+
+test "a stray space doesn't make a step part of the one above" with scenarios {
+  with_tool(() => {
+    book = "## Halls\n1. Sweep.\n 2. Mop.\n3. Wax.\n"
+    expect print_depot(book, `@strike "mop"`) == trouble(
+      "master.txt:3: this is one space out from the step above. Line it up, or indent it further to make it part of that step"
+    )
+  })
+}
+
+test "indented labels, escaped ones and addresses are ordinary text" with scenarios {
+  book = """
+    ## 1. Halls
+    [locked] Wear gloves.
+    1. Wipe:
+      a) doors
+      b) rails
+    2. Ask
+    \\A. Shah or jo@note.org.
+    3. Repeat [steps 1 and 1.2].
+    """
+  depot = "@add after \"rails\"\n- [locked] Unplug the buffer\n- Safety: tag it \\@note.\n"
+  with_tool(() => {
+    expect print_depot(book, depot) == depot_page("""
+      1      HALLS                                                      master:1
+
+             SAFETY: Wear gloves.                                       master:2
+
+      1.1    Wipe: a) doors b) rails                                    master:3
+      1.2    SAFETY: Unplug the buffer                                  building:2
+      1.3    Safety: tag it @note.                                      building:3
+      1.4    Ask A. Shah or jo@note.org.                                master:6
+      1.5    Repeat steps 1.1 and 1.4.                                  master:8
+      """)
+  })
+}
