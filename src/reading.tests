@@ -517,3 +517,31 @@ test "an item that isn't a step is a mistake at its line, unless it's escaped or
 fn ends_as(handbook: CrewCopy, words: Str) -> Bool {
   handbook.entries.last() is some(last) and last.text.ends_with(words) and not last.text.has('\\')
 }
+
+// How much further a line is indented than the step above it.
+table Margin | written: Str | is_slip: Bool {
+  space      | " "          | true
+  hard_space | "\u{a0}"     | true
+  two_spaces | "  "         | false
+  tab        | "\t"         | false
+  space_tab  | " \t"        | false
+}
+
+test "an indented step is part of the one above only if the indent can't be a slip" (
+  lock: Lock,
+  style: Style,
+  has_more: Bool,
+) {
+  margin = each(Margin.all)
+  base = each("", " ", "\t")
+  upper = lock.write(each("- ", "1. ", "2.1 "), "Sweep.")
+  lower = "{if style.is_allowed { style.pattern.replace("N", "2") } else { "• " }}Mop."
+  above = "## 2. Halls\n{base}{upper}\n{if has_more { "Slowly.\n" } else { "" }}"
+  book = "{above}{base}{margin.written}{lower}"
+  if margin.is_slip {
+    expect copy_of(book) fails mistake and mistake.line == above.count("\n") + 1
+    expect copy_of("{above}\n{base}{margin.written}{lower}").entries.size == 3
+  } else {
+    expect copy_of(book).entries.size == 2
+  }
+}
