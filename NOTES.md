@@ -1,9 +1,6 @@
 # Notes
 
 ## Open questions
-- **Should lists that begin with `a)`, `(1)`, `3.)`, `–`, `◦` or `-Mop` be refused?** Here they're run
-  together, so striking one item strikes them all. So is a step that's indented by one stray space,
-  or by spaces below a tab. Refusing them would also refuse wrapped lines that begin that way.
 - **Should `@note` or a mark after a line's start be refused?** Here `Lock up. @note He is careless`
   and `- @strike "wax"` are printed for the crew. So is a remark's second line if it begins with `-`.
 - **What does `[steps 1.1-3]` mean in section 2?** Here the 3 is that section's own, so the range runs
@@ -14,6 +11,8 @@
   "non-slip mats", and "you can" matches "you can't". Otherwise "caretaker" would miss "caretaker's".
 - **How far down does a locked paragraph refuse an unlocked bullet?** Here only the next paragraph is
   checked. So `[locked] Vent.`, `1. Dust.` and `- Mop.` may stand on three lines in a row.
+- **Does `a)` or `1.5 litres` "begin like a step" when it's indented by one space?** Here only a line
+  that would otherwise be a step does. These stay part of the step above, as they would with two.
 
 ## Rules that must always hold
 1. An amendment applies only when its target matches exactly one place. Otherwise it changes nothing.
@@ -47,6 +46,7 @@
   separators are mistakes, as control characters are.
 - A section is matched by its whole heading, without its number. A phrase never matches a heading.
 - A phrase is compared with the text as it was typed, not with the renumbered page.
+- An indent of one tab isn't one space, so it makes a line part of the step above.
 - Sections don't nest, and only the master has headings. Steps above the first are 0.1, 0.2 and so on.
 - A paragraph under `@add` that has no number or dash is read as prose, though it's printed as a
   step. So a "1.5 litres" that's indented under it still needs a backslash.

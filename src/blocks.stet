@@ -7,10 +7,13 @@ import ./wording { visible }
 // Something in a file that its author has to correct.
 pub data Mistake { line: Int, message: Text }
 
+// `size` counts a tab or any kind of space as one.
+pub data Indent { size: Size, tabs: Size }
+
 // `text` has single spaces between its words, and none around them.
 pub data Line {
   number: Int,
-  indent: Int,
+  indent: Indent,
   text: Text,
   is_below_note: Bool,
   is_escaped: Bool,  // A backslash has been taken from before a label such as "a)".
@@ -105,6 +108,21 @@ fn Block.is_plain_prose(self) -> Bool { @kind == :prose and not @is_locked }
 // too.
 fn is_nested(above: Block, below: Block, is_indented: Bool) -> Bool {
   is_indented and (above.kind == :step or above.is_locked) and below.kind is :prose | :step
+}
+
+fn Indent.is_one_space_past(self, above: Indent) -> Bool {
+  @size == above.size + 1 and @tabs == above.tabs
+}
+
+// One space may be a slip. The step would become part of the one above, and be struck with it.
+fn refuse_stray_space(above: Block, below: Block) {
+  if above.kind == :step and below.kind == :step {
+    fail Mistake {
+      line: below.line,
+      message: "this is one space out from the step above. "
+        + "Line it up, or indent it further to make it part of that step",
+    }
+  }
 }
 
 // Says whether a line is more of the text that's directly above it.
@@ -242,7 +260,8 @@ pub fn lines(file: Str) -> List<Line> {
       continue
     }
 
-    indent = visible(unicode.split_prefix_where(raw, is_unseen).0).char_count()
+    margin = visible(unicode.split_prefix_where(raw, is_unseen).0)
+    indent = Indent { size: margin.char_count(), tabs: margin.count("\t") }
     text = without_escape(typed)
     all.push(Line { number: index + 1, indent, text, is_below_note, is_escaped: text != typed })
     is_below_note = false
@@ -400,7 +419,7 @@ pub fn group(passage: [Line]) -> List<Block> {
   }
 
   var blocks = List<Block>()
-  var open_indent: Int? = none  // the last block's indent, until a blank line ends that block
+  var open_indent: Indent? = none  // the last block's indent, until a blank line ends that block
   var section: Int? = none
   var is_in_list = false         // from a warning's first item to the next blank line or heading
   spec var firsts = List<Int>()  // where in the passage each block begins
@@ -429,8 +448,12 @@ pub fn group(passage: [Line]) -> List<Block> {
     block = read_block(line, section)
     if block.kind == :heading { section = block.number }
 
-    is_inside =
-      open_indent is some(above) and is_nested(blocks[blocks.size - 1], block, line.indent > above)
+    is_inside = open_indent is some(above)
+      and is_nested(blocks[blocks.size - 1], block, line.indent.size > above.size)
+    if open_indent is some(above) and line.indent.is_one_space_past(above) {
+      refuse_stray_space(blocks[blocks.size - 1], block)
+    }
+
     if not is_inside and not line.is_escaped {
       refuse_stray_number(block, section)
       refuse_foreign_label(block)

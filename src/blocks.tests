@@ -153,3 +153,9 @@ test "a label counts only at the start of a line" {
   words = each("a) this", `\a) this`, `C:\a. b`, `up \– then`)
   expect texts("- {words}") == [words] and texts("Ask {words}") == ["Ask {words}"]
 }
+
+test "one space is enough for other text, and under locked prose" {
+  line = each("slowly", "1.5 litres", "a) doors")
+  expect texts("- Wipe\n {line}") == ["Wipe {line}"]
+  expect texts("[locked] Wear:\n - gloves") == ["Wear: - gloves"]
+}
