@@ -497,3 +497,11 @@ test "indented labels, escaped ones and addresses are ordinary text" with scenar
       """)
   })
 }
+
+test "a remark after an instruction isn't printed for the crew" with scenarios {
+  with_tool(() => {
+    depot = "@add after \"sweep\"\nLock up. @note He is careless\n"
+    expect print_depot("## Halls\n1. Sweep.\n", depot)
+      == trouble(`depot.txt:2: @note has to begin its line. If it's ordinary text, write \@note`)
+  })
+}
