@@ -545,3 +545,28 @@ test "an indented step is part of the one above only if the indent can't be a sl
     expect copy_of(book).entries.size == 2
   }
 }
+
+test "wherever a note or a mark is typed after a space, its words don't reach a crew" {
+  mark = each("@note", "@NOTE:", "@Add", "@strike", "@replace", "\u{200b}@no\u{ad}te")
+  remark = "{each(" ", "\t", "\u{a0}")}{mark} careless "
+  for (book, _) in insertions(full_master, remark) {
+    expect seen(book, full_amendments)?.contains("careless") != true
+  }
+
+  for (building, _) in insertions(full_amendments, remark) {
+    expect seen(full_master, building)?.contains("careless") != true
+  }
+}
+
+test "a mark's word is a mistake at its own line, and other words with an @ aren't" (layer: Layer) {
+  before = "{if layer == :master { "## Halls" } else { `@add after "sweep"` }}\n- Dust\nand tag "
+  word = each("note", "add", "strike", "replace")
+  for ending in ["", ".", ", then", "-taker", "'s", "他"] {
+    expect copy_with(layer, "{before}@{word}{ending}") fails Mistake { line: 3, .. }
+    expect ends_as(copy_with(layer, "{before}\\@{word}{ending}"), " @{word}{ending}")
+  }
+
+  for text in ["jo@{word}.org", "@{word}s", "@{word}2", "@{word}é", "@ {word}", "@desk"] {
+    expect ends_as(copy_with(layer, "{before}{text}"), text)
+  }
+}
