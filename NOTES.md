@@ -1,8 +1,6 @@
 # Notes
 
 ## Open questions
-- **Should `@note` or a mark after a line's start be refused?** Here `Lock up. @note He is careless`
-  and `- @strike "wax"` are printed for the crew. So is a remark's second line if it begins with `-`.
 - **What does `[steps 1.1-3]` mean in section 2?** Here the 3 is that section's own, so the range runs
   from 1.1 to 2.3. The same goes for `[steps 1.1, 2 and 3]`. It could mean 1.3, or be refused.
 - **Should "as in 2.3", "step (3)" and "step: 3" be refused?** Here they're printed as typed, and go

@@ -2,7 +2,7 @@
 import unicode
 import ./handbook { Kind }
 import ./typing
-import ./wording { visible }
+import ./wording { ends_word, visible }
 
 // Something in a file that its author has to correct.
 pub data Mistake { line: Int, message: Text }
@@ -296,6 +296,23 @@ pub fn refuse_run_on_note(line: Line, section: Int? = none) {
   }
 }
 
+const mark_words: List<Text> = ["note", "add", "strike", "replace"]
+
+// A note or a mark that doesn't begin its line would be printed for the crew.
+fn refuse_late_mark(line: Line) {
+  if not line.text.has('@') { return }
+
+  text = visible(line.text).lower_ascii()
+  for word in mark_words {
+    if text.split_text(" @{word}").list()[1..].any(rest => ends_word(rest)) {
+      fail Mistake {
+        line: line.number,
+        message: "@{word} has to begin its line. If it's ordinary text, write \\@{word}",
+      }
+    }
+  }
+}
+
 // In "call", a line break and "999. Then leave", the number is part of the sentence. If it were
 // taken for a step's number it wouldn't be printed, so a number that's out of turn there is
 // refused.
@@ -446,6 +463,7 @@ pub fn group(passage: [Line]) -> List<Block> {
 
     refuse_run_on_note(line, section)
     block = read_block(line, section)
+    refuse_late_mark(line)
     if block.kind == :heading { section = block.number }
 
     is_inside = open_indent is some(above)

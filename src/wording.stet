@@ -36,6 +36,11 @@ fn is_word_by_itself(c: Char) -> Bool {
   unicode.is_punctuation_or_symbol(c) or unicode.char_width(c) == 2
 }
 
+// Says whether a word is over where `rest` begins.
+pub fn ends_word(rest: Str) -> Bool {
+  rest.first_chars(1).char_list().all(c => c.is_space() or is_word_by_itself(c))
+}
+
 // A number such as 2.5, 1,500 or 1:10 is one word, so that "5 ml" isn't found in "2.5 ml".
 fn is_inside_number(chars: [Char], at: Size) -> Bool {
   require at < chars.size
