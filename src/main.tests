@@ -505,3 +505,21 @@ test "a remark after an instruction isn't printed for the crew" with scenarios {
       == trouble(`depot.txt:2: @note has to begin its line. If it's ordinary text, write \@note`)
   })
 }
+
+test "a short number after a full one isn't taken for a step of another section" with scenarios {
+  book = """
+    ## 1. Halls
+    1. Sweep.
+    2. Mop.
+    3. Wax.
+    ## 2. Yard
+    1. Rake.
+    2. Hose.
+    3. Grit.
+    4. Repeat [steps 1.1 and 3].
+    """
+  with_tool(() => {
+    expect print_depot(book)
+      == trouble("master.txt:9: write 3 in full, with its section's number, since it follows 1.1")
+  })
+}
