@@ -203,3 +203,27 @@ test "any text gives a handbook or a mistake" (picks: List<u8>, layer: Layer) {
 test "a backslash before a label also says that its number isn't a reference" {
   expect spelled("Sweep the steps\n\\3.) Mop.") == "Sweep the steps 3.) Mop."
 }
+
+type Fullness = List<Bool> where 1 <= it.size <= 4
+
+test "a reference is refused just if a short number comes after a full one" (in_full: Fullness) {
+  joint = each(", ", " and ", " or ", " to ", "-", " through ")
+  var written = ""
+  for at, is_full in in_full {
+    // A range has only two ends.
+    if at > 0 {
+      written.add(if at % 2 == 1 { joint } else { ", " })
+    }
+
+    written.add(if is_full { "2.{at + 1}" } else { "{at + 1}" })
+  }
+
+  if in_full.is_sorted() {
+    expect spelled("[steps {written}] or else [step 1]")
+      .ends_with("2.{in_full.size} or else step 2.1")
+  } else {
+    expect spelled("[steps {written}]") fails mistake
+      and mistake.line == 9
+      and mistake.message.contains("in full")
+  }
+}

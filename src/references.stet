@@ -171,6 +171,14 @@ fn Splitter.add_numbers(edit self, tokens: [Str], written: Str) {
     ranges_in(@pieces) == ranges_in(old @pieces) + @index.ranges(@section, tokens)
   }
 
+  // A reader might take a short number to be in the same section as a full one before it.
+  claim if succeeds {
+    every later, token in tokens {
+      token.has('.') or is_joint(token) or token == "to"
+        or every earlier in tokens[..later] { not earlier.has('.') }
+    }
+  }
+
   var at = 0, joint = ""
   while at < tokens.size {
     invariant outline(@pieces) == outline(old @pieces) and @words == old @words
