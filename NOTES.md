@@ -1,12 +1,6 @@
 # Notes
 
 ## Open questions
-- **What does `[steps 1.1-3]` mean in section 2?** Here the 3 is that section's own, so the range runs
-  from 1.1 to 2.3. The same goes for `[steps 1.1, 2 and 3]`. It could mean 1.3, or be refused.
-- **Should "as in 2.3", "step (3)" and "step: 3" be refused?** Here they're printed as typed, and go
-  stale. Refusing them would put a backslash in every "2.5 litres" and "steps (2 flights)".
-- **Does a hyphen or an apostrophe end a word?** Here it does, so `@strike "slip mats"` matches
-  "non-slip mats", and "you can" matches "you can't". Otherwise "caretaker" would miss "caretaker's".
 - **How far down does a locked paragraph refuse an unlocked bullet?** Here only the next paragraph is
   checked. So `[locked] Vent.`, `1. Dust.` and `- Mop.` may stand on three lines in a row.
 - **Does `a)` or `1.5 litres` "begin like a step" when it's indented by one space?** Here only a line

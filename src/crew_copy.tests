@@ -227,3 +227,9 @@ test "a reference is refused just if a short number comes after a full one" (in_
       and mistake.message.contains("in full")
   }
 }
+
+test "a short number after a full one is refused even if it names no step" {
+  expect spelled("[steps 1.1 and 9]") fails mistake and mistake.message.contains("write 9 in full")
+  expect spelled("", "@add after \"wax\"\n1. Repeat [steps 2.1 and 1].") fails mistake
+    and mistake.message.contains("no step of this amendment is numbered 2.1")
+}

@@ -72,6 +72,11 @@ fn Slot.name(self, chapter: Size, is_in_full: Bool) -> Text? {
   if @chapter == chapter { "{number}" } else { none }
 }
 
+// After a full number, a step has to be named in full, which takes a numbered heading.
+fn Slot.name_after(self, earlier: Str, name: Str) -> Text? {
+  if earlier.has('.') { "{try @heading}.{try @number}" } else { name }
+}
+
 // Returns the draft's reference as it's typed, and the steps that it names by number.
 fn Draft.reference(self, slots: [Slot], chapter: Size) -> (Text, List<Text>?) {
   cite = @cites else return ("step", none)
@@ -91,9 +96,10 @@ fn Draft.reference(self, slots: [Slot], chapter: Size) -> (Text, List<Text>?) {
 
   (first, last) = (named[min(a, b)], named[max(a, b)])
   match cite {
-    :range(_, _) =>
-      ("[step {first.1} to {last.1}]", slots[first.0..=last.0].map(slot => slot.origin))
-    :pair(_, _) => ("[step {last.1} or {first.1}]", [last.0, first.0].map(at => slots[at].origin))
+    :range(_, _) if slots[last.0].name_after(first.1, last.1) is some(end) =>
+      ("[step {first.1} to {end}]", slots[first.0..=last.0].map(slot => slot.origin))
+    :pair(_, _) if slots[first.0].name_after(last.1, first.1) is some(other) =>
+      ("[step {last.1} or {other}]", [last.0, first.0].map(at => slots[at].origin))
     else => ("[step {first.1}]", List.filled(1, slots[first.0].origin))
   }
 }

@@ -142,6 +142,16 @@ fn Splitter.position(self, written: Str) -> Size {
   )
 }
 
+// The 3 in "1.1 and 3" might mean 1.3, or step 3 of the reference's own section.
+fn Splitter.refuse_short_after_full(self, tokens: [Str]) {
+  at = tokens.find_where(token => token.has('.')) else return
+  short = tokens[at..].first_where(token => token.parse_digits(10) is not none) else return
+
+  // A full number that names no step, as in an amendment, is the earlier mistake.
+  _ = @position(tokens[at])
+  fail @mistake("write {short} in full, with its section's number, since it follows {tokens[at]}")
+}
+
 spec fn is_joint(token: Str) -> Bool { token is "," | "and" | "or" }
 
 // The steps that each number or range names. A range has all that was typed between its ends.
@@ -174,17 +184,23 @@ fn Splitter.add_numbers(edit self, tokens: [Str], written: Str) {
   // A reader might take a short number to be in the same section as a full one before it.
   claim if succeeds {
     every later, token in tokens {
-      token.has('.') or is_joint(token) or token == "to"
+      token.has('.')
+        or is_joint(token)
+        or token == "to"
         or every earlier in tokens[..later] { not earlier.has('.') }
     }
   }
 
+  @refuse_short_after_full(tokens)
   var at = 0, joint = ""
   while at < tokens.size {
     invariant outline(@pieces) == outline(old @pieces) and @words == old @words
     invariant identical(@index, old @index) and @section == old @section and 0 <= at <= tokens.size
     invariant ranges_in(@pieces) + @index.ranges(@section, tokens[at..])
       == ranges_in(old @pieces) + @index.ranges(@section, tokens)
+    invariant every token in tokens[..at] {
+      token.has('.') or is_joint(token) or token == "to" or token.parse_digits(10) is not none
+    }
 
     if tokens[at] is "," | "and" | "or" and at > 0 and at + 1 < tokens.size {
       if tokens[at] != "," and joint.is_empty() { joint.add(" ") }
