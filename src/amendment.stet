@@ -161,7 +161,6 @@ pub fn Amendment.apply(self, edit paragraphs: List<Paragraph>) -> List<Paragraph
     }
   }
 
-  proof warnings.keeps_own_lists(paragraphs)
   places = @target.places(paragraphs)
   if places.is_empty() { fail Refusal.not_found }
   if places.size > 1 {

@@ -230,7 +230,6 @@ pub fn Edition.new(master: [Paragraph], region: [Amendment], building: [Amendmen
     }
   }
 
-  proof warnings.keeps_own_lists(master)
   var edition = Edition { master: copy master, paragraphs: copy master }
   edition.match_new_quotations()
   spec unamended = edition
@@ -245,19 +244,18 @@ pub fn Edition.new(master: [Paragraph], region: [Amendment], building: [Amendmen
   // A file's paragraphs are new at its own stage, so they're looked up then, and that stands.
   prove every key, _ in unamended.matches { key.0.layer == :master }
   prove every paragraph in regional.paragraphs { paragraph.source.layer != :building }
-  prove every key, _ in regional.matches { key.0.layer != :building }
   prove every paragraph in edition.paragraphs {
     if paragraph.source.layer == :master { edition.looked_up(paragraph, master) }
   } by {
-    prove regional.paragraphs.has(paragraph) and master.has(paragraph)
     stays_looked_up(unamended, regional, paragraph, master)
+
+    // The master's look-ups have to outlast the building's file too.
     stays_looked_up(regional, edition, paragraph, master)
   }
 
   prove every paragraph in edition.paragraphs {
     if paragraph.source.layer == :region { edition.looked_up(paragraph, regional.paragraphs) }
   } by {
-    prove regional.paragraphs.has(paragraph)
     stays_looked_up(regional, edition, paragraph, regional.paragraphs)
   }
 

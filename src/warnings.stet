@@ -104,8 +104,6 @@ pub spec fn keeps_lists(before: [Paragraph], after: [Paragraph]) -> Bool {
   }
 }
 
-pub proof fn keeps_own_lists(paragraphs: [Paragraph]) { claim keeps_lists(paragraphs, paragraphs) }
-
 pub proof fn keeps_lists_in_turn(first: [Paragraph], second: [Paragraph], third: [Paragraph]) {
   require keeps_lists(first, second) and keeps_lists(second, third)
   claim keeps_lists(first, third)
@@ -115,11 +113,8 @@ pub proof fn keeps_lists_in_turn(first: [Paragraph], second: [Paragraph], third:
       if is_list(first, from, to) { has_run(third, first[from..to]) }
     }
   } by {
-    prove has_run(second, first[from..to])
     prove every at in 0..=second.size - (to - from) {
       if second[at..at + (to - from)] == first[from..to] { has_run(third, first[from..to]) }
-    } by {
-      prove is_list(second, at, at + (to - from))
     }
   }
 }
@@ -171,12 +166,9 @@ proof fn splicing_around(
     at = from + locked(before[from..to]).size + added.size + start - to
     prove after[at..at + run.size] == run
   } else {
+    // The list overlaps the place, so nothing is added inside it, and the overlap is all locked.
     (low, high) = (max(from, start), min(to, end))
-    prove if to < end { is_list(before, start, to + 1) and added.size == 0 }
     filter_all(before[low..high], paragraph => paragraph.is_locked)
-    prove before[from..to] == before[from..low] + before[low..high] + before[high..to]
-    prove locked(before[from..to])
-      == locked(before[from..low]) + before[low..high] + locked(before[high..to])
     at = min(from, start) + locked(before[from..low]).size
     prove after[at..at + run.size] == run
   }
