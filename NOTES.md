@@ -38,6 +38,7 @@
   separators are mistakes, as control characters are.
 - A section is matched by its whole heading, without its number. A phrase never matches a heading.
 - A phrase is compared with the text as it was typed, not with the renumbered page.
+- A note or a mark that's later in a line is reported at that line, and not at its paragraph's first.
 - An indent of one tab isn't one space, so it makes a line part of the step above.
 - Sections don't nest, and only the master has headings. Steps above the first are 0.1, 0.2 and so on.
 - A paragraph under `@add` that has no number or dash is read as prose, though it's printed as a

@@ -392,6 +392,8 @@ fn refuse_false_lock(block: Block) {
   claim if succeeds { not block.feigns_lock() }
 
   if block.is_locked or block.kind is :title | :heading { return }
+
+  // The claim rests on the first test. The second sees through invisible characters.
   if block.text.starts_with("SAFETY:") or visible(block.text.cut(' ').0).starts_with("SAFETY:") {
     fail Mistake {
       line: block.line,
