@@ -496,7 +496,7 @@ test "an item that isn't a step is a mistake at its line, unless it's escaped or
   before = "{if layer == :master { "## Halls" } else { `@add after "sweep"` }}\n{above}"
   is_open = above is "- Dust.\n" | "[locked] Vent.\n"
   for label in foreign_labels {
-    item = "{label.replace("X", "{x}").replace("N", "{number}")}Écurer."
+    item = "{label.replace("N", "{number}").replace("X", "{x}")}Écurer."
     for lock in ["", "[locked] ", "[LOCKED]"] {
       expect copy_with(layer, "{before}{lock}{item}") fails mistake
         and mistake.line == before.count("\n") + 1
