@@ -1,14 +1,13 @@
 # Notes
 
 ## Open questions
-- **How far down does a locked paragraph refuse an unlocked bullet?** Here only the next paragraph is
-  checked. So `[locked] Vent.`, `1. Dust.` and `- Mop.` may stand on three lines in a row.
-- **Does `a)` or `1.5 litres` "begin like a step" when it's indented by one space?** Here only a line
-  that would otherwise be a step does. These stay part of the step above, as they would with two.
+- **Should a new mark that has lost its @ be refused, as the old ones are?** A line such as
+  `Replace "Wet floor"` or `Add before "opening"` was accepted as an amendment's text, and accepted
+  files have to give the same answers. So it's still printed as text, under any mark.
 
 ## Rules that must always hold
 1. An amendment applies only when its target matches exactly one place. Otherwise it changes nothing.
-2. A locked safety paragraph survives every amendment, even the removal of its section.
+2. A locked safety paragraph survives every amendment unchanged, even the removal of its section.
 3. A reference to a step names the same step after renumbering. If that step is gone, the reference
    says so, and never points at another.
 4. No amendment is dropped silently. Each one is applied or listed.
@@ -22,15 +21,25 @@
 10. Plain prose directly below a note never reaches a crew.
 11. No amendment puts anything between a locked warning and its list, or between two of its items.
 12. Any step or prose that's printed beginning "SAFETY:" is locked.
+13. Rewording a step never breaks a reference to it, or makes one name another step.
+14. No amendment adds a section whose heading the handbook already has.
 
 ## Other rules
 - A phrase that occurs twice in one paragraph is one place.
 - A step can be removed though another paragraph refers to it, even a locked one.
 - A crew gets its handbook even if an amendment didn't apply.
-- A file's amendments apply from top to bottom, each to what the ones before it left. So two `@add`
-  marks with one target come out last first. To keep an order, put both steps under one mark.
+- A file's amendments apply from top to bottom, each to what the ones before it left. So two steps
+  that are added after one paragraph, or two sections after one section, come out last first. Those
+  that are added before it come out in order.
 - Replacing or striking a section also removes the unlocked steps that earlier amendments added to
   it. That isn't listed as a problem.
+- A mark that finds nothing is explained by the first place that it matches in the master. If that
+  was reworded, the list names the first rewording, even if the paragraph has since been removed.
+- A new section may take the heading of one that has been struck, unless a locked paragraph kept it.
+- A target that's missing or matches several places is listed as that, even if the new section's
+  heading is taken too.
+- `@add a step after` is another way to write `@add after`, but it can't add a section. There's no
+  `@add a step before`.
 - In a replaced section, the locked paragraphs come first, and then the new text.
 - The wide colon of Chinese and Japanese counts as a colon at the end of a locked warning. So does
   a colon that has only dashes, `*`, `_` or invisible characters after it.
@@ -40,9 +49,14 @@
 - A phrase is compared with the text as it was typed, not with the renumbered page.
 - A note or a mark that's later in a line is reported at that line, and not at its paragraph's first.
 - An indent of one tab isn't one space, so it makes a line part of the step above.
-- Sections don't nest, and only the master has headings. Steps above the first are 0.1, 0.2 and so on.
-- A paragraph under `@add` that has no number or dash is read as prose, though it's printed as a
-  step. So a "1.5 litres" that's indented under it still needs a backslash.
+- The one-space rule refuses only a line that would otherwise be a step. So `a)` or `1.5 litres`
+  that's indented by one space stays part of the step above.
+- An unlocked bullet is refused only as the very next paragraph below a locked one. So
+  `[locked] Vent.`, `1. Dust.` and `- Mop.` may stand on three lines in a row.
+- Sections don't nest. Steps above the first heading are 0.1, 0.2 and so on.
+- The number that's typed in a new section's heading means nothing, so `[step 7.1]` can't use it.
+- A paragraph under `@add` or `@replace` that has no number or dash is read as prose, even if it's
+  printed as a step. So a "1.5 litres" that's indented under it still needs a backslash.
 - Typed numbers are only labels. They may be in any order, but can't repeat within a section. One
   that's out of turn, right below a line with no full stop, is refused as a possible wrapped line.
 - A range that gains or loses a step is printed as a list of the steps that it first named.
