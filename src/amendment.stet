@@ -3,7 +3,8 @@ import ./handbook { Paragraph, Source, keeps_locked }
 import ./target { Target }
 import ./warnings
 
-pub type Action = add(List<Paragraph>) | replace(List<Paragraph>) | strike
+pub type Side = before | after
+pub type Action = add(Side, List<Paragraph>) | replace(List<Paragraph>) | strike
 
 pub data Amendment {
   source: Source,
@@ -15,7 +16,7 @@ pub data Amendment {
 pub type Refusal = not_found | ambiguous(List<Source>) | locked(Source) | splits(warning: Source)
 
 pub spec fn Amendment.new_text(self) -> [Paragraph] {
-  if @action is :add(text) | :replace(text) { text } else { [] }
+  if @action is :add(_, text) | :replace(text) { text } else { [] }
 }
 
 pub spec fn new_texts(amendments: [Amendment]) -> [Paragraph] {
@@ -103,12 +104,11 @@ spec fn is_only_match(aim: Target, paragraphs: [Paragraph], at: Int) -> Bool {
 
 pub spec fn Amendment.can_apply(self, paragraphs: [Paragraph]) -> Bool {
   any at in 0..paragraphs.size {
-    is_only_match(@target, paragraphs, at)
-      and if @action is :strike {
-        not paragraphs[at].is_locked
-      } else {
-        not warnings.is_item(paragraphs, place_end(paragraphs, at))
-      }
+    is_only_match(@target, paragraphs, at) and match @action {
+      :strike => not paragraphs[at].is_locked
+      :add(:before, _) => not warnings.is_item(paragraphs, at)
+      :add(:after, _) | :replace(_) => not warnings.is_item(paragraphs, place_end(paragraphs, at))
+    }
   }
 }
 
@@ -119,7 +119,8 @@ spec fn Action.done_at(self, before: [Paragraph], at: Int) -> [Paragraph] {
   end = place_end(before, at)
   locked = before[at + 1..end].filter(paragraph => paragraph.is_locked)
   match self {
-    :add(steps) => before[..end] + steps + before[end..]
+    :add(:before, text) => before[..at] + text + before[at..]
+    :add(:after, text) => before[..end] + text + before[end..]
     :replace(body) => before[..at + 1] + locked + body + before[end..]
     :strike if before[at].is_locked or locked.size > 0 => before[..at + 1] + locked + before[end..]
     :strike => before[..at] + before[end..]
@@ -149,7 +150,7 @@ pub fn Amendment.apply(self, edit paragraphs: List<Paragraph>) -> List<Paragraph
   }
 
   // The new text is all there, and nothing outside the target is lost.
-  claim if succeeds and @action is :add(added) | :replace(added) {
+  claim if succeeds and @action is :add(_, added) | :replace(added) {
     every paragraph in added { paragraphs.has(paragraph) }
   }
 
@@ -170,13 +171,14 @@ pub fn Amendment.apply(self, edit paragraphs: List<Paragraph>) -> List<Paragraph
   at = places[0]
   end = end_of_place(paragraphs, at)
 
-  // New text always goes in at the end of its place.
-  if @action is not :strike and warning_split_at(paragraphs, end) is some(warning) {
+  // New text goes in directly above the paragraph at `edge`.
+  edge = if @action is :add(:before, _) { at } else { end }
+  if @action is not :strike and warning_split_at(paragraphs, edge) is some(warning) {
     fail Refusal.splits(paragraphs[warning].source)
   }
 
   match @action {
-    :add(steps) => splice(edit paragraphs, end, end, steps)
+    :add(_, text) => splice(edit paragraphs, edge, edge, text)
     :replace(body) => splice(edit paragraphs, at + 1, end, body)
     :strike => {
       if paragraphs[at].is_locked { fail Refusal.locked(paragraphs[at].source) }
@@ -206,7 +208,10 @@ pub proof fn keeps_warnings_whole(amendment: Amendment, before: [Paragraph]) {
     locked = inside.filter(paragraph => paragraph.is_locked)
     added = amendment.new_text()
     warnings.adding(added, below)
-    if amendment.action is :add(_) {
+    if amendment.action is :add(:before, _) {
+      warnings.adding(added, before[at..])
+      warnings.same_start(before[..at], before[at..], added + before[at..])
+    } else if amendment.action is :add(:after, _) {
       warnings.same_start(before[..end], below, added + below)
     } else if amendment.action is :replace(_) or before[at].is_locked or locked.size > 0 {
       warnings.removing_unlocked(inside, below, added + below)

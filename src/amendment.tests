@@ -24,8 +24,9 @@ fn amended(written: Str, take action: Action) -> Text {
 fn buff() -> List<Paragraph> { master.read("- Buff.") }
 
 test "a step is added after a paragraph or a section" {
-  expect amended(`"sweep"`, :add(buff())) == "Halls Sweep. Buff. Ventilate. Mop. Kitchen Mop. Wipe."
-  expect amended(`section "Halls"`, :add(buff()))
+  expect amended(`"sweep"`, :add(:after, buff()))
+    == "Halls Sweep. Buff. Ventilate. Mop. Kitchen Mop. Wipe."
+  expect amended(`section "Halls"`, :add(:after, buff()))
     == "Halls Sweep. Ventilate. Mop. Buff. Kitchen Mop. Wipe."
 }
 
@@ -47,7 +48,7 @@ test "a locked paragraph survives, under its heading" {
 
 test "a target has to match exactly one place" {
   expect amended(`"polish"`, :strike) fails :not_found
-  expect amended(`"mop"`, :add(buff())) fails :ambiguous([
+  expect amended(`"mop"`, :add(:after, buff())) fails :ambiguous([
     Source { line: 4, .. },
     Source { line: 6, .. },
   ])

@@ -75,3 +75,16 @@ test "a building can't split its region's warning" {
   expect edition.words() == "Halls Sweep. Mop. Wear: gloves Roof Clear the drains."
   expect edition.reasons() == [:splits(Source { layer: :region, line: 2 })]
 }
+
+test "steps that are added before one target come out in order" {
+  edition = edition_of(book, "@add before \"sweep\"\nVent.", "@add before \"sweep\"\nDust.")
+  expect edition.words() == "Halls Vent. Dust. Sweep. Mop. Roof Clear the drains."
+}
+
+test "nothing is added before an item, even one that's a warning itself" {
+  warned = "[locked] Vent.\n[locked] Wear:\n[locked] gloves\n[locked] Avoid:\n[locked] acid\n\nMop."
+  (phrase, line) = each(("gloves", 2), ("avoid", 2), ("acid", 4))
+  expect edition_of(warned, "@add before \"{phrase}\"\n{each("", "[locked] ")}Dust.").reasons()
+    == [:splits(Source { layer: :master, line })]
+  expect edition_of(warned, "@add before \"{each("vent", "wear", "mop")}\"\nDust.").reasons() == []
+}

@@ -523,3 +523,48 @@ test "a short number after a full one isn't taken for a step of another section"
       == trouble("master.txt:9: write 3 in full, with its section's number, since it follows 1.1")
   })
 }
+
+test "steps are added before a paragraph, but not inside a warning" with scenarios {
+  book = """
+    ## Stores
+    [locked] Never mix bleach with:
+    - [locked] ammonia
+    - [locked] acid
+
+    1. Fill the bucket.
+    2. Wet the mop.
+    3. Redo [steps 1 to 2] hourly.
+    """
+  depot = """
+    @add before "never mix bleach"
+    Unlock the store.
+    @add before "acid"
+    Rinse the jug.
+    @add before "fill the bucket"
+    Put on gloves.
+    @add before "wet the mop"
+    Add the soap.
+    """
+  page = depot_page("""
+    1      STORES                                                     master:1
+
+    1.1    Unlock the store.                                          building:2
+
+           SAFETY: Never mix bleach with:                             master:2
+
+    1.2    SAFETY: ammonia                                            master:3
+    1.3    SAFETY: acid                                               master:4
+    1.4    Put on gloves.                                             building:6
+    1.5    Fill the bucket.                                           master:6
+    1.6    Add the soap.                                              building:8
+    1.7    Wet the mop.                                               master:7
+    1.8    Redo steps 1.5 and 1.7 hourly.                             master:8
+    """)
+  with_tool(() => {
+    expect print_depot(book, depot) == CommandResult {
+      exit_code: 1,
+      stdout: page.stdout,
+      stderr: "depot.txt:3: not applied, as it would split a locked warning (master.txt:2): @add before \"acid\"\n",
+    }
+  })
+}

@@ -6,11 +6,12 @@ import ./references
 import ./target { Target }
 import ./wording
 
-table Verb | words: Str {
-  add      | "add after "
-  add_step | "add a step after "
-  replace  | "replace "
-  strike   | "strike "
+table Verb   | words: Str {
+  add        | "add after "
+  add_before | "add before "
+  add_step   | "add a step after "
+  replace    | "replace "
+  strike     | "strike "
 }
 
 // Reads a mark without its @, such as `strike "water the plants"`.
@@ -19,7 +20,14 @@ fn parse_mark(text: Str) -> (Verb, Target)? {
   verb = try Verb.all.first_where(each_verb => lower.starts_with(each_verb.words))
   aim = try target.parse(text[verb.words.size..].trim_suffix(":").trim_suffix("."))
   if verb == :replace and aim is not :section(_) { return none }
+  if verb == :add_before and aim is :section(_) { return none }
   (verb, aim)
+}
+
+// A line like `Add before "opening"` has always been ordinary text, and files may rely on that.
+fn has_lost_its_at(line: Line) -> Bool {
+  (verb, _) = parse_mark(wording.visible(line.text)) else return false
+  verb != :add_before
 }
 
 fn read_body(lines: [Line]) -> List<Block> {
@@ -27,7 +35,7 @@ fn read_body(lines: [Line]) -> List<Block> {
 
   for line in lines {
     // Otherwise the mark would be printed as an instruction, and its amendment would be lost.
-    if parse_mark(wording.visible(line.text)) is not none {
+    if has_lost_its_at(line) {
       blocks.refuse_run_on_note(line)
       fail Mistake { line: line.number, message: "this looks like a mark that has lost its @" }
     }
@@ -73,8 +81,10 @@ fn read_amendment(layer: Layer, mark: Line, lines: [Line]) -> Amendment {
   }
 
   action: Action = match verb {
-    :add | :add_step =>
-      :add(references.tie(layer, body.map(block => Block { ..block, kind: :step })))
+    :add | :add_step | :add_before => :add(
+      if verb == :add_before { :before } else { :after },
+      references.tie(layer, body.map(block => Block { ..block, kind: :step })),
+    )
     :replace => :replace(references.tie(layer, body))
     :strike => :strike
   }

@@ -32,7 +32,7 @@ test "a replacement has prose and steps, and all that's added is steps" {
   amendments = read(:building, file)
   expect amendments[0].action is :replace(body)
     and body.map(paragraph => paragraph.kind) == [:prose, :step]
-  expect amendments[1].action is :add(steps)
+  expect amendments[1].action is :add(:after, steps)
     and steps.map(step => (step.kind, step.is_locked)) == [(:step, false), (:step, true)]
 }
 
@@ -48,4 +48,17 @@ test "text that would be lost or misread is a mistake" {
   stray = each("\nMop twice.", "@strike \"a\"\nMop.", "@add after \"a\"\n## Roof")
   expect read(:region, stray) fails Mistake { line: 2, .. }
   expect read(:region, "@add after \"a\"\nMop.\nStrike \"b\"") fails Mistake { line: 3, .. }
+}
+
+test "all that's added before a paragraph is steps" {
+  amendments = read(:region, "@Add before “mop” in section “Halls”:\nVent.\n\n- Dust.")
+  expect amendments[0].target == :phrase(Wording("mop"), Wording("halls"))
+  expect amendments[0].action is :add(:before, steps)
+    and steps.map(step => step.kind) == [:step, :step]
+}
+
+test "text that was accepted isn't taken for a newer mark that has lost its @" {
+  text = each(`Add before "opening".`, `Add before section "B"`, `Replace "Wet floor"`)
+  expect read(:region, "@add after \"a\"\n{text}")[0].action is :add(:after, [step])
+    and step.opening() == text
 }

@@ -32,6 +32,7 @@ data Chapter { name: Name, drafts: List<Draft>, is_numbered: Bool }
 
 type Mark =
   | add(after: Word, under: Name?, Drafts)
+  | add_before(Word, under: Name?, Drafts)
   | add_to_section(Name, Drafts)
   | strike(Word, under: Name?)
   | replace(Name, Drafts)
@@ -205,6 +206,13 @@ fn Model.apply(edit self, mark: Mark, edit file: File) -> Bool {
       [(s, i)] = @find(word, under) else return false
       if @sections[s].has_more_of_list(i) { return false }
       for at, item in items { @sections[s].items.insert(i + 1 + at, item) }
+    }
+    :add_before(word, under, drafts) => {
+      _ = file.write("@add before {quote(word, under)}")
+      items = file.write_text(drafts, is_added: true)
+      [(s, i)] = @find(word, under) else return false
+      if i > 0 and @sections[s].has_more_of_list(i - 1) { return false }
+      for at, item in items { @sections[s].items.insert(i + at, item) }
     }
     :add_to_section(name, drafts) => {
       _ = file.write("@add after section \"{name}\"")
