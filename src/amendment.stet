@@ -1,10 +1,10 @@
 // Applies one amendment to a handbook.
-import ./handbook { Paragraph, Source, keeps_locked }
+import ./handbook { Kind, Paragraph, Source, keeps_locked }
 import ./target { Target }
 import ./warnings
 
 pub type Side = before | after
-pub type Action = add(Side, List<Paragraph>) | replace(List<Paragraph>) | strike
+pub type Action = add(Side, List<Paragraph>) | replace(List<Paragraph>) | reword(Paragraph) | strike
 
 pub data Amendment {
   source: Source,
@@ -16,7 +16,11 @@ pub data Amendment {
 pub type Refusal = not_found | ambiguous(List<Source>) | locked(Source) | splits(warning: Source)
 
 pub spec fn Amendment.new_text(self) -> [Paragraph] {
-  if @action is :add(_, text) | :replace(text) { text } else { [] }
+  match @action {
+    :add(_, text) | :replace(text) => text
+    :reword(paragraph) => [paragraph]
+    :strike => []
+  }
 }
 
 pub spec fn new_texts(amendments: [Amendment]) -> [Paragraph] {
@@ -105,11 +109,16 @@ spec fn is_only_match(aim: Target, paragraphs: [Paragraph], at: Int) -> Bool {
 pub spec fn Amendment.can_apply(self, paragraphs: [Paragraph]) -> Bool {
   any at in 0..paragraphs.size {
     is_only_match(@target, paragraphs, at) and match @action {
-      :strike => not paragraphs[at].is_locked
+      :strike | :reword(_) => not paragraphs[at].is_locked
       :add(:before, _) => not warnings.is_item(paragraphs, at)
       :add(:after, _) | :replace(_) => not warnings.is_item(paragraphs, place_end(paragraphs, at))
     }
   }
+}
+
+// A rewording is a step if the old paragraph was, or if it's typed as one.
+spec fn in_place_of(former: Paragraph, typed: Paragraph) -> Paragraph {
+  if former.kind == :step { Paragraph { ..typed, kind: :step } } else { typed }
 }
 
 // What each action does to the place that begins at `at`, as the README's table has it.
@@ -122,8 +131,27 @@ spec fn Action.done_at(self, before: [Paragraph], at: Int) -> [Paragraph] {
     :add(:before, text) => before[..at] + text + before[at..]
     :add(:after, text) => before[..end] + text + before[end..]
     :replace(body) => before[..at + 1] + locked + body + before[end..]
+    :reword(typed) => before[..at] + [in_place_of(before[at], typed)] + before[at + 1..]
     :strike if before[at].is_locked or locked.size > 0 => before[..at + 1] + locked + before[end..]
     :strike => before[..at] + before[end..]
+  }
+}
+
+// Where the amendment applies, if it does.
+spec fn Amendment.place(self, before: [Paragraph]) -> Int? {
+  claim if result is some(at) { is_only_match(@target, before, at) }
+  claim (result is not none) == @can_apply(before)
+
+  if not @can_apply(before) { return none }
+  range_list(0, before.size).find_where(at => @target.is_at(before, at))
+}
+
+// The new text, as it goes into this handbook.
+pub spec fn Amendment.text_for(self, before: [Paragraph]) -> [Paragraph] {
+  if @action is :reword(typed) and @place(before) is some(at) {
+    [in_place_of(before[at], typed)]
+  } else {
+    @new_text()
   }
 }
 
@@ -131,8 +159,7 @@ spec fn Action.done_at(self, before: [Paragraph], at: Int) -> [Paragraph] {
 pub spec fn Amendment.applied_to(self, before: [Paragraph]) -> [Paragraph] {
   opaque
 
-  if not @can_apply(before) { return before }
-  at = range_list(0, before.size).find_where(at => @target.is_at(before, at)) else return before
+  at = @place(before) else return before
   @action.done_at(before, at)
 }
 
@@ -146,12 +173,12 @@ pub fn Amendment.apply(self, edit paragraphs: List<Paragraph>) -> List<Paragraph
 
   // Each paragraph, old or new, ends up once in the handbook or once among those removed.
   claim if succeeds {
-    is_permutation(paragraphs + result, old paragraphs + @new_text())
+    is_permutation(paragraphs + result, old paragraphs + @text_for(old paragraphs))
   }
 
   // The new text is all there, and nothing outside the target is lost.
-  claim if succeeds and @action is :add(_, added) | :replace(added) {
-    every paragraph in added { paragraphs.has(paragraph) }
+  claim if succeeds {
+    every paragraph in @text_for(old paragraphs) { paragraphs.has(paragraph) }
   }
 
   claim every only in 0..(old paragraphs).size {
@@ -171,18 +198,24 @@ pub fn Amendment.apply(self, edit paragraphs: List<Paragraph>) -> List<Paragraph
   at = places[0]
   end = end_of_place(paragraphs, at)
 
+  if @action is :strike | :reword(_) and paragraphs[at].is_locked {
+    fail Refusal.locked(paragraphs[at].source)
+  }
+
   // New text goes in directly above the paragraph at `edge`.
   edge = if @action is :add(:before, _) { at } else { end }
-  if @action is not :strike and warning_split_at(paragraphs, edge) is some(warning) {
+  if @action is :add(_, _) | :replace(_) and warning_split_at(paragraphs, edge) is some(warning) {
     fail Refusal.splits(paragraphs[warning].source)
   }
 
   match @action {
     :add(_, text) => splice(edit paragraphs, edge, edge, text)
     :replace(body) => splice(edit paragraphs, at + 1, end, body)
+    :reword(typed) => {
+      kind: Kind = if paragraphs[at].kind == :step { :step } else { typed.kind }
+      splice(edit paragraphs, at, at + 1, [Paragraph { ..typed, kind }])
+    }
     :strike => {
-      if paragraphs[at].is_locked { fail Refusal.locked(paragraphs[at].source) }
-
       // A heading stays if there's a locked paragraph to go under it.
       keeps_heading = paragraphs[at + 1..end].any(paragraph => paragraph.is_locked)
       splice(edit paragraphs, if keeps_heading { at + 1 } else { at }, end, [])

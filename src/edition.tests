@@ -88,3 +88,28 @@ test "nothing is added before an item, even one that's a warning itself" {
     == [:splits(Source { layer: :master, line })]
   expect edition_of(warned, "@add before \"{each("vent", "wear", "mop")}\"\nDust.").reasons() == []
 }
+
+test "a rewording is a step if the old paragraph was, or if it's typed as one" {
+  (former, typed) = (each("", "- "), each("", "- ", "7. "))
+  edition = edition_of("{former}Mop.", "@replace \"mop\"\n{typed}Scrub.")
+  expect edition.words() == "Scrub."
+  expect edition.paragraphs[0].source == Source { layer: :region, line: 2 }
+  expect (edition.paragraphs[0].kind == :prose) == (former == "" and typed == "")
+}
+
+test "later marks see only the new words" {
+  region = "@replace \"mop\"\nScrub."
+  edition = edition_of(book, region, "@add after \"mop\"\nWax.\n@add after \"scrub\"\nRinse.")
+  expect edition.words() == "Halls Sweep. Scrub. Rinse. Roof Clear the drains."
+}
+
+test "a locked paragraph isn't reworded, even if a rewording locked it" {
+  warned = "[locked] Wear:\n[locked] gloves\n[locked] boots\n\nMop."
+  (phrase, locked) = each(
+    ("wear", Source { layer: :master, line: 1 }),
+    ("gloves", Source { layer: :master, line: 2 }),
+    ("steam", Source { layer: :region, line: 2 }),
+  )
+  edition = edition_of(warned, "@replace \"mop\"\n[locked] Steam.", "@replace \"{phrase}\"\nRest.")
+  expect edition.words() == "Wear: gloves boots Steam." and edition.reasons() == [:locked(locked)]
+}

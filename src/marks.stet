@@ -19,15 +19,17 @@ fn parse_mark(text: Str) -> (Verb, Target)? {
   lower = text.lower_ascii()
   verb = try Verb.all.first_where(each_verb => lower.starts_with(each_verb.words))
   aim = try target.parse(text[verb.words.size..].trim_suffix(":").trim_suffix("."))
-  if verb == :replace and aim is not :section(_) { return none }
   if verb == :add_before and aim is :section(_) { return none }
   (verb, aim)
 }
 
-// A line like `Add before "opening"` has always been ordinary text, and files may rely on that.
+fn rewords(verb: Verb, aim: Target) -> Bool { verb == :replace and aim is :phrase(_, _) }
+
+// Lines like `Replace "Wet floor"` and `Add before "opening"` have always been ordinary text, and
+// files may rely on that.
 fn has_lost_its_at(line: Line) -> Bool {
-  (verb, _) = parse_mark(wording.visible(line.text)) else return false
-  verb != :add_before
+  (verb, aim) = parse_mark(wording.visible(line.text)) else return false
+  verb != :add_before and not rewords(verb, aim)
 }
 
 fn read_body(lines: [Line]) -> List<Block> {
@@ -80,11 +82,19 @@ fn read_amendment(layer: Layer, mark: Line, lines: [Line]) -> Amendment {
     fail Mistake { line: mark.number, message: "the new text has to follow this mark" }
   }
 
+  if rewords(verb, aim) and body.get(1) is some(second) {
+    fail Mistake {
+      line: second.line,
+      message: "a paragraph is replaced by just one. Put any more under @add after",
+    }
+  }
+
   action: Action = match verb {
     :add | :add_step | :add_before => :add(
       if verb == :add_before { :before } else { :after },
       references.tie(layer, body.map(block => Block { ..block, kind: :step })),
     )
+    :replace if rewords(verb, aim) => :reword(references.tie(layer, body)[0])
     :replace => :replace(references.tie(layer, body))
     :strike => :strike
   }

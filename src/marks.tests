@@ -39,9 +39,16 @@ test "a replacement has prose and steps, and all that's added is steps" {
 test "a file may have no amendments" { expect read(:region, each("", "\n@note None yet\n")) == [] }
 
 test "a mark that's misspelled or has no text is a mistake" {
-  mark = each(`@stirke "a"`, "@strike a", "@", `@replace section "a"`, `@add after "a"`)
+  mark = each(
+    `@stirke "a"`,
+    "@strike a",
+    "@",
+    `@replace section "a"`,
+    `@add after "a"`,
+    `@add before "a"`,
+    `@replace "a"`,
+  )
   expect read(:region, "\n{mark}") fails Mistake { line: 2, .. }
-  expect read(:region, "@replace \"a\"\nb") fails Mistake { line: 1, .. }
 }
 
 test "text that would be lost or misread is a mistake" {
@@ -61,4 +68,18 @@ test "text that was accepted isn't taken for a newer mark that has lost its @" {
   text = each(`Add before "opening".`, `Add before section "B"`, `Replace "Wet floor"`)
   expect read(:region, "@add after \"a\"\n{text}")[0].action is :add(:after, [step])
     and step.opening() == text
+}
+
+test "a paragraph is reworded by exactly one" {
+  expect read(:region, "@replace \"a\"\nMop\nthe floor.")[0].action is :reword(paragraph)
+    and paragraph.opening() == "Mop the floor."
+  two = each("1. Scrub.\n2. Rinse.", "Scrub.\n[locked] Vent.", "[locked] Wear:\n[locked] gloves")
+  expect read(:region, "@replace \"a\"\n{two}") fails Mistake { line: 3, .. }
+}
+
+test "a rewording can't be half a warning, or feign a lock" {
+  expect read(:region, "@replace \"a\"\n{each("[locked] Wear:", "SAFETY: Vent.")}") fails Mistake {
+    line: 2,
+    ..,
+  }
 }
