@@ -155,6 +155,15 @@ pub spec fn Amendment.text_for(self, before: [Paragraph]) -> [Paragraph] {
   }
 }
 
+// What a reference to `wording` has to name after this amendment.
+pub spec fn Amendment.successor(self, before: [Paragraph], wording: Source) -> Source {
+  if @action is :reword(typed) and @place(before) is some(at) and before[at].source == wording {
+    typed.source
+  } else {
+    wording
+  }
+}
+
 // The whole handbook after this amendment, whether or not it applies.
 pub spec fn Amendment.applied_to(self, before: [Paragraph]) -> [Paragraph] {
   opaque

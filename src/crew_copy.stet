@@ -26,8 +26,10 @@ pub fn reminder(removed: Paragraph) -> Text {
 
 type Speller { edition: read Edition, numbers: Map<Source, Number>, broken: List<Broken> = [] }
   claim every step: Source {
-    @numbers.get(step).map(number => number.pair()) == spelling.number_of(@edition, step)
+    @number(step).map(number => number.pair()) == spelling.number_of(@edition, step)
   }
+
+fn Speller.number(self, step: Source) -> Number? { @numbers.get(@edition.latest(step)) }
 
 spec fn Speller.has_listed(self, within: Source) -> Bool {
   any entry in @broken { entry.source == within }
@@ -41,9 +43,10 @@ fn Speller.step(edit self, within: Source, step: Source) -> Text {
   claim result == spelling.step(@edition, step) and @follows(old self)
   claim if spelling.is_gone(@edition, step) { @has_listed(within) }
 
-  if @numbers.get(step) is some(number) { return number.label() }
-  removal = @edition.removals.get(step) else panic("only an amendment removes a step")
-  @broken.push(Broken { source: within, fault: :removed(step, removal.by) })
+  if @number(step) is some(number) { return number.label() }
+  last = @edition.latest(step)
+  removal = @edition.removals.get(last) else panic("only an amendment removes a step")
+  @broken.push(Broken { source: within, fault: :removed(last, removal.by) })
   "[REMOVED: {reminder(removal.paragraph)}]"
 }
 
@@ -51,9 +54,9 @@ fn Speller.are_consecutive(self, steps: [Source]) -> Bool {
   require steps.size > 0
   claim result == spelling.is_unbroken(@edition, steps)
 
-  first = @numbers.get(steps[0]) else return false
+  first = @number(steps[0]) else return false
   for offset, step in steps {
-    if @numbers.get(step) != Number { ..first, step: first.step + offset } { return false }
+    if @number(step) != Number { ..first, step: first.step + offset } { return false }
   }
 
   true

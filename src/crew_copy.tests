@@ -233,3 +233,36 @@ test "a short number after a full one is refused even if it names no step" {
   expect spelled("", "@add after \"wax\"\n1. Repeat [steps 2.1 and 1].") fails mistake
     and mistake.message.contains("no step of this amendment is numbered 2.1")
 }
+
+const twice = "@replace \"wax\"\nSeal.\n@replace \"seal\"\n1. Oil."
+
+test "a reference goes on naming a step, however often it's reworded" {
+  building = "@replace \"oil\"\nPolish.\n@add before \"sweep\"\nWax the door."
+  expect spelled(each("[step 3]", "[step 2.3]", `[step "wax"]`), twice, building) == "step 2.4"
+  expect spelled(each("[steps 2 to 4]", "[steps 2.2-2.4]"), twice, building) == "steps 2.3 to 2.5"
+  expect copy_of("{book}\n\n[step 3]", twice, building).broken == []
+}
+
+test "a reference to a rewording follows the next one" {
+  region = "{twice}\n@add after \"buff\"\nRepeat [step \"oil\"]."
+  expect spelled("", region, "@replace \"oil\"\nPolish.") == "Repeat step 2.3."
+  expect spelled("", "@replace \"buff\"\n1. Redo [step 1] until dry.") == "Redo step 2.4 until dry."
+}
+
+test "a quotation that hasn't been looked up sees only the new words" {
+  expect spelled("", "@add after \"buff\"\n[step \"wax\"]\n{twice}") == `step [NOT FOUND: "wax"]`
+  expect spelled("", "@add after \"buff\"\n[step \"oil\"]\n{twice}") == "step 2.3"
+}
+
+test "a reworded step that's removed is given by its last words" {
+  removal = each(`@strike "oil"`, "@replace section \"Halls\"\n- Wax.")
+  handbook = copy_of("{book}\n## Yard\nSee [step 2.3].", twice, removal)
+  expect handbook.entries.last()?.text == "See step [REMOVED: Oil.]."
+  expect handbook.broken.map(entry => entry.fault)
+    == [:removed(Source { layer: :region, line: 4 }, Source { layer: :building, line: 1 })]
+}
+
+test "a range doesn't take in prose that's reworded as a step" {
+  apart = "1. Sweep.\n\nRest.\n\n2. Mop.\n3. Redo [steps 1 to 2]."
+  expect copy_of(apart, "@replace \"rest\"\n- Dust.").entries[3].text == "Redo steps 0.1 and 0.3."
+}

@@ -5,8 +5,9 @@ import ./warnings
 
 // Why an amendment wasn't applied.
 pub type Reason =
-  | disappeared          // its target isn't in the master
-  | removed(by: Source)  // its target is in the master, but an earlier amendment took it out
+  | disappeared           // its target isn't in the master
+  | removed(by: Source)   // its target is in the master, but an earlier amendment took it out
+  | reworded(by: Source)  // the same, but that amendment put other words in its place
   | ambiguous(List<Source>)
   | locked(Source)
   | splits(warning: Source)
@@ -21,13 +22,15 @@ pub type Edition {
   master: List<Paragraph>,
   history: ProofOnly<List<Amendment>> = proof_only([]),  // every amendment that has had its turn
   pub readonly paragraphs: List<Paragraph>,
-  pub readonly removals: Map<Source, Removal> = Map(),
+  pub readonly removals: Map<Source, Removal> = Map(),  // with the wordings that were replaced
+  rewordings: Map<Source, Source> = Map(),  // from each of those wordings to its paragraph's last
   pub readonly unapplied: List<Unapplied> = [],
   pub readonly matches: Matches = Map(),
 }
   claim keeps_locked(@master, @paragraphs) and warnings.keeps_lists(@master, @paragraphs)
   claim @paragraphs == amended(@master, @history)
   claim lists(@unapplied, refused(@master, @history))
+  claim every named: Source { @latest(named) == followed(@master, @history, named) }
   claim warnings.are_whole(@paragraphs) and warnings.have_true_locks(@paragraphs)
   // A source means one paragraph. Not even one that's been removed has passed its source on.
   claim are_distinct(@master + new_texts(@history)) and are_distinct(@paragraphs)
@@ -37,6 +40,13 @@ pub type Edition {
 pub spec fn amended(master: [Paragraph], amendments: [Amendment]) -> [Paragraph] {
   last = amendments.last() else return master
   last.applied_to(amended(master, amendments[..amendments.size - 1]))
+}
+
+// Where the paragraph that was written at `named` has its last wording.
+pub spec fn followed(master: [Paragraph], amendments: [Amendment], named: Source) -> Source {
+  last = amendments.last() else return named
+  earlier = amendments[..amendments.size - 1]
+  last.successor(amended(master, earlier), followed(master, earlier, named))
 }
 
 // The amendments that can't apply when their turn comes.
@@ -53,6 +63,19 @@ pub spec fn lists(unapplied: [Unapplied], amendments: [Amendment]) -> Bool {
   }
 }
 
+// A reference holds the source that its step had then. Returns the one that it has now, or had
+// last.
+pub fn Edition.latest(self, named: Source) -> Source { @rewordings.get(named) else named }
+
+// All that led to the `former` wording now leads to the new one.
+fn redirect(edit rewordings: Map<Source, Source>, former: Source, new: Source) {
+  for _, edit latest in rewordings {
+    if latest == former { latest = new }
+  }
+
+  rewordings[former] = new
+}
+
 fn Edition.explain(self, amendment: Amendment, refusal: Refusal) -> Reason {
   match refusal {
     :ambiguous(places) => :ambiguous(places)
@@ -61,7 +84,7 @@ fn Edition.explain(self, amendment: Amendment, refusal: Refusal) -> Reason {
     :not_found => {
       at = amendment.target.places(@master).first() else return :disappeared
       removal = @removals.get(@master[at].source) else panic("only an amendment removes a target")
-      :removed(removal.by)
+      if @rewordings.has(@master[at].source) { :reworded(removal.by) } else { :removed(removal.by) }
     }
   }
 }
@@ -97,6 +120,10 @@ fn Edition.apply(edit self, amendment: Amendment) {
   proof warnings.keeps_lists_in_turn(@master, old @paragraphs, @paragraphs)
   proof handbook.rearranged_are_distinct(before, @paragraphs, removed)
   @history = proof_only(@history + [amendment])
+  if amendment.action is :reword(typed) {
+    redirect(edit @rewordings, removed[0].source, typed.source)
+  }
+
   for paragraph in removed {
     @removals[paragraph.source] = Removal { paragraph, by: amendment.source }
   }
@@ -220,6 +247,9 @@ pub fn Edition.new(master: [Paragraph], region: [Amendment], building: [Amendmen
   // Every amendment has one turn, the region's first, and is applied then or else listed.
   claim result.paragraphs == amended(master, region + building)
   claim lists(result.unapplied, refused(master, region + building))
+  claim every named: Source {
+    result.latest(named) == followed(master, region + building, named)
+  }
 
   // A quoted reference names what it matched once its own file had been applied.
   claim every paragraph in result.paragraphs {

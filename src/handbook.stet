@@ -7,7 +7,8 @@ import ./wording { Wording }
 pub type Layer = master | region | building
 
 // Where a paragraph was written. No two begin on the same line of a file, so this is also the
-// paragraph's identity, which no amendment or renumbering changes.
+// paragraph's identity, which no renumbering changes. A rewording has a source of its own, and the
+// edition records which one it took over from.
 pub data Source { layer: Layer, line: Int }
 
 pub type Kind = title | heading | prose | step

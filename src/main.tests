@@ -568,3 +568,109 @@ test "steps are added before a paragraph, but not inside a warning" with scenari
     }
   })
 }
+
+const washrooms = """
+  ## 1. Washrooms
+  1. Put out the sign.
+  2. Mop the floor.
+  3. Dry the floor.
+  4. [locked] Keep the door open for [step 2].
+
+  ## 2. Offices
+  Start at the far end.
+
+  1. Treat a spill as in [steps 1.1 to 1.3].
+  2. Do the lobby as in [step "mop the floor"].
+  """
+
+test "a reworded step keeps its place and its references" with scenarios {
+  depot = """
+    @replace "mop the floor" in section "Washrooms"
+    Wash the floor with chlorine solution.
+
+    @replace "far end"
+    Start with the surgery.
+    """
+  with_tool(() => {
+    expect print_depot(washrooms, depot) == depot_page("""
+      1      WASHROOMS                                                  master:1
+
+      1.1    Put out the sign.                                          master:2
+      1.2    Wash the floor with chlorine solution.                     building:2
+      1.3    Dry the floor.                                             master:4
+      1.4    SAFETY: Keep the door open for step 1.2.                   master:5
+
+      2      OFFICES                                                    master:7
+
+             Start with the surgery.                                    building:5
+
+      2.1    Treat a spill as in steps 1.1 to 1.3.                      master:10
+      2.2    Do the lobby as in step 1.2.                               master:11
+      """)
+  })
+}
+
+const halls = "## Halls\n1. Sweep the hall.\n2. Mop the floor.\n3. Repeat [step 2] on Fridays.\n"
+const scrub = "@replace \"mop the floor\"\nScrub the tiles.\n"
+
+fn print_library(book: Str, region: Str, building: Str) -> CommandResult {
+  write_file("book/master.txt", book)
+  write_file("book/north/region.txt", region)
+  write_file("book/north/library.txt", building)
+  run_command("print book north/library")
+}
+
+fn library_page(body: Str) -> Text {
+  "building: north/library.txt\nregion:   north/region.txt\nmaster:   master.txt\n\n{body}\n"
+}
+
+test "a building rewords its region's rewording" with scenarios {
+  building = """
+    @replace "scrub the tiles"
+    [locked] Steam the tiles.
+
+    @strike "mop the floor"
+
+    @add before "sweep"
+    Turn off the alarm.
+
+    Get the steamer for [step "steam the tiles"].
+    """
+  with_tool(() => {
+    expect print_library(halls, scrub, building) == CommandResult {
+      exit_code: 1,
+      stdout: library_page("""
+        1      HALLS                                                      master:1
+
+        1.1    Turn off the alarm.                                        building:7
+        1.2    Get the steamer for step 1.4.                              building:9
+        1.3    Sweep the hall.                                            master:2
+        1.4    SAFETY: Steam the tiles.                                   building:2
+        1.5    Repeat step 1.4 on Fridays.                                master:4
+        """),
+      stderr: "north/library.txt:4: not applied, as its target was reworded by north/region.txt:1: @strike \"mop the floor\"\n",
+    }
+  })
+}
+
+test "a building strikes its region's rewording" with scenarios {
+  with_tool(() => {
+    expect print_library(halls, scrub, `@strike "scrub"`) == CommandResult {
+      exit_code: 1,
+      stdout: library_page("""
+        1      HALLS                                                      master:1
+
+        1.1    Sweep the hall.                                            master:2
+        1.2    Repeat step [REMOVED: Scrub the tiles.] on Fridays.        master:4
+        """),
+      stderr: "master.txt:4: refers to the step at north/region.txt:2, which north/library.txt:1 removed\n",
+    }
+  })
+}
+
+test "a step isn't reworded as two" with scenarios {
+  with_tool(() => {
+    depot = "@replace \"mop the floor\"\n1. Scrub the tiles.\n2. Rinse them.\n"
+    expect is_refused_at(print_depot(halls, depot), "depot.txt:3")
+  })
+}

@@ -35,12 +35,22 @@ type Mark =
   | add_before(Word, under: Name?, Drafts)
   | add_to_section(Name, Drafts)
   | strike(Word, under: Name?)
+  | reword(Word, under: Name?, Draft)
   | replace(Name, Drafts)
   | strike_section(Name)
 
+// A paragraph keeps its `origin` when it's reworded, and `margin` is where its words are from.
 // `cited` is the origins of the steps that the draft's reference names. A quoted one has none until
 // it's looked up.
-data Item { draft: Draft, origin: Text, is_step: Bool, colon: Text, cited: List<Text>? = none }
+data Item {
+  draft: Draft,
+  origin: Text,
+  margin: Text,
+  is_step: Bool,
+  colon: Text,
+  cited: List<Text>? = none,
+}
+
 data Section { name: Name, origin: Text, items: List<Item> }
 
 // A step of the master or of one amendment, with the numbers that were typed for it and its
@@ -143,9 +153,11 @@ fn File.write_passage(edit self, chapters: [Chapter], is_added: Bool = false) ->
       (reference, cited) = draft.reference(slots, c)
       has_list = draft.is_locked and chapter.drafts.get(at + 1)?.is_locked == true
       colon = if has_list { draft.colon?.typed else "" } else { "" }
+      margin = @write("{label}{lock}{draft.word.typed()} {reference}{colon}")
       items.push(Item {
         draft,
-        origin: @write("{label}{lock}{draft.word.typed()} {reference}{colon}"),
+        origin: margin,
+        margin,
         colon,
         is_step: is_added or draft.form != :prose,
         cited,
@@ -162,7 +174,7 @@ fn File.write_text(edit self, drafts: [Draft], is_added: Bool) -> List<Item> {
   @write_passage([Chapter { name: :halls, drafts, is_numbered: false }], is_added)[0].items
 }
 
-// `words` has the word of each paragraph that was ever in the handbook, by its origin.
+// `words` has the last word of each paragraph that was ever in the handbook, by its origin.
 type Model { sections: List<Section>, unapplied: List<Text> = [], words: Map<Text, Word> = Map() }
 
 fn Model.find(self, word: Word, under: Name?) -> List<(Size, Size)> {
@@ -225,6 +237,17 @@ fn Model.apply(edit self, mark: Mark, edit file: File) -> Bool {
       [(s, i)] = @find(word, under) else return false
       if @sections[s].items[i].draft.is_locked { return false }
       @sections[s].items.remove(i)
+    }
+    :reword(word, under, draft) => {
+      _ = file.write("@replace {quote(word, under)}")
+      typed = file.write_text([draft], is_added: false)[0]
+      [(s, i)] = @find(word, under) else return false
+      edit item = @sections[s].items[i]
+      if item.draft.is_locked { return false }
+
+      // By number, a lone paragraph can name only itself.
+      cited = typed.cited.map(steps => List.filled(steps.size, item.origin))
+      item = Item { ..typed, origin: item.origin, is_step: item.is_step or typed.is_step, cited }
     }
     :replace(name, drafts) => {
       _ = file.write("@replace section \"{name}\"")
@@ -316,7 +339,7 @@ fn Model.reference(self, item: Item) -> Text {
 // Returns where each broken reference is, as the list shows it.
 fn Model.broken(self) -> List<Text> {
   @sections.flat_map(section => section.items).flat_map(item => {
-    place = "{if item.origin.starts_with("master") { "" } else { "north/" }}{item.origin}"
+    place = "{if item.margin.starts_with("master") { "" } else { "north/" }}{item.margin}"
     List.filled(@reference(item).count("["), place.replace(":", ".txt:"))
   })
 }
@@ -329,7 +352,7 @@ fn Model.page(self) -> Text {
       label = @label(item.origin) else ""
       warning = if item.draft.is_locked { "SAFETY:" } else { "" }
       words = "{item.draft.word.typed()} {@reference(item)}{item.colon}"
-      page.add("{label} {warning} {words} {item.origin}\n")
+      page.add("{label} {warning} {words} {item.margin}\n")
     }
   }
 

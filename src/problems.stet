@@ -12,6 +12,7 @@ fn explain(site: Site, reason: Reason) -> Text {
   match reason {
     :disappeared => "its target isn't in the master"
     :removed(by) => "its target was removed by {site.locate(by)}"
+    :reworded(by) => "its target was reworded by {site.locate(by)}"
     :ambiguous(places) => "its target matches {count_places(site, places)}"
     :locked(place) => "its target is locked ({site.locate(place)})"
     :splits(warning) => "it would split a locked warning ({site.locate(warning)})"

@@ -30,3 +30,11 @@ test "a quoted reference that doesn't match one step is listed" {
     `master.txt:3: [step "wax"] matches no step`,
   ]
 }
+
+test "a target that has other words is listed with its first rewording" {
+  region = "@replace \"dust\"\nWipe.\n@replace \"wipe\"\nWash.\n{each("", `@strike "wash"`)}"
+  expect list(library, copy_of("- Dust.", region, "@strike \"dust\"\n@strike \"wipe\"")) == [
+    `north/library.txt:1: not applied, as its target was reworded by north/region.txt:1: @strike "dust"`,
+    `north/library.txt:2: not applied, as its target isn't in the master: @strike "wipe"`,
+  ]
+}

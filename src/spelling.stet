@@ -5,9 +5,10 @@ import ./edition { Edition }
 import ./handbook { Paragraph, Piece, Quotation, Source }
 import ./numbering { number_at, printed }
 
-// The number that's printed beside the step, if it's still in the handbook.
+// The number that's printed beside the step, if it's still in the handbook, in whatever words.
 pub spec fn number_of(edition: Edition, step: Source) -> (Int, Int)? {
-  at = try edition.paragraphs.find_where(found => found.kind == :step and found.source == step)
+  latest = edition.latest(step)
+  at = try edition.paragraphs.find_where(found => found.kind == :step and found.source == latest)
   number_at(edition.paragraphs, at)
 }
 
@@ -15,7 +16,7 @@ pub spec fn is_gone(edition: Edition, step: Source) -> Bool { number_of(edition,
 
 pub spec fn step(edition: Edition, source: Source) -> [u8] {
   if number_of(edition, source) is some(number) { return printed(number) }
-  words: [u8] = if edition.removals.get(source) is some(removal) {
+  words: [u8] = if edition.removals.get(edition.latest(source)) is some(removal) {
     reminder(removal.paragraph)
   } else {
     ""
@@ -78,7 +79,7 @@ pub spec fn has_broken(edition: Edition, paragraph: Paragraph) -> Bool {
 pub proof fn finds_its_step(edition: Edition, named: Source, at: Int) {
   require 0 <= at < edition.paragraphs.size and edition.paragraphs[at].kind == :step
   claim (step(edition, named) == printed(number_at(edition.paragraphs, at)))
-    == (edition.paragraphs[at].source == named)
+    == (edition.paragraphs[at].source == edition.latest(named))
 
   has_own_number(edition, named, at)
 }
@@ -90,11 +91,11 @@ pub proof fn range_is_exact(edition: Edition, named: [Source], at: Int) {
   claim number_of(edition, named[0]) is some(first)
     and number_of(edition, named[named.size - 1]) is some(last)
     and (first <= number_at(edition.paragraphs, at) <= last)
-      == named.has(edition.paragraphs[at].source)
+      == any source in named { edition.paragraphs[at].source == edition.latest(source) }
 
   prove every source in named {
     (number_of(edition, source) == number_at(edition.paragraphs, at))
-      == (edition.paragraphs[at].source == source)
+      == (edition.paragraphs[at].source == edition.latest(source))
   } by {
     has_own_number(edition, source, at)
   }
@@ -110,9 +111,10 @@ pub proof fn range_is_exact(edition: Edition, named: [Source], at: Int) {
 proof fn has_own_number(edition: Edition, named: Source, at: Int) {
   require 0 <= at < edition.paragraphs.size and edition.paragraphs[at].kind == :step
   claim (number_of(edition, named) == number_at(edition.paragraphs, at))
-    == (edition.paragraphs[at].source == named)
+    == (edition.paragraphs[at].source == edition.latest(named))
 
-  place = edition.paragraphs.find_where(found => found.kind == :step and found.source == named)
+  latest = edition.latest(named)
+  place = edition.paragraphs.find_where(found => found.kind == :step and found.source == latest)
   if place is some(other) and other != at {
     numbering.numbers_rise(edition.paragraphs, min(at, other), max(at, other))
   }
