@@ -4,6 +4,8 @@ import ./target { Target }
 import ./warnings
 
 pub type Side = before | after
+
+// What's added is steps, or else a whole section that begins with its heading.
 pub type Action = add(Side, List<Paragraph>) | replace(List<Paragraph>) | reword(Paragraph) | strike
 
 pub data Amendment {
@@ -13,7 +15,12 @@ pub data Amendment {
   action: Action,
 }
 
-pub type Refusal = not_found | ambiguous(List<Source>) | locked(Source) | splits(warning: Source)
+pub type Refusal =
+  | not_found
+  | ambiguous(List<Source>)
+  | locked(Source)
+  | splits(warning: Source)
+  | exists(heading: Source)
 
 pub spec fn Amendment.new_text(self) -> [Paragraph] {
   match @action {
@@ -106,7 +113,24 @@ spec fn is_only_match(aim: Target, paragraphs: [Paragraph], at: Int) -> Bool {
     and every other in 0..paragraphs.size { aim.is_at(paragraphs, other) == (other == at) }
 }
 
+// The text begins with a heading that the handbook already has.
+spec fn repeats_heading(text: [Paragraph], paragraphs: [Paragraph]) -> Bool {
+  text.first() is some(first) and first.kind == :heading and any paragraph in paragraphs {
+    paragraph.kind == :heading and paragraph.wording == first.wording
+  }
+}
+
+// Returns the first section that has the heading that the text begins with.
+fn section_repeated_by(text: [Paragraph], paragraphs: [Paragraph]) -> Source? {
+  claim (result is not none) == repeats_heading(text, paragraphs)
+
+  first = try text.first()
+  if first.kind != :heading { return none }
+  paragraphs[try Target.section(first.wording).places(paragraphs).first()].source
+}
+
 pub spec fn Amendment.can_apply(self, paragraphs: [Paragraph]) -> Bool {
+  if @action is :add(_, text) and repeats_heading(text, paragraphs) { return false }
   any at in 0..paragraphs.size {
     is_only_match(@target, paragraphs, at) and match @action {
       :strike | :reword(_) => not paragraphs[at].is_locked
@@ -211,6 +235,10 @@ pub fn Amendment.apply(self, edit paragraphs: List<Paragraph>) -> List<Paragraph
     fail Refusal.locked(paragraphs[at].source)
   }
 
+  if @action is :add(_, text) and section_repeated_by(text, paragraphs) is some(heading) {
+    fail Refusal.exists(heading)
+  }
+
   // New text goes in directly above the paragraph at `edge`.
   edge = if @action is :add(:before, _) { at } else { end }
   if @action is :add(_, _) | :replace(_) and warning_split_at(paragraphs, edge) is some(warning) {
@@ -232,11 +260,14 @@ pub fn Amendment.apply(self, edit paragraphs: List<Paragraph>) -> List<Paragraph
   }
 }
 
-// What the reader makes sure of in an amendment's text.
+// What the reader makes sure of in an amendment's text. Only a new section has a heading.
 pub spec fn Amendment.is_whole(self) -> Bool {
   warnings.are_whole(@new_text())
-    and warnings.have_no_heading(@new_text())
     and warnings.have_true_locks(@new_text())
+    and (@action is not :reword(_) or @target is :phrase(_, _))
+    and every at, paragraph in @new_text() {
+      if paragraph.kind == :heading { at == 0 and @action is :add(_, _) and @target is :section(_) }
+    }
 }
 
 // No amendment parts a warning from all of the locked text after it.

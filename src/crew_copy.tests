@@ -266,3 +266,8 @@ test "a range doesn't take in prose that's reworded as a step" {
   apart = "1. Sweep.\n\nRest.\n\n2. Mop.\n3. Redo [steps 1 to 2]."
   expect copy_of(apart, "@replace \"rest\"\n- Dust.").entries[3].text == "Redo steps 0.1 and 0.3."
 }
+
+test "a reference in a new heading follows its step" {
+  region = "@add before section \"Porch\"\n## 7. If [step 1] or [step \"wax\"] fails\n1. Ring."
+  expect copy_of(book, region).entries[0].text == "If step 1.1 or step 3.3 fails"
+}

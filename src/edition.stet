@@ -11,6 +11,7 @@ pub type Reason =
   | ambiguous(List<Source>)
   | locked(Source)
   | splits(warning: Source)
+  | exists(heading: Source)
 
 pub data Unapplied { source: Source, mark: Text, reason: Reason }
 pub data Removal { paragraph: Paragraph, by: Source }
@@ -81,6 +82,7 @@ fn Edition.explain(self, amendment: Amendment, refusal: Refusal) -> Reason {
     :ambiguous(places) => :ambiguous(places)
     :locked(place) => :locked(place)
     :splits(warning) => :splits(warning)
+    :exists(heading) => :exists(heading)
     :not_found => {
       at = amendment.target.places(@master).first() else return :disappeared
       removal = @removals.get(@master[at].source) else panic("only an amendment removes a target")

@@ -113,3 +113,21 @@ test "a locked paragraph isn't reworded, even if a rewording locked it" {
   edition = edition_of(warned, "@replace \"mop\"\n[locked] Steam.", "@replace \"{phrase}\"\nRest.")
   expect edition.words() == "Wear: gloves boots Steam." and edition.reasons() == [:locked(locked)]
 }
+
+test "a section is added before or after the whole of its target" {
+  pool = "section \"Halls\"\n## Pool\nHose."
+  expect edition_of("# Book\nSign in.\n{book}", "@add before {pool}").words()
+    == "Book Sign in. Pool Hose. Halls Sweep. Mop. Roof Clear the drains."
+  expect edition_of(book, "@add after {pool}").words()
+    == "Halls Sweep. Mop. Pool Hose. Roof Clear the drains."
+}
+
+test "a heading is taken only while the handbook has it" {
+  add = "@add after section \"Halls\"\n## 9. ROOF\nGrit."
+  strike = `@strike section "Roof"`
+  expect edition_of(book, strike, add).words() == "Halls Sweep. Mop. ROOF Grit."
+  taken = Reason.exists(Source { layer: :master, line: 4 })
+  expect edition_of("{book}\n[locked] Clip on.", strike, add).reasons() == [taken]
+  expect edition_of("{book}\n## Roof", "", add).reasons() == [taken]
+  expect edition_of("# Roof\nRoof\n## Halls\n## Roof garden", add).reasons() == []
+}

@@ -674,3 +674,110 @@ test "a step isn't reworded as two" with scenarios {
     expect is_refused_at(print_depot(halls, depot), "depot.txt:3")
   })
 }
+
+test "a region and its building add sections, and the building amends both" with scenarios {
+  book = """
+    Wear your badge.
+
+    ## 1. Offices
+    1. Empty the bins.
+    2. Leave as in [step 2.1].
+
+    ## 2. Leaving
+    1. Lock up.
+    """
+  region = """
+    @add after section "Offices"
+    ## 7. Pool
+    [locked] Never enter the plant room alone.
+
+    1. Hose the deck.
+    2. Skim the water.
+    3. Repeat [step 1].
+    """
+  building = """
+    @add before section "Offices"
+    ## Arrival
+    Use the side door.
+
+    - Fetch the hose for [step "hose the deck"].
+
+    @strike "skim" in section "Pool"
+
+    @add after section "pool"
+    Dry the benches.
+    """
+  page = library_page("""
+           Wear your badge.                                           master:1
+
+    1      ARRIVAL                                                    building:2
+
+           Use the side door.                                         building:3
+
+    1.1    Fetch the hose for step 3.1.                               building:5
+
+    2      OFFICES                                                    master:3
+
+    2.1    Empty the bins.                                            master:4
+    2.2    Leave as in step 4.1.                                      master:5
+
+    3      POOL                                                       region:2
+
+           SAFETY: Never enter the plant room alone.                  region:3
+
+    3.1    Hose the deck.                                             region:5
+    3.2    Repeat step 3.1.                                           region:7
+    3.3    Dry the benches.                                           building:10
+
+    4      LEAVING                                                    master:7
+
+    4.1    Lock up.                                                   master:8
+    """)
+  with_tool(() => {
+    expect print_library(book, region, building) == CommandResult { stdout: page }
+  })
+}
+
+test "check lists the rewordings and the sections that don't apply" with scenarios {
+  building = """
+    @replace "keep the door open"
+    Shut the door.
+    @replace "the floor" in section "Washrooms"
+    Wax it.
+    @add after section "Washrooms"
+    ## 3. OFFICES
+    - Dust.
+    @add before section "Roof"
+    ## Offices
+    - Dust.
+    @add before section "Offices"
+    ## Gym
+    - Wipe the mats.
+    @add after section "Offices"
+    ## gym
+    - Stack the mats.
+    """
+  with_tool(() => {
+    write_file("alone/master.txt", washrooms)
+    write_file("alone/b.txt", building)
+    expect run_command("check alone") == CommandResult {
+      exit_code: 1,
+      stdout: """
+        b.txt:1: not applied, as its target is locked (master.txt:5): @replace "keep the door open"
+        b.txt:3: not applied, as its target matches 2 places (master.txt:3, master.txt:4): @replace "the floor" in section "Washrooms"
+        b.txt:5: not applied, as that section already exists (master.txt:7): @add after section "Washrooms"
+        b.txt:8: not applied, as its target isn't in the master: @add before section "Roof"
+        b.txt:14: not applied, as that section already exists (b.txt:12): @add after section "Offices"
+
+        """,
+    }
+  })
+}
+
+test "only a section is added before a section" with scenarios {
+  with_tool(() => {
+    depot =
+      "@add before \"sweep\"\nTurn off the alarm.\n\n@add before section \"Halls\"\n- Sign in.\n"
+    expect is_refused_at(print_depot(halls, depot), "depot.txt:4")
+  })
+}

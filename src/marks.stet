@@ -1,5 +1,5 @@
 // Reads a region's or a building's file. Each amendment is a mark, and the text up to the next.
-import ./amendment { Action, Amendment, new_texts }
+import ./amendment { Action, Amendment, Side, new_texts }
 import ./blocks { Block, Line, Mistake }
 import ./handbook { Layer, Source, are_from }
 import ./references
@@ -19,7 +19,6 @@ fn parse_mark(text: Str) -> (Verb, Target)? {
   lower = text.lower_ascii()
   verb = try Verb.all.first_where(each_verb => lower.starts_with(each_verb.words))
   aim = try target.parse(text[verb.words.size..].trim_suffix(":").trim_suffix("."))
-  if verb == :add_before and aim is :section(_) { return none }
   (verb, aim)
 }
 
@@ -32,7 +31,29 @@ fn has_lost_its_at(line: Line) -> Bool {
   verb != :add_before and not rewords(verb, aim)
 }
 
-fn read_body(lines: [Line]) -> List<Block> {
+fn may_add_section(mark: Line) -> Bool {
+  parse_mark(mark.text.trim_prefix("@")) is some((:add | :add_before, :section(_)))
+}
+
+// Returns where a new section's heading ends, or 0 if these lines aren't a new section.
+fn end_of_heading(mark: Line, lines: [Line]) -> Size {
+  claim result <= lines.size
+
+  first = lines.find_where(line => not line.text.is_empty()) else return 0
+  if lines[first].text.starts_with("## ") and may_add_section(mark) { first + 1 } else { 0 }
+}
+
+// What's below a new heading is read by itself, so no step or reference can use a number that was
+// typed in the heading.
+fn group_text(mark: Line, lines: [Line]) -> List<Block> {
+  proved require blocks.are_in_order(lines)
+
+  end = end_of_heading(mark, lines)
+  heading = blocks.group(lines[..end]).map(block => Block { ..block, number: none })
+  heading + blocks.group(lines[end..])
+}
+
+fn read_body(mark: Line, lines: [Line]) -> List<Block> {
   proved require blocks.are_in_order(lines)
 
   for line in lines {
@@ -43,12 +64,49 @@ fn read_body(lines: [Line]) -> List<Block> {
     }
   }
 
-  body = blocks.group(lines)
-  if body.first_where(block => block.kind is :title | :heading) is some(heading) {
-    fail Mistake { line: heading.line, message: "headings belong in the master" }
+  group_text(mark, lines)
+}
+
+// Fails unless this is the kind of text that the mark takes.
+fn check_body(mark: Line, verb: Verb, aim: Target, body: [Block]) {
+  is_section = body.first()?.kind == :heading and may_add_section(mark)
+  if verb == :add_before and aim is :section(_) and not is_section {
+    fail Mistake {
+      line: mark.number,
+      message: `a new section's "## Heading" has to follow this mark`,
+    }
   }
 
-  body
+  if is_section and not body.any(block => block.kind is :prose | :step) {
+    fail Mistake {
+      line: mark.number,
+      message: "the new section needs a paragraph below its heading",
+    }
+  }
+
+  for at, block in body {
+    if block.kind is :title | :heading and not (is_section and at == 0) {
+      fail Mistake {
+        line: block.line,
+        message: "headings belong in the master, or first under @add after section or @add before section",
+      }
+    }
+
+    if rewords(verb, aim) and at > 0 {
+      fail Mistake {
+        line: block.line,
+        message: "a paragraph is replaced by just one. Put any more under @add after",
+      }
+    }
+  }
+
+  if verb == :strike and body.first() is some(stray) {
+    fail Mistake { line: stray.line, message: "@strike takes no text. Begin a remark with @note" }
+  }
+
+  if verb != :strike and body.is_empty() {
+    fail Mistake { line: mark.number, message: "the new text has to follow this mark" }
+  }
 }
 
 fn read_amendment(layer: Layer, mark: Line, lines: [Line]) -> Amendment {
@@ -59,7 +117,7 @@ fn read_amendment(layer: Layer, mark: Line, lines: [Line]) -> Amendment {
   }
 
   claim if succeeds {
-    references.are_made_of(result.new_text(), layer, blocks.group(lines))
+    references.are_made_of(result.new_text(), layer, group_text(mark, lines))
   }
 
   claim if succeeds {
@@ -73,27 +131,13 @@ fn read_amendment(layer: Layer, mark: Line, lines: [Line]) -> Amendment {
     message: `write @replace section "Heading", @add after "phrase", @strike "phrase" or @note`,
   }
 
-  body = read_body(lines)
-  if verb == :strike and body.first() is some(stray) {
-    fail Mistake { line: stray.line, message: "@strike takes no text. Begin a remark with @note" }
-  }
-
-  if verb != :strike and body.is_empty() {
-    fail Mistake { line: mark.number, message: "the new text has to follow this mark" }
-  }
-
-  if rewords(verb, aim) and body.get(1) is some(second) {
-    fail Mistake {
-      line: second.line,
-      message: "a paragraph is replaced by just one. Put any more under @add after",
-    }
-  }
-
+  body = read_body(mark, lines)
+  check_body(mark, verb, aim, body)
+  side: Side = if verb == :add_before { :before } else { :after }
   action: Action = match verb {
-    :add | :add_step | :add_before => :add(
-      if verb == :add_before { :before } else { :after },
-      references.tie(layer, body.map(block => Block { ..block, kind: :step })),
-    )
+    :add | :add_before if body[0].kind == :heading => :add(side, references.tie(layer, body))
+    :add | :add_step | :add_before =>
+      :add(side, references.tie(layer, body.map(block => Block { ..block, kind: :step })))
     :replace if rewords(verb, aim) => :reword(references.tie(layer, body)[0])
     :replace => :replace(references.tie(layer, body))
     :strike => :strike
@@ -126,7 +170,7 @@ pub fn read(layer: Layer, file: Str) -> List<Amendment> {
         and references.are_made_of(
           result[index].new_text(),
           layer,
-          blocks.group(all[start + 1..mark_positions(all).get(index + 1) else all.size]),
+          group_text(all[start], all[start + 1..mark_positions(all).get(index + 1) else all.size]),
         )
     }
   }

@@ -83,3 +83,60 @@ test "a rewording can't be half a warning, or feign a lock" {
     ..,
   }
 }
+
+const section_marks: List<Text> = [`@add after section "a"`, `@Add before section “a”:`]
+
+test "a new section has its heading, without a number, and its prose stays prose" {
+  section = "\n@note Since May.\n## 7. Pool\nTake care.\n1. Hose."
+  expect read(:region, "{each(section_marks)}\n{section}")[0].action is :add(_, text)
+    and text.map(paragraph => (paragraph.kind, paragraph.source.line))
+      == [(:heading, 4), (:prose, 5), (:step, 6)]
+    and text[0].opening() == "Pool"
+}
+
+// Returns the words of the first amendment's paragraphs, or else its mistake.
+fn reading(text: Str) -> List<Text> {
+  amendments = read(:region, text) catch e { return List.filled(1, "{e.line}: {e.message}") }
+  (:add(_, body) | :replace(body)) = amendments[0].action else panic("the test's mark has text")
+  body.filter(paragraph => paragraph.kind != :heading).map(paragraph => {
+    "{paragraph.source.line} {paragraph.kind} {paragraph.is_locked} {paragraph.opening()}"
+  })
+}
+
+test "what's below a new heading is read as under @replace section" {
+  forms: List<Text> = [
+    "", "Mop", "- Mop", "1. Mop", "8. Mop", "7.1 Mop", "  1. Mop", "[locked] Wear:", "[locked] Mop",
+    "See [step 1]", "See [step 7.1]", "@note Hush", "# Book", "## 3. Gym",
+  ]
+  for first in forms {
+    for second in forms {
+      text = "{first}\n{second}\n\nRest."
+      expect reading("@add after section \"a\"\n## 7. Pool\n{text}")
+        == reading("@replace section \"a\"\n\n{text}")
+    }
+  }
+}
+
+test "a new section needs its heading first, and a paragraph" {
+  text = each("", "- Mop.", "- Mop.\n## Pool\n- Hose.", "# Pool\n- Hose.")
+  expect read(:region, "\n@add before section \"a\"\n{text}") fails Mistake { line: 2, .. }
+  expect read(:region, "\n{each(section_marks)}\n## Pool\n\n@strike \"b\"") fails Mistake {
+    line: 2,
+    ..,
+  }
+}
+
+test "any other heading or title is a mistake at its own line" {
+  mark = each(
+    `@add after "a" in section "b"`,
+    `@add before "a"`,
+    `@add a step after section "a"`,
+    `@replace "a"`,
+    `@replace section "a"`,
+    `@strike section "a"`,
+  )
+  expect read(:region, "{mark}\n## 2. Pool\n2.1 Hose.") fails Mistake { line: 2, .. }
+  for text in ["\n\n# Pool", "- Mop.\n\n## Pool", "## Gym\n- Mop.\n## Pool", "## Gym\n\n## Pool"] {
+    expect read(:region, "@add after section \"a\"\n{text}\n- Hose.") fails Mistake { line: 4, .. }
+  }
+}

@@ -34,6 +34,7 @@ type Mark =
   | add(after: Word, under: Name?, Drafts)
   | add_before(Word, under: Name?, Drafts)
   | add_to_section(Name, Drafts)
+  | add_section(beside: Name, is_before: Bool, Name, is_numbered: Bool, Drafts)
   | strike(Word, under: Name?)
   | reword(Word, under: Name?, Draft)
   | replace(Name, Drafts)
@@ -231,6 +232,14 @@ fn Model.apply(edit self, mark: Mark, edit file: File) -> Bool {
       items = file.write_text(drafts, is_added: true)
       s = @find_section(name) else return false
       @sections[s].items.append(items)
+    }
+    :add_section(beside, is_before, name, is_numbered, drafts) => {
+      _ = file.write("@add {if is_before { "before" } else { "after" }} section \"{beside}\"")
+      origin = file.write("## {if is_numbered { "7. " } else { "" }}{name}")
+      items = file.write_text(drafts, is_added: false)
+      s = @find_section(beside) else return false
+      if @sections.any(section => section.name == name) { return false }
+      @sections.insert(if is_before { s } else { s + 1 }, Section { name, origin, items })
     }
     :strike(word, under) => {
       _ = file.write("@strike {quote(word, under)}")

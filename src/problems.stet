@@ -16,6 +16,7 @@ fn explain(site: Site, reason: Reason) -> Text {
     :ambiguous(places) => "its target matches {count_places(site, places)}"
     :locked(place) => "its target is locked ({site.locate(place)})"
     :splits(warning) => "it would split a locked warning ({site.locate(warning)})"
+    :exists(heading) => "that section already exists ({site.locate(heading)})"
   }
 }
 
