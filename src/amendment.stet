@@ -162,7 +162,7 @@ spec fn Action.done_at(self, before: [Paragraph], at: Int) -> [Paragraph] {
 }
 
 // Where the amendment applies, if it does.
-spec fn Amendment.place(self, before: [Paragraph]) -> Int? {
+pub spec fn Amendment.place(self, before: [Paragraph]) -> Int? {
   claim if result is some(at) { is_only_match(@target, before, at) }
   claim (result is not none) == @can_apply(before)
 
@@ -207,6 +207,10 @@ pub fn Amendment.apply(self, edit paragraphs: List<Paragraph>) -> List<Paragraph
   // Each paragraph, old or new, ends up once in the handbook or once among those removed.
   claim if succeeds {
     is_permutation(paragraphs + result, old paragraphs + @text_for(old paragraphs))
+  }
+
+  claim if succeeds and @action is :reword(_) {
+    @place(old paragraphs) is some(at) and result == [(old paragraphs)[at]]
   }
 
   // The new text is all there, and nothing outside the target is lost.
@@ -264,7 +268,7 @@ pub fn Amendment.apply(self, edit paragraphs: List<Paragraph>) -> List<Paragraph
 pub spec fn Amendment.is_whole(self) -> Bool {
   warnings.are_whole(@new_text())
     and warnings.have_true_locks(@new_text())
-    and (@action is not :reword(_) or @target is :phrase(_, _))
+    and (if @action is :reword(typed) { @target is :phrase(_, _) and typed.kind is :prose | :step })
     and every at, paragraph in @new_text() {
       if paragraph.kind == :heading { at == 0 and @action is :add(_, _) and @target is :section(_) }
     }
@@ -275,18 +279,22 @@ pub proof fn keeps_warnings_whole(amendment: Amendment, before: [Paragraph]) {
   require amendment.is_whole() and warnings.are_whole(before)
   claim warnings.are_whole(amendment.applied_to(before))
 
-  prove every at in 0..before.size { warnings.are_whole(amendment.action.done_at(before, at)) } by {
+  if amendment.place(before) is some(at) {
     end = place_end(before, at)
     (inside, below) = (before[at + 1..end], before[end..])
     locked = inside.filter(paragraph => paragraph.is_locked)
     added = amendment.new_text()
-    warnings.adding(added, below)
-    if amendment.action is :add(:before, _) {
-      warnings.adding(added, before[at..])
-      warnings.same_start(before[..at], before[at..], added + before[at..])
-    } else if amendment.action is :add(:after, _) {
-      warnings.same_start(before[..end], below, added + below)
+    if amendment.action is :add(side, _) {
+      edge = if side == :before { at } else { end }
+      warnings.adding(added, before[edge..])
+      warnings.same_start(before[..edge], before[edge..], added + before[edge..])
+    } else if amendment.action is :reword(typed) {
+      new = [in_place_of(before[at], typed)]
+      prove warnings.leads_on(new[0]) == warnings.leads_on(typed)
+      warnings.adding(new, before[at + 1..])
+      warnings.same_start(before[..at], before[at..], new + before[at + 1..])
     } else if amendment.action is :replace(_) or before[at].is_locked or locked.size > 0 {
+      warnings.adding(added, below)
       warnings.removing_unlocked(inside, below, added + below)
       warnings.same_start(before[..at + 1], inside + below, locked + (added + below))
     } else {

@@ -1,6 +1,8 @@
 // One crew's handbook: the master, with the amendments that have been applied to it so far.
 import ./amendment { Amendment, Refusal, keeps_warnings_whole, new_texts }
-import ./handbook { Paragraph, Quotation, Source, are_distinct, are_from, keeps_locked }
+import ./handbook {
+  Paragraph, Quotation, Source, are_distinct, are_from, has_source, is_among, keeps_locked,
+}
 import ./warnings
 
 // Why an amendment wasn't applied.
@@ -35,7 +37,13 @@ pub type Edition {
   claim warnings.are_whole(@paragraphs) and warnings.have_true_locks(@paragraphs)
   // A source means one paragraph. Not even one that's been removed has passed its source on.
   claim are_distinct(@master + new_texts(@history)) and are_distinct(@paragraphs)
-  claim every paragraph in @paragraphs { (@master + new_texts(@history)).has(paragraph) }
+  claim every paragraph in @paragraphs { is_among(paragraph, @master + new_texts(@history)) }
+  // Only a wording that has left the handbook leads to another, and both have been written.
+  claim every paragraph in @paragraphs { not @rewordings.has(paragraph.source) }
+  claim every former, latest in @rewordings {
+    has_source(@master + new_texts(@history), former)
+      and has_source(@master + new_texts(@history), latest)
+  }
 
 // The handbook after each amendment has had its turn, on what the ones before it left.
 pub spec fn amended(master: [Paragraph], amendments: [Amendment]) -> [Paragraph] {
@@ -70,6 +78,15 @@ pub fn Edition.latest(self, named: Source) -> Source { @rewordings.get(named) el
 
 // All that led to the `former` wording now leads to the new one.
 fn redirect(edit rewordings: Map<Source, Source>, former: Source, new: Source) {
+  claim every named: Source {
+    rewordings.get(named)
+      == if named == former or (old rewordings).get(named) == former {
+        some(new)
+      } else {
+        (old rewordings).get(named)
+      }
+  }
+
   for _, edit latest in rewordings {
     if latest == former { latest = new }
   }
@@ -98,7 +115,26 @@ fn Edition.apply(edit self, amendment: Amendment) {
   claim warnings.keeps_lists(old @paragraphs, @paragraphs)
   claim @history == old @history + [amendment] and identical(@matches, old @matches)
   claim every paragraph in @paragraphs {
-    (old @paragraphs).has(paragraph) or amendment.new_text().has(paragraph)
+    (old @paragraphs).has(paragraph) or is_among(paragraph, amendment.new_text())
+  }
+
+  // After a rewording, each step is in its place, and is named by just the references that named
+  // it.
+  claim if amendment.action is :reword(typed) {
+    @paragraphs.size == (old @paragraphs).size and every at, former in old @paragraphs {
+      (former.kind != :step or @paragraphs[at].kind == :step) and every named: Source {
+        named == typed.source
+          or (@latest(named) == @paragraphs[at].source)
+            == ((old self).latest(named) == former.source)
+      }
+    }
+  }
+
+  // No heading comes in that the handbook already had.
+  claim every added in @paragraphs {
+    if added.kind == :heading and not (old @paragraphs).has(added) {
+      every had in old @paragraphs { had.kind != :heading or had.wording != added.wording }
+    }
   }
 
   claim if amendment.can_apply(old @paragraphs) {
@@ -110,8 +146,12 @@ fn Edition.apply(edit self, amendment: Amendment) {
   }
 
   proof keeps_warnings_whole(amendment, @paragraphs)
-  spec before = @paragraphs + amendment.new_text()
-  proof handbook.some_are_distinct(@master + new_texts(@history), @paragraphs, amendment.new_text())
+  spec before = @paragraphs + amendment.text_for(@paragraphs)
+  proof handbook.some_are_distinct(
+    @master + new_texts(@history),
+    @paragraphs,
+    amendment.text_for(@paragraphs),
+  )
   removed = amendment.apply(edit @paragraphs) catch refusal {
     reason = @explain(amendment, refusal)
     @unapplied.push(Unapplied { source: amendment.source, mark: amendment.mark, reason })
@@ -123,6 +163,14 @@ fn Edition.apply(edit self, amendment: Amendment) {
   proof handbook.rearranged_are_distinct(before, @paragraphs, removed)
   @history = proof_only(@history + [amendment])
   if amendment.action is :reword(typed) {
+    spec written = @master + new_texts(@history)
+    prove written == @master + new_texts(old @history) + [typed]
+    prove has_source(written, typed.source) and has_source(written, removed[0].source)
+    prove every former, latest in @rewordings {
+      has_source(written, former) and has_source(written, latest)
+    }
+
+    prove not has_source(@master + new_texts(old @history), typed.source)
     redirect(edit @rewordings, removed[0].source, typed.source)
   }
 
@@ -226,7 +274,7 @@ fn Edition.amend(edit self, amendments: [Amendment]) {
   claim keeps_locked(old @paragraphs, @paragraphs) and @master == old @master
   claim @history == old @history + amendments and identical(@matches, old @matches)
   claim every paragraph in @paragraphs {
-    (old @paragraphs).has(paragraph) or new_texts(amendments).has(paragraph)
+    (old @paragraphs).has(paragraph) or is_among(paragraph, new_texts(amendments))
   }
 
   for at, amendment in amendments {

@@ -77,11 +77,21 @@ pub spec fn are_from(layer: Layer, paragraphs: [Paragraph]) -> Bool {
 
 pub proof fn some_are_distinct(all: [Paragraph], chosen: [Paragraph], added: [Paragraph]) {
   require are_distinct(all + added) and are_distinct(chosen)
-  require every paragraph in chosen { all.has(paragraph) }
+  require every paragraph in chosen { has_source(all, paragraph.source) }
   claim are_distinct(chosen + added)
 }
 
 pub proof fn rearranged_are_distinct(before: [Paragraph], kept: [Paragraph], removed: [Paragraph]) {
   require are_distinct(before) and is_permutation(kept + removed, before)
   claim are_distinct(kept)
+}
+
+// The paragraph is one of these as it was written, though prose may have become a step.
+pub spec fn is_among(paragraph: Paragraph, written: [Paragraph]) -> Bool {
+  written.has(paragraph)
+    or (paragraph.kind == :step and written.has(Paragraph { ..paragraph, kind: :prose }))
+}
+
+pub spec fn has_source(paragraphs: [Paragraph], source: Source) -> Bool {
+  any paragraph in paragraphs { paragraph.source == source }
 }

@@ -31,8 +31,8 @@ fn has_lost_its_at(line: Line) -> Bool {
   verb != :add_before and not rewords(verb, aim)
 }
 
-fn may_add_section(mark: Line) -> Bool {
-  parse_mark(mark.text.trim_prefix("@")) is some((:add | :add_before, :section(_)))
+fn may_add_section(verb: Verb, aim: Target) -> Bool {
+  verb is :add | :add_before and aim is :section(_)
 }
 
 // Returns where a new section's heading ends, or 0 if these lines aren't a new section.
@@ -40,13 +40,38 @@ fn end_of_heading(mark: Line, lines: [Line]) -> Size {
   claim result <= lines.size
 
   first = lines.find_where(line => not line.text.is_empty()) else return 0
-  if lines[first].text.starts_with("## ") and may_add_section(mark) { first + 1 } else { 0 }
+  if not lines[first].text.starts_with("## ") { return 0 }
+  (verb, aim) = parse_mark(mark.text.trim_prefix("@")) else return 0
+  if may_add_section(verb, aim) { first + 1 } else { 0 }
 }
 
 // What's below a new heading is read by itself, so no step or reference can use a number that was
 // typed in the heading.
 fn group_text(mark: Line, lines: [Line]) -> List<Block> {
   proved require blocks.are_in_order(lines)
+
+  // Each line is read once, and only a heading's number is dropped.
+  claim if succeeds {
+    result
+      == blocks.group(lines[..end_of_heading(mark, lines)])
+          .map(block => Block { ..block, number: none })
+        + blocks.group(lines[end_of_heading(mark, lines)..])
+  }
+
+  claim if succeeds {
+    every at, block in result {
+      block.is_sound()
+        and not block.feigns_lock()
+        and (if block.leads_on() { at + 1 < result.size and result[at + 1].is_locked })
+    }
+  }
+
+  claim if succeeds {
+    every at, block in result {
+      (any line in lines { line.number == block.line })
+        and every earlier in 0..at { result[earlier].line < block.line }
+    }
+  }
 
   end = end_of_heading(mark, lines)
   heading = blocks.group(lines[..end]).map(block => Block { ..block, number: none })
@@ -69,7 +94,18 @@ fn read_body(mark: Line, lines: [Line]) -> List<Block> {
 
 // Fails unless this is the kind of text that the mark takes.
 fn check_body(mark: Line, verb: Verb, aim: Target, body: [Block]) {
-  is_section = body.first()?.kind == :heading and may_add_section(mark)
+  claim if succeeds {
+    (verb == :strike) == body.is_empty() and (not rewords(verb, aim) or body.size == 1)
+  }
+
+  claim if succeeds {
+    every at, block in body {
+      block.kind is :prose | :step
+        or (block.kind == :heading and at == 0 and may_add_section(verb, aim))
+    }
+  }
+
+  is_section = body.first()?.kind == :heading and may_add_section(verb, aim)
   if verb == :add_before and aim is :section(_) and not is_section {
     fail Mistake {
       line: mark.number,
@@ -85,6 +121,8 @@ fn check_body(mark: Line, verb: Verb, aim: Target, body: [Block]) {
   }
 
   for at, block in body {
+    invariant not rewords(verb, aim) or at <= 1
+
     if block.kind is :title | :heading and not (is_section and at == 0) {
       fail Mistake {
         line: block.line,

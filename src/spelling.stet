@@ -15,6 +15,8 @@ pub spec fn number_of(edition: Edition, step: Source) -> (Int, Int)? {
 pub spec fn is_gone(edition: Edition, step: Source) -> Bool { number_of(edition, step) is none }
 
 pub spec fn step(edition: Edition, source: Source) -> [u8] {
+  opaque
+
   if number_of(edition, source) is some(number) { return printed(number) }
   words: [u8] = if edition.removals.get(edition.latest(source)) is some(removal) {
     reminder(removal.paragraph)

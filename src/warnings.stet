@@ -63,7 +63,7 @@ pub proof fn same_start(start: [Paragraph], before: [Paragraph], after: [Paragra
 }
 
 pub proof fn adding(added: [Paragraph], rest: [Paragraph]) {
-  require are_whole(added) and have_no_heading(added)
+  require are_whole(added) and (have_no_heading(added) or not reach_locked(rest))
   claim stands_in(rest, added + rest)
   claim if reach_locked(added) { reach_locked(added + rest) }
 
