@@ -290,8 +290,6 @@ pub proof fn keeps_warnings_whole(amendment: Amendment, before: [Paragraph]) {
       warnings.same_start(before[..edge], before[edge..], added + before[edge..])
     } else if amendment.action is :reword(typed) {
       new = [in_place_of(before[at], typed)]
-      prove warnings.leads_on(new[0]) == warnings.leads_on(typed)
-      warnings.adding(new, before[at + 1..])
       warnings.same_start(before[..at], before[at..], new + before[at + 1..])
     } else if amendment.action is :replace(_) or before[at].is_locked or locked.size > 0 {
       warnings.adding(added, below)
