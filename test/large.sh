@@ -33,3 +33,19 @@ cmp printed crews/west/b9.txt
 test "$(grep -c 'SAFETY:' printed)" -eq 250
 test "$(grep -c ' 250\.21\.$' printed)" -eq 3000
 grep -q '^250\.2  Repeat step 250\.6\. ' printed
+
+# One building rewords every step of the last 150 sections, and the step that they all refer to
+# 1,000 times more. It also adds a step before each of those sections' first, and a section after it.
+awk 'BEGIN {
+  for (s = 101; s <= 250; s++) {
+    for (t = 1; t <= 20; t++) printf "@replace \"F%dx%d\"\nRinse G%dx%d.\n", s, t, s, t
+    printf "@add before \"G%dx1\"\nKnock.\n", s
+    printf "@add after section \"Area %d\"\n## Annex %d\n- Air it.\n", s, s
+  }
+  for (n = 1; n <= 1000; n++) printf "@replace \"G250x20\"\nRinse G250x20, edition %d.\n", n
+}' > book/reworded.txt
+
+"$PROGRAM" print book reworded > printed
+test "$(grep -c ' ANNEX ' printed)" -eq 150
+test "$(grep -c ' 399\.21\.$' printed)" -eq 2000
+grep -q '^399\.21 Rinse G250x20, edition 1000\. ' printed
