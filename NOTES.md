@@ -1,9 +1,10 @@
 # Notes
 
 ## Open questions
-- **Should a new mark that has lost its @ be refused, as the old ones are?** A line such as
-  `Replace "Wet floor"` or `Add before "opening"` was accepted as an amendment's text, and accepted
-  files have to give the same answers. So it's still printed as text, under any mark.
+- **What should `@strike from` do with a locked paragraph in its run?** The ticket removes every
+  paragraph and doesn't mention locks, but rule 2 has to hold. So a locked one stays, even at an end,
+  and the rest go with nothing listed, as under `@strike section`. A run that's all locked is listed
+  as "its target is locked", with its first place. The other choice is to refuse any run with a lock.
 
 ## Rules that must always hold
 1. An amendment applies only when its target matches exactly one place. Otherwise it changes nothing.
@@ -23,6 +24,8 @@
 12. Any step or prose that's printed beginning "SAFETY:" is locked.
 13. Rewording a step never breaks a reference to it, or makes one name another step.
 14. No amendment adds a section whose heading the handbook already has.
+15. A run is struck only when each of its ends matches exactly one paragraph.
+16. Nothing outside a struck run is removed.
 
 ## Other rules
 - A phrase that occurs twice in one paragraph is one place.
@@ -35,6 +38,11 @@
   it. That isn't listed as a problem.
 - A mark that finds nothing is explained by the first place that it matches in the master. If that
   was reworded, the list names the first rewording, even if the paragraph has since been removed.
+- Each end of a run is looked for in the whole handbook, or the whole of the named section. So a
+  second phrase that also matches above the first end matches two places.
+- In `@strike from "a" in section "B" to "c"`, the section is taken as part of the first phrase.
+- A line of an amendment's text is refused if an @ before it would make it a well-formed mark. A
+  phrase may hold quotation marks, so that includes `Replace "Wet floor" with "Caution"`.
 - A new section may take the heading of one that has been struck, unless a locked paragraph kept it.
 - A target that's missing or matches several places is listed as that, even if the new section's
   heading is taken too.
