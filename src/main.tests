@@ -781,3 +781,29 @@ test "only a section is added before a section" with scenarios {
     expect is_refused_at(print_depot(halls, depot), "depot.txt:4")
   })
 }
+
+const waxing = """
+  ## Halls
+  - Sweep the hall.
+  - Strip the old wax.
+  - Rinse twice.
+  - Lay the new wax.
+  - Buff the floor.
+
+  ## Offices
+  - Empty the bins.
+  """
+
+test "a rewording that has lost its @ isn't printed as an instruction" with scenarios {
+  depot = """
+    @add after "empty the bins"
+    Replace "Wet floor" signs that are cracked.
+
+    Replace "rinse twice"
+    Rinse once.
+    """
+  with_tool(() => {
+    expect print_depot(waxing, depot)
+      == trouble("depot.txt:4: this looks like a mark that has lost its @")
+  })
+}

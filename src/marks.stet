@@ -24,12 +24,7 @@ fn parse_mark(text: Str) -> (Verb, Target)? {
 
 fn rewords(verb: Verb, aim: Target) -> Bool { verb == :replace and aim is :phrase(_, _) }
 
-// Lines like `Replace "Wet floor"` and `Add before "opening"` have always been ordinary text, and
-// files may rely on that.
-fn has_lost_its_at(line: Line) -> Bool {
-  (verb, aim) = parse_mark(wording.visible(line.text)) else return false
-  verb != :add_before and not rewords(verb, aim)
-}
+fn has_lost_its_at(line: Line) -> Bool { parse_mark(wording.visible(line.text)) is not none }
 
 fn may_add_section(verb: Verb, aim: Target) -> Bool {
   verb is :add | :add_before and aim is :section(_)

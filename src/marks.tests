@@ -64,10 +64,18 @@ test "all that's added before a paragraph is steps" {
     and steps.map(step => step.kind) == [:step, :step]
 }
 
-test "text that was accepted isn't taken for a newer mark that has lost its @" {
+test "a newer mark that has lost its @ is a mistake too" {
   text = each(`Add before "opening".`, `Add before section "B"`, `Replace "Wet floor"`)
+  expect read(:region, "@add after \"a\"\n{text}") fails Mistake {
+    line: 2,
+    message: "this looks like a mark that has lost its @",
+  }
+}
+
+test "text that only begins like a mark is accepted" {
+  text = each(`Add before "opening" time.`, `Replace "Wet floor" signs.`, `- Replace "Wet floor"`)
   expect read(:region, "@add after \"a\"\n{text}")[0].action is :add(:after, [step])
-    and step.opening() == text
+    and step.opening() == text.trim_prefix("- ")
 }
 
 test "a paragraph is reworded by exactly one" {
