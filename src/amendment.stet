@@ -5,8 +5,12 @@ import ./warnings
 
 pub type Side = before | after
 
-// What's added is steps, or else a whole section that begins with its heading.
-pub type Action = add(Side, List<Paragraph>) | replace(List<Paragraph>) | reword(Paragraph) | strike
+pub type Action =
+  | add(Side, List<Paragraph>)  // steps, or else a whole section that begins with its heading
+  | replace(List<Paragraph>)
+  | reword(Paragraph)
+  | strike
+  | strike_to(last: Target)  // the run of paragraphs from the amendment's target to this one
 
 pub data Amendment {
   source: Source,
@@ -16,8 +20,9 @@ pub data Amendment {
 }
 
 pub type Refusal =
-  | not_found
+  | not_found(Target)
   | ambiguous(List<Source>)
+  | out_of_order(first: Source, last: Source)
   | locked(Source)
   | splits(warning: Source)
   | exists(heading: Source)
@@ -26,7 +31,7 @@ pub spec fn Amendment.new_text(self) -> [Paragraph] {
   match @action {
     :add(_, text) | :replace(text) => text
     :reword(paragraph) => [paragraph]
-    :strike => []
+    :strike | :strike_to(_) => []
   }
 }
 
@@ -113,6 +118,46 @@ spec fn is_only_match(aim: Target, paragraphs: [Paragraph], at: Int) -> Bool {
     and every other in 0..paragraphs.size { aim.is_at(paragraphs, other) == (other == at) }
 }
 
+// Fails unless the target matches exactly one place.
+fn only_place(aim: Target, paragraphs: [Paragraph]) -> Size {
+  claim succeeds == any at in 0..paragraphs.size { is_only_match(aim, paragraphs, at) }
+  claim if succeeds { is_only_match(aim, paragraphs, result) }
+
+  places = aim.places(paragraphs)
+  if places.is_empty() { fail Refusal.not_found(aim) }
+  if places.size > 1 {
+    fail Refusal.ambiguous(places.map(at => paragraphs[at].source))
+  }
+
+  places[0]
+}
+
+// Where the run from `at` to `last` ends, if `last` is just one place and no heading comes first.
+spec fn run_end(paragraphs: [Paragraph], at: Int, last: Target) -> Int? {
+  require 0 <= at < paragraphs.size
+  claim if result is some(end) { at < end <= paragraphs.size }
+
+  to = try range_list(0, paragraphs.size).find_where(other => last.is_at(paragraphs, other))
+  if not is_only_match(last, paragraphs, to) or to < at { return none }
+  if warnings.have_no_heading(paragraphs[at..to + 1]) { to + 1 } else { none }
+}
+
+// Returns the end of the run that begins at `at`, or fails with a Refusal.
+fn end_of_run(paragraphs: [Paragraph], at: Size, last: Target) -> Size {
+  require at < paragraphs.size
+  claim succeeds == (run_end(paragraphs, at, last) is not none)
+  claim if succeeds {
+    at < result <= paragraphs.size and run_end(paragraphs, at, last) == result
+  }
+
+  to = only_place(last, paragraphs)
+  if to < at or paragraphs[at..to + 1].any(paragraph => paragraph.kind == :heading) {
+    fail Refusal.out_of_order(paragraphs[at].source, paragraphs[to].source)
+  }
+
+  to + 1
+}
+
 // The text begins with a heading that the handbook already has.
 spec fn repeats_heading(text: [Paragraph], paragraphs: [Paragraph]) -> Bool {
   text.first() is some(first) and first.kind == :heading and any paragraph in paragraphs {
@@ -134,6 +179,8 @@ pub spec fn Amendment.can_apply(self, paragraphs: [Paragraph]) -> Bool {
   any at in 0..paragraphs.size {
     is_only_match(@target, paragraphs, at) and match @action {
       :strike | :reword(_) => not paragraphs[at].is_locked
+      :strike_to(last) => run_end(paragraphs, at, last) is some(end)
+        and any inner in at..end { not paragraphs[inner].is_locked }
       :add(:before, _) => not warnings.is_item(paragraphs, at)
       :add(:after, _) | :replace(_) => not warnings.is_item(paragraphs, place_end(paragraphs, at))
     }
@@ -158,6 +205,10 @@ spec fn Action.done_at(self, before: [Paragraph], at: Int) -> [Paragraph] {
     :reword(typed) => before[..at] + [in_place_of(before[at], typed)] + before[at + 1..]
     :strike if before[at].is_locked or locked.size > 0 => before[..at + 1] + locked + before[end..]
     :strike => before[..at] + before[end..]
+    :strike_to(last) => {
+      stop = run_end(before, at, last) else return before
+      before[..at] + before[at..stop].filter(paragraph => paragraph.is_locked) + before[stop..]
+    }
   }
 }
 
@@ -196,6 +247,17 @@ pub spec fn Amendment.applied_to(self, before: [Paragraph]) -> [Paragraph] {
   @action.done_at(before, at)
 }
 
+// Where the place or the run that begins at `at` ends. A run that has no proper end is empty.
+spec fn Amendment.end_of_target(self, paragraphs: [Paragraph], at: Int) -> Int {
+  require 0 <= at < paragraphs.size
+
+  if @action is :strike_to(last) {
+    run_end(paragraphs, at, last) else at
+  } else {
+    place_end(paragraphs, at)
+  }
+}
+
 // Returns the paragraphs that it removed, or fails with a Refusal.
 pub fn Amendment.apply(self, edit paragraphs: List<Paragraph>) -> List<Paragraph> {
   claim keeps_locked(old paragraphs, paragraphs)
@@ -221,21 +283,26 @@ pub fn Amendment.apply(self, edit paragraphs: List<Paragraph>) -> List<Paragraph
   claim every only in 0..(old paragraphs).size {
     if is_only_match(@target, old paragraphs, only) {
       every other, paragraph in old paragraphs {
-        if other < only or other >= end_of_place(old paragraphs, only) { paragraphs.has(paragraph) }
+        if other < only or other >= @end_of_target(old paragraphs, only) {
+          paragraphs.has(paragraph)
+        }
       }
     }
   }
 
-  places = @target.places(paragraphs)
-  if places.is_empty() { fail Refusal.not_found }
-  if places.size > 1 {
-    fail Refusal.ambiguous(places.map(at => paragraphs[at].source))
+  at = only_place(@target, paragraphs)
+  end = if @action is :strike_to(last) {
+    end_of_run(paragraphs, at, last)
+  } else {
+    end_of_place(paragraphs, at)
   }
 
-  at = places[0]
-  end = end_of_place(paragraphs, at)
-
   if @action is :strike | :reword(_) and paragraphs[at].is_locked {
+    fail Refusal.locked(paragraphs[at].source)
+  }
+
+  // A run's locked paragraphs stay, so one that has no others can't be struck at all.
+  if @action is :strike_to(_) and paragraphs[at..end].all(paragraph => paragraph.is_locked) {
     fail Refusal.locked(paragraphs[at].source)
   }
 
@@ -261,6 +328,7 @@ pub fn Amendment.apply(self, edit paragraphs: List<Paragraph>) -> List<Paragraph
       keeps_heading = paragraphs[at + 1..end].any(paragraph => paragraph.is_locked)
       splice(edit paragraphs, if keeps_heading { at + 1 } else { at }, end, [])
     }
+    :strike_to(_) => splice(edit paragraphs, at, end, [])
   }
 }
 

@@ -47,7 +47,7 @@ test "a locked paragraph survives, under its heading" {
 }
 
 test "a target has to match exactly one place" {
-  expect amended(`"polish"`, :strike) fails :not_found
+  expect amended(`"polish"`, :strike) fails :not_found(_)
   expect amended(`"mop"`, :add(:after, buff())) fails :ambiguous([
     Source { line: 4, .. },
     Source { line: 6, .. },

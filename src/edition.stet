@@ -11,6 +11,7 @@ pub type Reason =
   | removed(by: Source)   // its target is in the master, but an earlier amendment took it out
   | reworded(by: Source)  // the same, but that amendment put other words in its place
   | ambiguous(List<Source>)
+  | out_of_order(first: Source, last: Source)  // a run's ends are reversed, or in two sections
   | locked(Source)
   | splits(warning: Source)
   | exists(heading: Source)
@@ -94,14 +95,15 @@ fn redirect(edit rewordings: Map<Source, Source>, former: Source, new: Source) {
   rewordings[former] = new
 }
 
-fn Edition.explain(self, amendment: Amendment, refusal: Refusal) -> Reason {
+fn Edition.explain(self, refusal: Refusal) -> Reason {
   match refusal {
     :ambiguous(places) => :ambiguous(places)
+    :out_of_order(first, last) => :out_of_order(first, last)
     :locked(place) => :locked(place)
     :splits(warning) => :splits(warning)
     :exists(heading) => :exists(heading)
-    :not_found => {
-      at = amendment.target.places(@master).first() else return :disappeared
+    :not_found(aim) => {
+      at = aim.places(@master).first() else return :disappeared
       removal = @removals.get(@master[at].source) else panic("only an amendment removes a target")
       if @rewordings.has(@master[at].source) { :reworded(removal.by) } else { :removed(removal.by) }
     }
@@ -153,7 +155,7 @@ fn Edition.apply(edit self, amendment: Amendment) {
     amendment.text_for(@paragraphs),
   )
   removed = amendment.apply(edit @paragraphs) catch refusal {
-    reason = @explain(amendment, refusal)
+    reason = @explain(refusal)
     @unapplied.push(Unapplied { source: amendment.source, mark: amendment.mark, reason })
     @history = proof_only(@history + [amendment])
     return

@@ -131,3 +131,44 @@ test "a heading is taken only while the handbook has it" {
   expect edition_of("{book}\n## Roof", "", add).reasons() == [taken]
   expect edition_of("# Roof\nRoof\n## Halls\n## Roof garden", add).reasons() == []
 }
+
+fn in_master(line: Int) -> Source { Source { layer: :master, line } }
+
+test "a run may be one paragraph, or above the first heading" {
+  expect edition_of(book, `@strike from "drains" to "clear"`).words() == "Halls Sweep. Mop. Roof"
+  expect edition_of("# Book\nSign in.\n- Knock.\n{book}", `@strike from "sign" to "knock"`).words()
+    == "Book Halls Sweep. Mop. Roof Clear the drains."
+}
+
+test "a run is listed once, for the first of its phrases that fails" {
+  region = "@replace \"sweep\"\nDust the roof.\n@add after \"mop\"\nDry the rails.\n@strike \"mop\""
+  (first, last, reason) = each(
+    ("mop", "sweep", Reason.removed(Source { layer: :region, line: 5 })),
+    ("dust", "sweep", Reason.reworded(Source { layer: :region, line: 1 })),
+    ("dust", "wax", Reason.disappeared),
+  )
+  edition = edition_of(book, region, "@strike from \"{first}\" to \"{last}\"")
+  expect edition.reasons() == [reason] and edition.words() == edition_of(book, region).words()
+}
+
+test "a run's second phrase can't match above the first as well" {
+  edition = edition_of("- Mop.\n- Wax.\n- Mop.", `@strike from "wax" to "mop"`)
+  expect edition.reasons() == [:ambiguous([in_master(1), in_master(3)])]
+}
+
+const mixed = "- Sweep.\n[locked] Wear:\n[locked] gloves\n\n- Mop.\n- [locked] Vent.\n- Wax."
+
+test "a run's locked paragraphs stay, even at its ends" {
+  (first, last, left) = each(
+    ("sweep", "wax", "Wear: gloves Vent."),
+    ("gloves", "vent", "Sweep. Wear: gloves Vent. Wax."),
+    ("sweep", "wear", "Wear: gloves Mop. Vent. Wax."),
+  )
+  edition = edition_of(mixed, "@strike from \"{first}\" to \"{last}\"")
+  expect edition.words() == left and edition.reasons() == []
+}
+
+test "a run that's all locked is listed" {
+  edition = edition_of(mixed, "@strike from \"wear\" to \"{each("wear", "gloves")}\"")
+  expect edition.reasons() == [:locked(in_master(2))]
+}

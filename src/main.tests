@@ -807,3 +807,159 @@ test "a rewording that has lost its @ isn't printed as an instruction" with scen
       == trouble("depot.txt:4: this looks like a mark that has lost its @")
   })
 }
+
+test "a run is struck with all that's between its ends" with scenarios {
+  book = """
+    ## 1. Halls
+    1. Sweep the hall.
+    2. Strip the old wax.
+
+    The wax is in the basement.
+
+    3. Let the wax dry.
+    4. Buff the floor.
+    5. Lock up.
+
+    ## 2. Offices
+    1. Finish as in [step 1.5].
+    """
+  with_tool(() => {
+    expect print_depot(book, `@strike from "strip the old wax" to "buff the floor"`)
+      == depot_page("""
+        1      HALLS                                                      master:1
+
+        1.1    Sweep the hall.                                            master:2
+        1.2    Lock up.                                                   master:9
+
+        2      OFFICES                                                    master:11
+
+        2.1    Finish as in step 1.2.                                     master:12
+        """)
+  })
+}
+
+test "a run takes what the region added or reworded within it" with scenarios {
+  book = """
+    ## 1. Halls
+    1. Sweep the hall.
+    2. Strip the old wax.
+    3. Rinse twice.
+    4. Buff the floor.
+    5. Repeat [step 3].
+    """
+  region = """
+    @add after "strip the old wax"
+    Open the windows.
+
+    @replace "rinse twice"
+    Rinse once.
+
+    @add after "buff the floor"
+    Clean the pad.
+    """
+  with_tool(() => {
+    expect print_library(book, region, `@strike from "strip" to "buff"`) == CommandResult {
+      exit_code: 1,
+      stdout: library_page("""
+        1      HALLS                                                      master:1
+
+        1.1    Sweep the hall.                                            master:2
+        1.2    Clean the pad.                                             region:8
+        1.3    Repeat step [REMOVED: Rinse once.].                        master:6
+        """),
+      stderr: "master.txt:6: refers to the step at north/region.txt:5, which north/library.txt:1 removed\n",
+    }
+  })
+}
+
+test "a run in a named section leaves its heading" with scenarios {
+  book = """
+    ## Halls
+    - Sweep the floor.
+    - Mop the floor.
+
+    ## Kitchen
+    - Sweep the floor.
+    - Wipe the worktops.
+    - Mop the floor.
+
+    ## Yard
+    - Go to the shed, and take the bins to the gate.
+    - Lock up.
+    """
+  depot = """
+    @strike from "sweep" to "mop" in section "Kitchen"
+    @strike from "go to the shed" to "bins to the gate"
+    """
+  with_tool(() => {
+    expect print_depot(book, depot) == depot_page("""
+      1      HALLS                                                      master:1
+
+      1.1    Sweep the floor.                                           master:2
+      1.2    Mop the floor.                                             master:3
+
+      2      KITCHEN                                                    master:5
+
+      3      YARD                                                       master:10
+
+      3.1    Lock up.                                                   master:12
+      """)
+  })
+}
+
+fn check_waxing(building: Str) -> CommandResult {
+  write_file("alone/master.txt", waxing)
+  write_file("alone/b.txt", building)
+  run_command("check alone")
+}
+
+test "check lists the runs whose ends don't match one paragraph each" with scenarios {
+  building = """
+    @strike from "polish" to "wax"
+    @strike from "sweep" to "wax"
+    @strike from "strip" to "lay"
+    @strike from "sweep" to "rinse"
+    @add after "rinse twice"
+    Dry it.
+    """
+  with_tool(() => {
+    expect check_waxing(building) == CommandResult {
+      exit_code: 1,
+      stdout: """
+        b.txt:1: not applied, as its target isn't in the master: @strike from "polish" to "wax"
+        b.txt:2: not applied, as its target matches 2 places (master.txt:3, master.txt:5): @strike from "sweep" to "wax"
+        b.txt:4: not applied, as its target was removed by b.txt:3: @strike from "sweep" to "rinse"
+        b.txt:5: not applied, as its target was removed by b.txt:3: @add after "rinse twice"
+
+        """,
+    }
+  })
+}
+
+test "check lists the runs whose ends are reversed, or in two sections" with scenarios {
+  building = """
+    @strike from "buff" to "strip"
+    @strike from "rinse" to "bins"
+    @strike from "strip" to "buff"
+    """
+  with_tool(() => {
+    expect check_waxing(building) == CommandResult {
+      exit_code: 1,
+      stdout: """
+        b.txt:1: not applied, as its ends aren't in order in one section (master.txt:6, master.txt:3): @strike from "buff" to "strip"
+        b.txt:2: not applied, as its ends aren't in order in one section (master.txt:4, master.txt:9): @strike from "rinse" to "bins"
+
+        """,
+    }
+  })
+}
+
+test "a run that lacks its second phrase or its @ is refused" with scenarios {
+  with_tool(() => {
+    half = "@strike from \"sweep\" to \"strip\"\n\n@strike from \"rinse twice\"\n"
+    expect is_refused_at(print_depot(waxing, half), "depot.txt:3")
+    bare = "@add after \"empty the bins\"\nLock up.\n\nStrike from \"strip\" to \"buff\"\n"
+    expect print_depot(waxing, bare)
+      == trouble("depot.txt:4: this looks like a mark that has lost its @")
+  })
+}

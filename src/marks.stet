@@ -11,15 +11,18 @@ table Verb   | words: Str {
   add_before | "add before "
   add_step   | "add a step after "
   replace    | "replace "
+  strike_run | "strike from "  // The first row that fits is taken.
   strike     | "strike "
 }
 
-// Reads a mark without its @, such as `strike "water the plants"`.
-fn parse_mark(text: Str) -> (Verb, Target)? {
+// Reads a mark without its @, such as `strike "water the plants"`. Only a run has a second target.
+fn parse_mark(text: Str) -> (Verb, Target, Target?)? {
   lower = text.lower_ascii()
   verb = try Verb.all.first_where(each_verb => lower.starts_with(each_verb.words))
-  aim = try target.parse(text[verb.words.size..].trim_suffix(":").trim_suffix("."))
-  (verb, aim)
+  rest = text[verb.words.size..].trim_suffix(":").trim_suffix(".")
+  if verb != :strike_run { return (verb, try target.parse(rest), none) }
+  (first, last) = try target.parse_ends(rest)
+  (verb, first, last)
 }
 
 fn rewords(verb: Verb, aim: Target) -> Bool { verb == :replace and aim is :phrase(_, _) }
@@ -36,7 +39,7 @@ fn end_of_heading(mark: Line, lines: [Line]) -> Size {
 
   first = lines.find_where(line => not line.text.is_empty()) else return 0
   if not lines[first].text.starts_with("## ") { return 0 }
-  (verb, aim) = parse_mark(mark.text.trim_prefix("@")) else return 0
+  (verb, aim, _) = parse_mark(mark.text.trim_prefix("@")) else return 0
   if may_add_section(verb, aim) { first + 1 } else { 0 }
 }
 
@@ -90,7 +93,8 @@ fn read_body(mark: Line, lines: [Line]) -> List<Block> {
 // Fails unless this is the kind of text that the mark takes.
 fn check_body(mark: Line, verb: Verb, aim: Target, body: [Block]) {
   claim if succeeds {
-    (verb == :strike) == body.is_empty() and (not rewords(verb, aim) or body.size == 1)
+    (verb is :strike | :strike_run) == body.is_empty()
+      and (not rewords(verb, aim) or body.size == 1)
   }
 
   claim if succeeds {
@@ -133,12 +137,21 @@ fn check_body(mark: Line, verb: Verb, aim: Target, body: [Block]) {
     }
   }
 
-  if verb == :strike and body.first() is some(stray) {
+  if verb is :strike | :strike_run and body.first() is some(stray) {
     fail Mistake { line: stray.line, message: "@strike takes no text. Begin a remark with @note" }
   }
 
-  if verb != :strike and body.is_empty() {
+  if verb is not :strike | :strike_run and body.is_empty() {
     fail Mistake { line: mark.number, message: "the new text has to follow this mark" }
+  }
+}
+
+// Says how to write a mark that couldn't be read.
+fn advice_for(mark: Line) -> Text {
+  if mark.text.lower_ascii().starts_with("@strike from") {
+    `write @strike from "phrase" to "phrase"`
+  } else {
+    `write @replace section "Heading", @add after "phrase", @strike "phrase" or @note`
   }
 }
 
@@ -159,10 +172,8 @@ fn read_amendment(layer: Layer, mark: Line, lines: [Line]) -> Amendment {
     }
   }
 
-  (verb, aim) = parse_mark(mark.text[1..]) else fail Mistake {
-    line: mark.number,
-    message: `write @replace section "Heading", @add after "phrase", @strike "phrase" or @note`,
-  }
+  (verb, aim, last) = parse_mark(mark.text[1..])
+    else fail Mistake { line: mark.number, message: advice_for(mark) }
 
   body = read_body(mark, lines)
   check_body(mark, verb, aim, body)
@@ -173,7 +184,7 @@ fn read_amendment(layer: Layer, mark: Line, lines: [Line]) -> Amendment {
       :add(side, references.tie(layer, body.map(block => Block { ..block, kind: :step })))
     :replace if rewords(verb, aim) => :reword(references.tie(layer, body)[0])
     :replace => :replace(references.tie(layer, body))
-    :strike => :strike
+    :strike | :strike_run => if last is some(end) { :strike_to(end) } else { :strike }
   }
 
   Amendment { source: Source { layer, line: mark.number }, mark: mark.text, target: aim, action }

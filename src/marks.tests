@@ -148,3 +148,35 @@ test "any other heading or title is a mistake at its own line" {
     expect read(:region, "@add after section \"a\"\n{text}\n- Hose.") fails Mistake { line: 4, .. }
   }
 }
+
+test "a run is read with both of its ends" {
+  amendments = read(:region, "@Strike From “a” to “b”{each("", ".", ":")}\n@note Since May.")
+  expect amendments[0].target == :phrase(Wording("a"), none)
+  expect amendments[0].action == :strike_to(:phrase(Wording("b"), none))
+}
+
+test "a run needs both phrases" {
+  ends = each(
+    "",
+    `"a"`,
+    `"a" to`,
+    `"a" to b`,
+    `"a" to " "`,
+    `"" to "b"`,
+    `" to "b"`,
+    `to "b"`,
+    `"a" in section "b"`,
+    `"a" to " in section "b"`,
+    `"a" to section "b"`,
+    `section "a" to "b"`,
+  )
+  expect read(:region, "\n@strike from {ends}") fails Mistake {
+    line: 2,
+    message: `write @strike from "phrase" to "phrase"`,
+  }
+}
+
+test "a run takes no text" {
+  text = each("Mop.", "## Pool\n- Hose.")
+  expect read(:region, "@strike from \"a\" to \"b\"\n{text}") fails Mistake { line: 2, .. }
+}

@@ -14,6 +14,8 @@ fn explain(site: Site, reason: Reason) -> Text {
     :removed(by) => "its target was removed by {site.locate(by)}"
     :reworded(by) => "its target was reworded by {site.locate(by)}"
     :ambiguous(places) => "its target matches {count_places(site, places)}"
+    :out_of_order(first, last) =>
+      "its ends aren't in order in one section ({site.locate(first)}, {site.locate(last)})"
     :locked(place) => "its target is locked ({site.locate(place)})"
     :splits(warning) => "it would split a locked warning ({site.locate(warning)})"
     :exists(heading) => "that section already exists ({site.locate(heading)})"

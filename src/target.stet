@@ -85,3 +85,11 @@ pub fn parse(written: Str) -> Target? {
 
   :phrase(try unquoted(text), none)
 }
+
+// Reads `"phrase" to "phrase"`. A closing `in section "Heading"` applies to both.
+pub fn parse_ends(written: Str) -> (Target, Target)? {
+  text = wording.straightened(written).lower_ascii()
+  (first, some(rest)) = text.cut_text(`" to "`) else return none
+  some(:phrase(last, heading)) = parse("\"{rest}") else return none
+  (:phrase(try unquoted("{first}\""), heading), :phrase(last, heading))
+}

@@ -44,3 +44,19 @@ test "a target needs quoted words" {
   expect parse(each("", "mop", `"`, `""`, `" "`, `"mop`, "section Halls", `"a" in section ""`))
     is none
 }
+
+fn ends(first: Str, last: Str, heading: Str? = none) -> (Target, Target)? {
+  section = heading.map(words => Wording(words))
+  (:phrase(Wording(first), section), :phrase(Wording(last), section))
+}
+
+test "a run's first phrase ends at the first quoted \"to\"" {
+  expect parse_ends(`“Go to bed” TO “b”`) == ends("go to bed", "b")
+  expect parse_ends(`"a" to "b" to "c"`) == ends("a", `b" to "c`)
+  expect parse_ends(`"a" in section "b" to "c"`) == ends(`a" in section "b`, "c")
+}
+
+test "a closing section narrows both ends of a run" {
+  expect parse_ends(`"a" to "b" in section "c"`) == ends("a", "b", "c")
+  expect parse_ends(`"a" to "b" in section "c" to "d"`) == ends("a", "b", `c" to "d`)
+}
