@@ -36,6 +36,7 @@ type Mark =
   | add_to_section(Name, Drafts)
   | add_section(beside: Name, is_before: Bool, Name, is_numbered: Bool, Drafts)
   | strike(Word, under: Name?)
+  | strike_run(from: Word, to: Word, under: Name?)
   | reword(Word, under: Name?, Draft)
   | replace(Name, Drafts)
   | strike_section(Name)
@@ -247,6 +248,19 @@ fn Model.apply(edit self, mark: Mark, edit file: File) -> Bool {
       if @sections[s].items[i].draft.is_locked { return false }
       @sections[s].items.remove(i)
     }
+    :strike_run(from, to, under) => {
+      _ = file.write("@strike from \"{from}\" to {quote(to, under)}")
+      [(s, first)] = @find(from, under) else return false
+      [(t, last)] = @find(to, under) else return false
+      if s != t or last < first { return false }
+      edit items = @sections[s].items
+      had = items.size
+      for i in reverse first..last + 1 {
+        if not items[i].draft.is_locked { items.remove(i) }
+      }
+
+      if items.size == had { return false }
+    }
     :reword(word, under, draft) => {
       _ = file.write("@replace {quote(word, under)}")
       typed = file.write_text([draft], is_added: false)[0]
@@ -387,8 +401,7 @@ fn paragraphs(page: Str) -> List<Text> {
 type Chapters = List<Chapter> where it.size <= 4
 type Marks = List<Mark> where it.size <= 8
 
-test "the command agrees with the model" (chapters: Chapters, regional: Marks, local: Marks)
-    with scenarios {
+fn compare_with_model(chapters: [Chapter], regional: [Mark], local: [Mark]) {
   var book = File { layer: "master" }
   short = chapters.map(chapter => Chapter { ..chapter, drafts: chapter.drafts.first_items(4) })
   var model = Model { sections: book.write_passage(short) }
@@ -409,4 +422,25 @@ test "the command agrees with the model" (chapters: Chapters, regional: Marks, l
     expect listed.count(line => line.contains(": not applied")) == model.unapplied.size
     expect printed.exit_code == if listed.is_empty() { 0 } else { 1 }
   })
+}
+
+test "the command agrees with the model" (chapters: Chapters, regional: Marks, local: Marks)
+    with scenarios {
+  compare_with_model(chapters, regional, local)
+}
+
+// Above, a run's ends seldom both match once. Here no two of the master's paragraphs share a word.
+test "a run is struck as the model has it" (
+  drafts: [Draft; 5],
+  from: Word,
+  to: Word,
+  earlier: Mark?,
+) with scenarios {
+  apart = List.filled_by(5, at => Draft { ..drafts[at], word: Word.all[at] })
+  chapters = [
+    Chapter { name: :halls, drafts: apart[..4], is_numbered: true },
+    Chapter { name: :roof, drafts: apart[4..], is_numbered: true },
+  ]
+  regional: List<Mark> = if earlier is some(mark) { [mark] } else { [] }
+  compare_with_model(chapters, regional, [:strike_run(from, to, none)])
 }
