@@ -290,6 +290,25 @@ pub fn Amendment.apply(self, edit paragraphs: List<Paragraph>) -> List<Paragraph
     }
   }
 
+  // A run is struck only when each of its ends matches exactly one paragraph.
+  claim if succeeds and @action is :strike_to(last) {
+    (any at in 0..(old paragraphs).size { is_only_match(@target, old paragraphs, at) })
+      and any to in 0..(old paragraphs).size { is_only_match(last, old paragraphs, to) }
+  }
+
+  // A run never takes a heading, or anything above its first phrase or below its second.
+  claim if @action is :strike_to(last) {
+    every other, paragraph in old paragraphs {
+      if paragraph.kind == :heading
+          or (every above in 0..=other { not @target.is_at(old paragraphs, above) })
+          or (every below in other..(old paragraphs).size {
+            not last.is_at(old paragraphs, below)
+          }) {
+        paragraphs.has(paragraph)
+      }
+    }
+  }
+
   at = only_place(@target, paragraphs)
   end = if @action is :strike_to(last) {
     end_of_run(paragraphs, at, last)
@@ -359,6 +378,16 @@ pub proof fn keeps_warnings_whole(amendment: Amendment, before: [Paragraph]) {
     } else if amendment.action is :reword(typed) {
       new = [in_place_of(before[at], typed)]
       warnings.same_start(before[..at], before[at..], new + before[at + 1..])
+    } else if amendment.action is :strike_to(last) {
+      if run_end(before, at, last) is some(stop) {
+        (run, rest) = (before[at..stop], before[stop..])
+        warnings.removing_unlocked(run, rest, rest)
+        warnings.same_start(
+          before[..at],
+          run + rest,
+          run.filter(paragraph => paragraph.is_locked) + rest,
+        )
+      }
     } else if amendment.action is :replace(_) or before[at].is_locked or locked.size > 0 {
       warnings.adding(added, below)
       warnings.removing_unlocked(inside, below, added + below)
