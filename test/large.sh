@@ -49,3 +49,25 @@ awk 'BEGIN {
 test "$(grep -c ' ANNEX ' printed)" -eq 150
 test "$(grep -c ' 399\.21\.$' printed)" -eq 2000
 grep -q '^399\.21 Rinse G250x20, edition 1000\. ' printed
+
+# Another strikes steps 2 to 19 of every section, in 1,500 runs.
+awk 'BEGIN {
+  for (s = 1; s <= 250; s++)
+    for (t = 2; t < 20; t += 3)
+      printf "@strike from \"F%dx%d\" to \"F%dx%d\" in section \"Area %d\"\n", s, t, s, t + 2, s
+}' > book/short.txt
+
+"$PROGRAM" print book short > printed
+test "$(grep -c 'Wipe fixture' printed)" -eq 500
+test "$(grep -c ' 250\.2\.$' printed)" -eq 500
+
+# One run takes all but the ends and the locked steps of a section of 5,000.
+mkdir long
+awk 'BEGIN {
+  for (t = 1; t <= 5000; t++) printf "%d. %sWipe F%d.\n", t, t % 100 == 50 ? "[locked] " : "", t
+}' > long/master.txt
+echo '@strike from "F2" to "F4999"' > long/b.txt
+
+"$PROGRAM" print long b > printed
+test "$(grep -c 'SAFETY:' printed)" -eq 50
+grep -q '^0\.52  *Wipe F5000\. ' printed
