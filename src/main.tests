@@ -963,3 +963,15 @@ test "a run that lacks its second phrase or its @ is refused" with scenarios {
       == trouble("depot.txt:4: this looks like a mark that has lost its @")
   })
 }
+
+test "a warning isn't turned into an order by striking its lead-in" with scenarios {
+  book = "## Chemicals\nNever do any of these:\n- [locked] Mix bleach with descaler.\n"
+  marble =
+    "@add after \"mop the floor\"\n- On the marble, never\n  do this:\n\n- [locked] Use acid.\n"
+  advice =
+    "this ends with a colon, and what follows is locked. Lock it too, or end it with a full stop"
+  with_tool(() => {
+    expect print_depot(book, `@strike section "Chemicals"`) == trouble("master.txt:2: {advice}")
+    expect print_depot("## Hall\n1. Mop the floor.\n", marble) == trouble("depot.txt:2: {advice}")
+  })
+}
