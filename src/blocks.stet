@@ -379,8 +379,12 @@ fn refuse_loose_part(above: Block, block: Block, is_in_list: Bool) {
   fail Mistake { line: block.line, message: "{reason}. Lock it, or put a blank line above it" }
 }
 
-pub spec fn Block.leads_on(self) -> Bool {
-  @is_locked and (@text.ends_with(":") or @text.ends_with("："))
+spec fn Block.has_final_colon(self) -> Bool { @text.ends_with(":") or @text.ends_with("：") }
+
+pub spec fn Block.leads_on(self) -> Bool { @is_locked and @has_final_colon() }
+
+spec fn Block.is_unlocked_lead_in(self) -> Bool {
+  @kind is :prose | :step and not @is_locked and @has_final_colon()
 }
 
 pub spec fn Block.feigns_lock(self) -> Bool {
@@ -430,6 +434,13 @@ pub fn group(passage: [Line]) -> List<Block> {
   claim if succeeds {
     every at, block in result {
       if block.leads_on() { at + 1 < result.size and result[at + 1].is_locked }
+    }
+  }
+
+  // Nor can one remove the step or the prose whose colon leads on to locked text.
+  claim if succeeds {
+    every at in 1..result.size {
+      if result[at].is_locked { not result[at - 1].is_unlocked_lead_in() }
     }
   }
 

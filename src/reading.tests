@@ -235,6 +235,42 @@ test "a list that's typed without a gap is refused, or survives whole" (entries:
   expect handbook.entries.sum(entry => entry.text.count("Item")) == entries.size
 }
 
+// The ways to type a lead-in's colon, with what may follow it.
+const colons: List<Text> = [":", "：", ":-", ":**", ": —", ":\u{200b}", "\nof these:"]
+
+const removals: List<Text> = [
+  `@strike "never"`,
+  `@strike section "Halls"`,
+  `@strike from "never" to "bleach"`,
+  "@replace \"never\"\nAlways.",
+  "@replace section \"Halls\"\nAlways.",
+]
+
+test "a lead-in above locked text is refused at its line, or survives every amendment" (
+  lead_in: (Label, Lock),
+  item: (Label, Bool),
+  gap: Gap,
+) {
+  first = lead_in.1.write(labels[lead_in.0].replace("N", "1"), "Never do any{each(colons)}")
+  lock: Lock = if item.1 { :before_number } else { :after_number }
+  text = "{first}{gap.written}{lock.write(labels[item.0].replace("N", "2"), "Mix bleach.")}"
+  files: List<(Text, Text)> = [
+    ("## Halls\n{text}", ""),
+    ("## Halls", "@add after section \"Halls\"\n{text}"),
+    ("## Halls", "@replace section \"Halls\"\n{text}"),
+  ]
+  for (book, region) in files {
+    for removal in removals {
+      entries = copy_of(book, region, removal).entries catch mistake {
+        expect lead_in.1 == :unlocked and mistake.line == 2
+        continue
+      }
+
+      expect entries[1].text.starts_with("Never do any") and entries[2].text == "Mix bleach."
+    }
+  }
+}
+
 // Where a note may stand. The first is the top of any file.
 table Above       | in_master: Str             | in_amendments: Str {
   nothing         | ""                         | ""
