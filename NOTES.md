@@ -26,6 +26,7 @@
 14. No amendment adds a section whose heading the handbook already has.
 15. A run is struck only when each of its ends matches exactly one paragraph.
 16. Nothing outside a struck run is removed.
+17. No amendment can remove a lead-in that ends with a colon and was typed directly above locked text.
 
 ## Other rules
 - A phrase that occurs twice in one paragraph is one place.
@@ -49,8 +50,8 @@
 - `@add a step after` is another way to write `@add after`, but it can't add a section. There's no
   `@add a step before`.
 - In a replaced section, the locked paragraphs come first, and then the new text.
-- The wide colon of Chinese and Japanese counts as a colon at the end of a locked warning. So does
-  a colon that has only dashes, `*`, `_` or invisible characters after it.
+- The wide colon of Chinese and Japanese counts as a colon at the end of a locked warning or a
+  lead-in. So does a colon that has only dashes, `*`, `_` or invisible characters after it.
 - Invisible characters before a line's first word are dropped. Unicode's line and paragraph
   separators are mistakes, as control characters are.
 - A section is matched by its whole heading, without its number. A phrase never matches a heading.

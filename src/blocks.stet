@@ -360,6 +360,19 @@ fn refuse_half_locked(before: [Block], is_next_locked: Bool) {
   }
 }
 
+// If a list is locked and its "Never do these:" isn't, an amendment could leave an order in place
+// of a warning.
+fn refuse_unlocked_lead_in(before: [Block]) {
+  above = before.last() else return
+  if above.kind is :prose | :step and not above.is_locked and ends_with_colon(above.text) {
+    fail Mistake {
+      line: above.line,
+      message: "this ends with a colon, and what follows is locked. "
+        + "Lock it too, or end it with a full stop",
+    }
+  }
+}
+
 fn Block.has_bullet(self) -> Bool { @kind == :step and @number is none }
 
 // An unlocked paragraph that looks like more of the locked text directly above it could be removed,
@@ -476,11 +489,14 @@ pub fn group(passage: [Line]) -> List<Block> {
 
     refuse_run_on_note(line, section)
     block = read_block(line, section)
-    refuse_late_mark(line)
     if block.kind == :heading { section = block.number }
 
     is_inside = open_indent is some(above)
       and is_nested(blocks[blocks.size - 1], block, line.indent.size > above.size)
+
+    // This mistake is on an earlier line, so it comes before any on this one.
+    if block.is_locked and not is_inside { refuse_unlocked_lead_in(blocks) }
+    refuse_late_mark(line)
     if open_indent is some(above) and line.indent.is_one_space_past(above) {
       refuse_stray_space(blocks[blocks.size - 1], block)
     }

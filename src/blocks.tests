@@ -51,6 +51,16 @@ test "a warning is unfinished until something that can be read follows its colon
   expect read("{warning}{each("acid", "5", "☣")}{flourish}\n\n- Mop.").size == 2
 }
 
+test "an unlocked colon is a mistake only if the next paragraph in its section is locked" {
+  expect read("Fine.\n\n- Never\n  do:\n\n@note Agreed.\n[locked] Mix.") fails Mistake {
+    line: 3,
+    ..,
+  }
+
+  above = each("# Book:", "## Never:", "Never: see below.", "Sign:\n## Pool", "Never:\n- Run.\n")
+  expect texts("{above}\n[locked] Mix.").last() == "Mix."
+}
+
 test "steps may be indented under prose" {
   expect texts("Daily:\n  1. Sweep.\n  2. Mop.") == ["Daily:", "Sweep.", "Mop."]
 }

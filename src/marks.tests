@@ -92,6 +92,10 @@ test "a rewording can't be half a warning, or feign a lock" {
   }
 }
 
+test "a colon may end one amendment though the next begins with a lock" {
+  expect read(:region, "@add after \"a\"\nSign here:\n@add after \"b\"\n[locked] Vent.").size == 2
+}
+
 const section_marks: List<Text> = [`@add after section "a"`, `@Add before section “a”:`]
 
 test "a new section has its heading, without a number, and its prose stays prose" {

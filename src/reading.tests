@@ -172,7 +172,7 @@ fn Typescript.write(edit self, opening: Str, name: Str, items: [(Item, Gap)]) {
   @text.add("{opening}\n")
   for at, (item, gap) in items {
     is_followed = items.get(at + 1) is some((next, _)) and next.is_locked
-    if (item.is_warning() and not is_followed)
+    if (item.has_colon and item.is_locked != is_followed)
         or (not item.is_locked and looks_attached(items, at)) {
       @mistakes.push(@text.count("\n") + 1)
     }
