@@ -975,3 +975,12 @@ test "a warning isn't turned into an order by striking its lead-in" with scenari
     expect print_depot("## Hall\n1. Mop the floor.\n", marble) == trouble("depot.txt:2: {advice}")
   })
 }
+
+test "a lock before a heading doesn't join its section to the one above" with scenarios {
+  book = "## Kitchen\n- Wipe the counters.\n\n[locked] ## Chemicals\n\n- Never mix bleach with ammonia.\n"
+  with_tool(() => {
+    expect print_depot(book, `@strike section "Kitchen"`) == trouble(
+      `master.txt:4: a heading can't be locked. Lock each of its paragraphs, or write \# if this isn't one`
+    )
+  })
+}
