@@ -435,6 +435,17 @@ pub fn group(passage: [Line]) -> List<Block> {
     }
   }
 
+  // A heading never becomes part of the section above it, even if there's a lock before it.
+  claim if succeeds {
+    every line in passage {
+      if typing.looks_like_heading(line.text) {
+        any block in result {
+          block.line == line.number and block.kind is :title | :heading
+        }
+      }
+    }
+  }
+
   // Each block begins on a line of its own.
   claim if succeeds {
     every at, block in result {

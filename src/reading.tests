@@ -606,3 +606,23 @@ test "a mark's word is a mistake at its own line, and other words with an @ aren
     expect ends_as(copy_with(layer, "{before}{text}"), text)
   }
 }
+
+test "a # directly after a lock is a mistake at its line, in any file, unless it's escaped" (
+  layer: Layer,
+  label: Label,
+  gap: Gap,
+) {
+  opening = if layer == :master { "## Halls" } else { `@add after "sweep"` }
+  before = "{opening}\n{each("", "1. Dust.", "- [locked] Vent.")}{gap.written}"
+  number = labels[label].replace("N", "2")
+  for lock in ["[locked] ", "[LOCKED]", "[locked]\u{a0}\u{200b}"] {
+    for heading in ["## Roof", "## 3. Roof", "# Book", "##Roof", "#3 bucket", "#"] {
+      for indent in ["", "\t"] {
+        expect copy_with(layer, "{before}{indent}{number}{lock}{heading}\n\n- Hose.") fails mistake
+          and mistake.line == before.count("\n") + 1
+      }
+
+      expect ends_as(copy_with(layer, "{before}{number}{lock}\\{heading}"), heading)
+    }
+  }
+}

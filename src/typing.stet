@@ -80,6 +80,9 @@ pub spec fn are_read_from(all: [Block], passage: [Line]) -> Bool {
     }
 }
 
+// It begins as a title or a heading does, whether or not a lock has been put in front.
+pub spec fn looks_like_heading(text: [u8]) -> Bool { without_lock(text).starts_with("#") }
+
 pub spec fn is_note(text: [u8]) -> Bool {
   word = text.cut(' ').0.lower_ascii()
   word == "@note" or word == "@note:"
