@@ -254,6 +254,7 @@ test "a lead-in above locked text is refused at its line, or survives every amen
   first = lead_in.1.write(labels[lead_in.0].replace("N", "1"), "Never do any{each(colons)}")
   lock: Lock = if item.1 { :before_number } else { :after_number }
   text = "{first}{gap.written}{lock.write(labels[item.0].replace("N", "2"), "Mix bleach.")}"
+  is_out_of_turn = labels[item.0].has('N') and not labels[lead_in.0].has('N') and gap != :blank
   files: List<(Text, Text)> = [
     ("## Halls\n{text}", ""),
     ("## Halls", "@add after section \"Halls\"\n{text}"),
@@ -262,7 +263,12 @@ test "a lead-in above locked text is refused at its line, or survives every amen
   for (book, region) in files {
     for removal in removals {
       entries = copy_of(book, region, removal).entries catch mistake {
-        expect lead_in.1 == :unlocked and mistake.line == 2
+        expect if lead_in.1 == :unlocked {
+          mistake.line == 2
+        } else {
+          is_out_of_turn and mistake.line == text.count("\n") + 2
+        }
+
         continue
       }
 
