@@ -27,6 +27,7 @@
 15. A run is struck only when each of its ends matches exactly one paragraph.
 16. Nothing outside a struck run is removed.
 17. No amendment can remove a lead-in that ends with a colon and was typed directly above locked text.
+18. A heading never ends up as part of the section above it through being locked.
 
 ## Other rules
 - A phrase that occurs twice in one paragraph is one place.
@@ -62,6 +63,7 @@
   that's indented by one space stays part of the step above.
 - An unlocked bullet is refused only as the very next paragraph below a locked one. So
   `[locked] Vent.`, `1. Dust.` and `- Mop.` may stand on three lines in a row.
+- In `[locked] 1. #3 bucket`, the `#` isn't directly after the lock, so it's text, as in `1. #3 bucket`.
 - Sections don't nest. Steps above the first heading are 0.1, 0.2 and so on.
 - The number that's typed in a new section's heading means nothing, so `[step 7.1]` can't use it.
 - A paragraph under `@add` or `@replace` that has no number or dash is read as prose, even if it's

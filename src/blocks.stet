@@ -59,10 +59,10 @@ fn strip_bullet(text: Str) -> Str? {
   if word is "-" | "*" | "•" { rest else "" } else { none }
 }
 
+const locked_heading = "a heading can't be locked. Lock each of its paragraphs"
+
 fn read_heading(line: Int, text: Str) -> Block {
-  if text.lower_ascii().contains(lock) {
-    fail Mistake { line, message: "a heading can't be locked. Lock each of its paragraphs" }
-  }
+  if text.lower_ascii().contains(lock) { fail Mistake { line, message: locked_heading } }
 
   (hashes, rest) = text.cut(' ')
   words = rest else ""
@@ -79,15 +79,27 @@ fn read_heading(line: Int, text: Str) -> Block {
   }
 }
 
+// Takes a lock off the front of some text. A heading after it would be read as a paragraph, and its
+// whole section as part of the one above.
+fn strip_lock(line: Int, text: Str) -> Str? {
+  if text.first_bytes(lock.size).lower_ascii() != lock { return none }
+  rest = text[lock.size..].trim()
+  if rest.starts_with("#") {
+    fail Mistake { line, message: "{locked_heading}, or write \\# if this isn't one" }
+  }
+
+  rest
+}
+
 // Reads a line as the first of a paragraph. The lock may come before or after a step's number.
 fn read_paragraph(line: Int, text: Str, section: Int?) -> Block {
-  if text.first_bytes(lock.size).lower_ascii() == lock {
-    return Block { ..read_unlocked(line, text[lock.size..].trim(), section), is_locked: true }
+  if strip_lock(line, text) is some(rest) {
+    return Block { ..read_unlocked(line, rest, section), is_locked: true }
   }
 
   block = read_unlocked(line, text, section)
-  if block.text.first_bytes(lock.size).lower_ascii() == lock {
-    return Block { ..block, is_locked: true, text: block.text[lock.size..].trim() }
+  if strip_lock(line, block.text) is some(rest) {
+    return Block { ..block, is_locked: true, text: rest }
   }
 
   block
@@ -276,6 +288,7 @@ fn read_block(line: Line, section: Int?) -> Block {
     result.is_sound()
       and typing.begins_on(result, line)
       and result.text == typing.first_words(result, line.text)
+      and (not typing.looks_like_heading(line.text) or result.kind is :title | :heading)
   }
 
   if line.is_mark() {

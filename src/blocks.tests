@@ -23,6 +23,11 @@ test "a lock goes before or after a step's number, in any case" {
     == [Block { line: 1, kind: :step, number: 3, is_locked: true, text: "Vent." }]
 }
 
+test "a # that isn't directly after a lock is text" {
+  expect texts(each("- #3 bucket", "[locked] - #3 bucket")) == ["#3 bucket"]
+  expect texts("[locked] Use #3") == ["Use #3"]
+}
+
 test "a lock begins a new paragraph, and covers an indented list" {
   expect read("Be quick.\n[locked] Wear:\n  - gloves\n  - goggles\n1. Mop.") == [
     Block { line: 1, kind: :prose, text: "Be quick." },
