@@ -984,3 +984,73 @@ test "a lock before a heading doesn't join its section to the one above" with sc
     )
   })
 }
+
+test "a phrase that's part of a number or a Korean word is listed as not in the master"
+    with scenarios {
+  book = """
+    ## Mixing
+    1. Add .5 ml of bleach.
+    2. Add 1 500 ml of water.
+    3. Add 1 1/2 cups of soda.
+    4. Add 2·5 ml of soap.
+    5. Add 1\u{2044}2 cup of salt.
+    6. Add ２５ ml.
+    7. 창문을 닫으세요.
+    8. Pour 2\u{202f}000 ml away.
+    """
+  building = """
+    @replace "5 ml of bleach"
+    Add 10 ml of bleach.
+    @strike "500 ml of water"
+    @strike "1/2 cups"
+    @strike "5 ml of soap"
+    @strike "2 cup of salt"
+    @strike "５ ml"
+    @strike "문을 닫으세요"
+    @strike "pour 2"
+    """
+  with_tool(() => {
+    write_file("alone/master.txt", book)
+    write_file("alone/b.txt", building)
+    expect run_command("check alone") == CommandResult {
+      exit_code: 1,
+      stdout: """
+        b.txt:1: not applied, as its target isn't in the master: @replace "5 ml of bleach"
+        b.txt:3: not applied, as its target isn't in the master: @strike "500 ml of water"
+        b.txt:4: not applied, as its target isn't in the master: @strike "1/2 cups"
+        b.txt:5: not applied, as its target isn't in the master: @strike "5 ml of soap"
+        b.txt:6: not applied, as its target isn't in the master: @strike "2 cup of salt"
+        b.txt:7: not applied, as its target isn't in the master: @strike "５ ml"
+        b.txt:8: not applied, as its target isn't in the master: @strike "문을 닫으세요"
+        b.txt:9: not applied, as its target isn't in the master: @strike "pour 2"
+
+        """,
+    }
+  })
+}
+
+test "marks and quoted references find whole numbers" with scenarios {
+  book = """
+    ## Mixing
+    1. Add .5 ml of bleach.
+    2. Add 5 ml of bleach.
+    3. Add 1\u{202f}500 ml of water.
+    4. Use the No.7 pad.
+    5. Repeat [step ".5 ml"].
+    """
+  depot = """
+    @strike "5 ml of bleach"
+    @replace "1 500 ml"
+    Add 2 litres of water.
+    @strike "7 pad"
+    """
+  with_tool(() => {
+    expect print_depot(book, depot) == depot_page("""
+      1      MIXING                                                     master:1
+
+      1.1    Add .5 ml of bleach.                                       master:2
+      1.2    Add 2 litres of water.                                     building:3
+      1.3    Repeat step 1.1.                                           master:6
+      """)
+  })
+}
