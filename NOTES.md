@@ -28,6 +28,7 @@
 16. Nothing outside a struck run is removed.
 17. No amendment can remove a lead-in that ends with a colon and was typed directly above locked text.
 18. A heading never ends up as part of the section above it through being locked.
+19. A phrase never matches part of a number.
 
 ## Other rules
 - A phrase that occurs twice in one paragraph is one place.
@@ -56,7 +57,10 @@
 - Invisible characters before a line's first word are dropped. Unicode's line and paragraph
   separators are mistakes, as control characters are.
 - A section is matched by its whole heading, without its number. A phrase never matches a heading.
-- A phrase is compared with the text as it was typed, not with the renumbered page.
+- A phrase is compared with the text as it was typed, not with the renumbered page. So a bracket ends
+  a number, and "3 times" is found in `[step 2] 3 times`. The backslash in `1 \500` doesn't.
+- The digits of any script are digits, but `²` and `②` aren't. A wide digit or a Korean letter makes
+  one word with a letter or a digit that it touches, as in `５ml` or `5개`.
 - A note or a mark that's later in a line is reported at that line, and not at its paragraph's first.
 - An indent of one tab isn't one space, so it makes a line part of the step above.
 - The one-space rule refuses only a line that would otherwise be a step. So `a)` or `1.5 litres`

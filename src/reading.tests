@@ -603,7 +603,7 @@ test "wherever a note or a mark is typed after a space, its words don't reach a 
 test "a mark's word is a mistake at its own line, and other words with an @ aren't" (layer: Layer) {
   before = "{if layer == :master { "## Halls" } else { `@add after "sweep"` }}\n- Dust\nand tag "
   word = each("note", "add", "strike", "replace")
-  for ending in ["", ".", ", then", "-taker", "'s", "他"] {
+  for ending in ["", ".", ", then", "-taker", "'s", "他", "그", "５"] {
     expect copy_with(layer, "{before}@{word}{ending}") fails Mistake { line: 3, .. }
     expect ends_as(copy_with(layer, "{before}\\@{word}{ending}"), " @{word}{ending}")
   }

@@ -3,7 +3,10 @@ import unicode
 
 // Text in the form that's compared: its words and punctuation marks in lower case, with one space
 // before and after each. So case and line breaks don't count, and "dry" isn't found in "laundry".
-pub type Wording { spaced: Text }
+pub type Wording {
+  spaced: Text,
+  gaps: List<Size>,  // the spaces that are inside a number, as in "1 500", in order
+}
 
 // Word processors curl quotation marks and lengthen hyphens as people type.
 fn straighten(c: Char) -> Char {
@@ -31,27 +34,77 @@ pub fn visible(text: Str) -> Text {
   seen
 }
 
-// Wide scripts, such as Chinese, put no spaces between words, so each character counts as one.
-fn is_word_by_itself(c: Char) -> Bool {
-  unicode.is_punctuation_or_symbol(c) or unicode.char_width(c) == 2
-}
-
-// Says whether a word is over where `rest` begins.
+// Says whether a word in Latin letters is over where `rest` begins.
 pub fn ends_word(rest: Str) -> Bool {
-  rest.first_chars(1).char_list().all(c => c.is_space() or is_word_by_itself(c))
+  rest.first_chars(1).char_list().all(c => {
+    c.is_space() or unicode.is_punctuation_or_symbol(c) or unicode.char_width(c) == 2
+  })
 }
 
-// A number such as 2.5, 1,500 or 1:10 is one word, so that "5 ml" isn't found in "2.5 ml".
+fn is_digit(c: Char) -> Bool { unicode.is_digit(c) or c is '¼'..='¾' | '⅐'..='⅟' | '↉' }
+
+// Wide scripts, such as Chinese, put no spaces between words, so each character counts as one.
+// Korean is wide too, but has spaces.
+fn is_word_by_itself(c: Char) -> Bool {
+  unicode.is_punctuation_or_symbol(c)
+    or (unicode.char_width(c) == 2 and not is_digit(c) and unicode.script(c) != :hangul)
+}
+
+// U+2044 is the slash of a fraction.
+fn joins_digits(c: Char) -> Bool { c is '.' | ',' | ':' | '/' | '·' | '\u{2044}' | ' ' }
+
+// A number such as 2.5, 1:10 or 1 500 goes on between its digits, so that "5 ml" isn't found in
+// "2.5 ml".
 fn is_inside_number(chars: [Char], at: Size) -> Bool {
   require at < chars.size
 
-  chars[at] is '.' | ',' | ':' | '/'
-    and chars.get(at - 1) is some('0'..='9')
-    and chars.get(at + 1) is some('0'..='9')
+  joins_digits(chars[at]) and has_digit_at(chars, at + 1) and has_digit_at(chars, at - 1)
 }
 
+fn has_digit_at(chars: [Char], at: Int) -> Bool { chars.get(at) is some(c) and is_digit(c) }
+
+// An accent or a vowel sign is part of the letter before it.
+fn ends_letter(c: Char) -> Bool {
+  unicode.is_letter(c) or unicode.category(c) is :nonspacing_mark | :spacing_mark
+}
+
+// The full stop is part of the number in ".5", but not in "No.5".
+fn is_leading_point(chars: [Char], at: Size) -> Bool {
+  require at < chars.size
+
+  chars[at] == '.'
+    and has_digit_at(chars, at + 1)
+    and not (chars.get(at - 1) is some(before) and ends_letter(before))
+}
+
+// Leaves one plain space for any run of spaces, and no escaping backslash within a number, where
+// it isn't printed and so mustn't part the digits.
+fn plain_chars(text: Str) -> List<Char> {
+  var chars = List<Char>()
+  for c in unicode.name_key(visible(text)).chars {
+    if c.is_space() {
+      if chars.last() != ' ' { chars.push(' ') }
+      continue
+    }
+
+    is_escaped = c.is_digit() and chars.last() == '\\'
+    if is_escaped
+        and chars.last_items(2) is [before, _]
+        and (is_digit(before) or joins_digits(before)) {
+      _ = chars.pop()
+    }
+
+    chars.push(straighten(c))
+  }
+
+  chars
+}
+
+// Stands for a space inside a number while words are split. No file has this character.
+const gap = '\0'
+
 pub fn Wording.new(text: Str) -> Wording {
-  chars = straightened(unicode.name_key(visible(text))).char_list()
+  chars = plain_chars(text)
   var separated = "", in_brackets = false, in_quotation = false
   for at, c in chars {
     if (in_quotation or (in_brackets and c == '"')) and c != ']' {
@@ -63,16 +116,43 @@ pub fn Wording.new(text: Str) -> Wording {
       separated.add(" ")  // These aren't printed, so a phrase may leave them out.
       in_brackets = c == '[' and chars.get(at - 1) is not some('\\')
       in_quotation = false
-    } else if is_word_by_itself(c) and not is_inside_number(chars, at) {
+    } else if is_inside_number(chars, at) {
+      separated.push_char(if c == ' ' { gap } else { c })
+    } else if is_leading_point(chars, at) {
+      separated.add(" .")
+    } else if is_word_by_itself(c) {
       separated.add(" {c} ")
     } else {
       separated.push_char(c)
     }
   }
 
-  Wording { spaced: " {unicode.words(separated).join(" ")} " }
+  joined = " {unicode.words(separated).join(" ")} "
+  var gaps = List<Size>()
+  for at, byte in joined.bytes {
+    if Char(byte) == gap { gaps.push(at) }
+  }
+
+  Wording { spaced: joined.replace("{gap}", " "), gaps }
 }
 
-pub fn Wording.includes(self, phrase: Wording) -> Bool { @spaced.contains(phrase.spaced) }
+fn Wording.has_gap_at(self, at: Int) -> Bool {
+  @gaps.get(@gaps.partition_point(each_gap => each_gap < at)) == at
+}
+
+// A phrase may span a gap, but can't begin or end at one. Most text has none, and `contains` is
+// quicker.
+pub fn Wording.includes(self, phrase: Wording) -> Bool {
+  if @gaps.is_empty() { return @spaced.contains(phrase.spaced) }
+
+  var from = 0
+  while @spaced.bytes[from..].find_bytes(phrase.spaced) is some(offset) {
+    start = from + offset
+    if not @has_gap_at(start) and not @has_gap_at(start + phrase.spaced.size - 1) { return true }
+    from = start + 1
+  }
+
+  false
+}
 
 pub Wording is Equal

@@ -97,6 +97,7 @@ test "however a number is written, a phrase finds all of it and never a part" (
   for from in 0..parts.size {
     for to in from + 1..=parts.size {
       part = parts[from..to].join("")
+      if unicode.trim(part).is_empty() { continue }  // A lone space quotes nothing of the number.
       is_whole = to - from == parts.size
       expect is_found("{before}{part}", text) == is_whole
       expect is_found("{part}{after}", text) == is_whole
