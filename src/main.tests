@@ -1054,3 +1054,23 @@ test "marks and quoted references find whole numbers" with scenarios {
       """)
   })
 }
+
+test "a second master holds up every building" with scenarios {
+  message = "keep only one of Master.txt and master.txt"
+  with_tool(() => {
+    write_file("book/Master.txt", "## Halls\n[locked] Never mix bleach.\n\n1. Mop.\n")
+    expect run_command("print book{each("", " depot", " north/library")}") == trouble(message)
+    held_up = "no new handbook for depot.txt, north/library.txt, north/school.txt"
+    expect run_command("check book") == CommandResult { ..trouble(held_up), stdout: "{message}\n" }
+    expect run_command("write book --out crews") == trouble("{message}\n{held_up}")
+  })
+}
+
+test "two masters are reported even if master.txt is mistaken or missing" with scenarios {
+  with_tool(() => {
+    (other, text) = each(("master.txt", "1."), ("Master.txt", "- Mop."))
+    write_file("alone/MASTER.TXT", "- Mop.")
+    write_file("alone/{other}", text)
+    expect run_command("print alone") == trouble("keep only one of MASTER.TXT and {other}")
+  })
+}
