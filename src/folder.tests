@@ -10,6 +10,9 @@ table Place     | folder: Str     | name: Str    | is_expected: Bool {
   loose_region  | ""              | "region.txt" | false
   loud_region   | ""              | "REGION.TXT" | false
   second_region | "north/"        | "Region.txt" | false
+  second_master | ""              | "Master.txt" | false
+  loud_master   | ""              | "master.TXT" | false
+  second_depot  | ""              | "Depot.txt"  | true
   inner_master  | "north/"        | "master.txt" | false
   campus        | "north/campus/" | "region.txt" | false
   hall          | "north/campus/" | "hall.txt"   | false
@@ -18,6 +21,7 @@ table Place     | folder: Str     | name: Str    | is_expected: Bool {
 
 fn Place.path(self) -> Text { "{@folder}{@name}" }
 fn Place.is_regional(self) -> Bool { @name.lower_ascii() == "region.txt" }
+fn Place.is_master(self) -> Bool { @path().lower_ascii() == "master.txt" }
 
 // Each file adds a step of its own.
 fn Place.step(self) -> Text { "Task{Int(self)}." }
@@ -41,10 +45,12 @@ test "a file's amendments reach each crew that they're for, or that crew is name
     outcome = run_command("write book --out crews")
     held_up =
       outcome.stderr.cut_text("no new handbook for ").1?.trim().split_text(", ").list() else []
-    for building in places.filter(place => not place.is_regional()) {
+    for building in places.filter(place => not place.is_regional() and not place.is_master()) {
       if read_file("crews/{building.path()}") is some(handbook) {
         for place in places {
-          is_for_it = place == building or (place.is_regional() and place.folder == building.folder)
+          is_for_it = place == building
+            or place.is_master()
+            or (place.is_regional() and place.folder == building.folder)
           expect handbook.contains(place.step()) == is_for_it
         }
       } else {
