@@ -21,8 +21,9 @@ fn names_in(folder: Path) -> List<Text> {
 
 fn is_text_file(name: Str) -> Bool { name.lower_ascii().ends_with(".txt") }
 
-fn region_files_in(folder: Path) -> List<Text> {
-  names_in(folder).filter(name => name.lower_ascii() == region_file)
+// Returns the names in a folder that are `file` in any case.
+fn spellings_in(folder: Path, file: Str) -> List<Text> {
+  names_in(folder).filter(name => name.lower_ascii() == file)
 }
 
 // Returns a site for each text file in the folders within a region's. Those are for such things as
@@ -60,8 +61,15 @@ pub fn sites(folder: Path) -> List<Site> {
   all
 }
 
+fn refuse_second_master(folder: Path) {
+  if spellings_in(folder, master_file) is [first, second, ..] {
+    fail Trouble { message: "keep only one of {first} and {second}" }
+  }
+}
+
 // A crew mustn't get a handbook that leaves out a file that was meant for it.
 fn refuse_misplaced(folder: Path, site: Site) {
+  refuse_second_master(folder)
   if site.region is some(region) {
     if region.contains("/") {
       fail Trouble {
@@ -73,10 +81,10 @@ fn refuse_misplaced(folder: Path, site: Site) {
       fail Trouble { message: "{site.name()}: a region can't have a master of its own" }
     }
 
-    if region_files_in("{folder}/{region}") is [first, second, ..] {
+    if spellings_in("{folder}/{region}", region_file) is [first, second, ..] {
       fail Trouble { message: "{region}: keep only one of {first} and {second}" }
     }
-  } else if site.building is not none and region_files_in(folder) is [stray, ..] {
+  } else if site.building is not none and spellings_in(folder, region_file) is [stray, ..] {
     fail Trouble { message: "{stray}: put this in a region's folder, with that region's buildings" }
   }
 }
@@ -113,7 +121,12 @@ pub fn read_master(folder: Path) -> List<Paragraph> {
     are_from(:master, result) and warnings.are_whole(result) and warnings.have_true_locks(result)
   }
 
-  read_layer(folder, Site {}, :master, text => master.read(text))
+  read_layer(folder, Site {}, :master, text => master.read(text)) catch e {
+    // A second master is the earlier mistake, since it may be the one to keep. If the folder can't
+    // be listed either, `e` says why.
+    refuse_second_master(folder) catch io.Error(_) {}
+    fail e
+  }
 }
 
 pub fn read_copy(folder: Path, master_paragraphs: [Paragraph], site: Site) -> CrewCopy {
