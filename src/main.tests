@@ -1074,3 +1074,34 @@ test "two masters are reported even if master.txt is mistaken or missing" with s
     expect run_command("print alone") == trouble("keep only one of MASTER.TXT and {other}")
   })
 }
+
+test "a wrapped mark doesn't change another section" with scenarios {
+  book = "## Kitchen\n1. Mop the floor.\n\n## Pool\n1. Sweep the deck.\n"
+  with_tool(() => {
+    expect print_depot(book, "@replace \"mop the floor\"\nin section \"Pool\"\nHose the deck.\n")
+      == trouble(
+        "depot.txt:2: this looks like more of the mark above. Keep the mark on one line, or put a blank line above this"
+      )
+  })
+}
+
+test "text that's only a little like a lead-in, a heading or a wrapped mark is printed"
+    with scenarios {
+  book = "## Hall\nDo these daily:\n1. Mop.\n2. Sign here:\n\n## Pool\n[locked] \\#3 bucket is for acid.\n"
+  depot = "@add after \"mop\"\n\nIn section \"Pool\", use the blue mop.\n"
+  with_tool(() => {
+    expect print_depot(book, depot) == depot_page("""
+      1      HALL                                                       master:1
+
+             Do these daily:                                            master:2
+
+      1.1    Mop.                                                       master:3
+      1.2    In section "Pool", use the blue mop.                       building:3
+      1.3    Sign here:                                                 master:4
+
+      2      POOL                                                       master:6
+
+             SAFETY: #3 bucket is for acid.                             master:7
+      """)
+  })
+}
