@@ -184,3 +184,49 @@ test "a run takes no text" {
   text = each("Mop.", "## Pool\n- Hose.")
   expect read(:region, "@strike from \"a\" to \"b\"\n{text}") fails Mistake { line: 2, .. }
 }
+
+// Each kind of mark in its longest form, and text that it takes.
+const whole_marks: List<(Text, Text)> = [
+  (`@replace "mop it" in section "Deep end"`, "Hose."),
+  (`@replace section "Deep end"`, "Hose."),
+  (`@add after "mop it" in section "Deep end"`, "- Hose."),
+  (`@add a step after "mop it" in section "Deep end":`, "Hose."),
+  (`@Add Before “mop it” In Section “Deep end”.`, "\n[locked] Vent."),
+  (`@add after section "Deep end"`, "Hose."),
+  (`@add before section "Deep end"`, "## Gym\n- Hose."),
+  (`@strike "mop it" in section "Deep end"`, ""),
+  (`@strike section "Deep end"`, ""),
+  (`@strike from "mop it" to "dry it" in section "Deep end"`, ""),
+]
+
+test "a mark that's wrapped at any of its spaces is refused" {
+  wrap = each("\n", " \r\n  ", "\n\t", "\n\u{200b}\u{a0}", "\n@note Agreed.\n")
+  for (mark, text) in whole_marks {
+    expect read(:region, "{mark}\n{text}").size == 1
+    for at, byte in mark.bytes {
+      if byte != ' ' { continue }
+      expect read(:region, "{mark[..at]}{wrap}{mark[at + 1..]}\n{text}") fails mistake
+        and (mistake.line == 1 or mistake.line == wrap.count("\n") + 1)
+    }
+  }
+}
+
+test "in section and a quotation mark are a mistake directly below a mark, and text elsewhere" {
+  words = each("in section ", "IN\u{a0}Section  ", "in sec\u{ad}tion \u{200b} ", "in section")
+  line = "{words}{each(`"Pool"`, "“Pool”, mop", "„Pool“", "'Pool'", "‘Pool’", "«Pool»", `"`)}"
+  for (mark, _) in whole_marks {
+    expect read(:building, "\n{mark}\n{line}") fails mistake
+      and mistake.line == 3
+      and mistake.message.contains("Keep the mark on one line")
+  }
+
+  for above in ["\n", "@note Agreed.\n\n", "Mop\n", "- ", "[locked] "] {
+    expect read(:building, "@add after \"a\"\n{above}{line}").size == 1
+  }
+}
+
+test "other words may be directly below a mark" {
+  text =
+    each("In section A, mop.", `In sections "A" and "B", mop.`, `In "Pool", mop.`, "In section")
+  expect read(:region, "@add after \"a\"\n{text}").size == 1
+}
