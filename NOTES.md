@@ -46,6 +46,7 @@
 - In `@strike from "a" in section "B" to "c"`, the section is taken as part of the first phrase.
 - A line of an amendment's text is refused if an @ before it would make it a well-formed mark. A
   phrase may hold quotation marks, so that includes `Replace "Wet floor" with "Caution"`.
+- Below a mark, single and angled quotation marks after `in section` are refused as double ones are.
 - A new section may take the heading of one that has been struck, unless a locked paragraph kept it.
 - A target that's missing or matches several places is listed as that, even if the new section's
   heading is taken too.

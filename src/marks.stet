@@ -1,4 +1,5 @@
 // Reads a region's or a building's file. Each amendment is a mark, and the text up to the next.
+import unicode
 import ./amendment { Action, Amendment, Side, new_texts }
 import ./blocks { Block, Line, Mistake }
 import ./handbook { Layer, Source, are_from }
@@ -28,6 +29,19 @@ fn parse_mark(text: Str) -> (Verb, Target, Target?)? {
 fn rewords(verb: Verb, aim: Target) -> Bool { verb == :replace and aim is :phrase(_, _) }
 
 fn has_lost_its_at(line: Line) -> Bool { parse_mark(wording.visible(line.text)) is not none }
+
+fn is_quotation_mark(c: Char) -> Bool {
+  unicode.category(c) is :initial_punctuation | :final_punctuation
+    or c is '"' | '\'' | '„' | '\u{201a}' | '「' | '『' | '\u{ff02}' | '\u{ff07}'
+}
+
+// A mark is well formed without its `in section "Heading"`, so if that wrapped onto the next line,
+// the mark would be aimed at every section.
+fn is_rest_of_mark(line: Line) -> Bool {
+  seen = unicode.words(wording.visible(line.text)).join(" ").lower_ascii()
+  rest = seen.strip_prefix("in section") else return false
+  rest.trim().first_chars(1).char_list() is [c] and is_quotation_mark(c)
+}
 
 fn may_add_section(verb: Verb, aim: Target) -> Bool {
   verb is :add | :add_before and aim is :section(_)
@@ -78,6 +92,14 @@ fn group_text(mark: Line, lines: [Line]) -> List<Block> {
 
 fn read_body(mark: Line, lines: [Line]) -> List<Block> {
   proved require blocks.are_in_order(lines)
+
+  if lines.first() is some(below) and not below.is_below_note and is_rest_of_mark(below) {
+    fail Mistake {
+      line: below.number,
+      message: "this looks like more of the mark above. "
+        + "Keep the mark on one line, or put a blank line above this",
+    }
+  }
 
   for line in lines {
     // Otherwise the mark would be printed as an instruction, and its amendment would be lost.
