@@ -1,10 +1,9 @@
 # Notes
 
 ## Open questions
-- **What should `@strike from` do with a locked paragraph in its run?** The ticket removes every
-  paragraph and doesn't mention locks, but rule 2 has to hold. So a locked one stays, even at an end,
-  and the rest go with nothing listed, as under `@strike section`. A run that's all locked is listed
-  as "its target is locked", with its first place. The other choice is to refuse any run with a lock.
+- **Should wide punctuation join digits too?** The ticket lists six marks that do, and leaves other wide
+  characters as they were. So "５ ml" is still found in "２．５ ml", though a Japanese reader sees one
+  number there. Adding `．，：／` to `joins_digits` would stop that.
 
 ## Rules that must always hold
 1. An amendment applies only when its target matches exactly one place. Otherwise it changes nothing.
@@ -23,7 +22,8 @@
 11. No amendment puts anything between a locked warning and its list, or between two of its items.
 12. Any step or prose that's printed beginning "SAFETY:" is locked.
 13. Rewording a step never breaks a reference to it, or makes one name another step.
-14. No amendment adds a section whose heading the handbook already has.
+14. No amendment adds a section whose heading the handbook already has. A number that isn't typed as
+    `2. ` or `2) ` counts as part of the heading.
 15. A run is struck only when each of its ends matches exactly one paragraph.
 16. Nothing outside a struck run is removed.
 17. No amendment can remove a lead-in that ends with a colon and was typed directly above locked text.
@@ -41,11 +41,16 @@
   it. That isn't listed as a problem.
 - A mark that finds nothing is explained by the first place that it matches in the master. If that
   was reworded, the list names the first rewording, even if the paragraph has since been removed.
+- A run that's all locked is listed as "its target is locked", with its first place. Any other run
+  leaves its locked paragraphs, even at an end, with nothing listed. So does `@strike section`, even if
+  it removes nothing.
+- Rewording a step that a locked paragraph names isn't listed. Nor is adding one within its range.
 - Each end of a run is looked for in the whole handbook, or the whole of the named section. So a
   second phrase that also matches above the first end matches two places.
 - In `@strike from "a" in section "B" to "c"`, the section is taken as part of the first phrase.
 - A line of an amendment's text is refused if an @ before it would make it a well-formed mark. A
   phrase may hold quotation marks, so that includes `Replace "Wet floor" with "Caution"`.
+- A phrase ends at the last `" in section "` in its mark, even if that's inside a reference.
 - Below a mark, single and angled quotation marks after `in section` are refused as double ones are.
 - A new section may take the heading of one that has been struck, unless a locked paragraph kept it.
 - A target that's missing or matches several places is listed as that, even if the new section's
@@ -57,7 +62,8 @@
   lead-in. So does a colon that has only dashes, `*`, `_` or invisible characters after it.
 - Invisible characters before a line's first word are dropped. Unicode's line and paragraph
   separators are mistakes, as control characters are.
-- A section is matched by its whole heading, without its number. A phrase never matches a heading.
+- A section is matched by its whole heading, without a number that's typed as `2. ` or `2) `. A phrase
+  never matches a heading.
 - A phrase is compared with the text as it was typed, not with the renumbered page. So a bracket ends
   a number, and "3 times" is found in `[step 2] 3 times`. The backslash in `1 \500` doesn't.
 - The digits of any script are digits, but `²` and `②` aren't. A wide digit or a Korean letter makes
@@ -85,7 +91,11 @@
 - Unknown brackets, unknown marks and text with no mark above it are mistakes. A backslash makes a
   digit or one of `[ ] @ # - *` ordinary text. Before a label such as `a)` or `–`, it does so only at
   the start of a line or after its lock. Any other is printed. Only a file's first mistake is reported.
-- Files that are hidden or don't end in .txt are ignored. Links can't lead out of the folder.
+- Files that are hidden or don't end in .txt are ignored, apart from the links in README.md's limits.
+  Links can't lead out of the folder.
+- An empty master is accepted.
+- With two masters, `check` lists the mistake once and names every building as held up. If master.txt
+  is also mistaken or missing, it stops at the two masters, on standard error.
 - A region.txt beside the master holds up the buildings beside it, and no others.
 - `write` saves nothing in a folder that has a master.txt or a region.txt.
 - `write` replaces each handbook whole, and deletes nothing. A building that has a mistake, or whose

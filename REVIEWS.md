@@ -1,5 +1,9 @@
 # Reviews
 
+Since these reviews, bugs 1, 2, 4 and 5 have been fixed, and the lead-in of question 2 is refused. The
+owner has settled the other questions as built. Bugs 3 and 6 to 8 stay for now, and README.md gives
+them as limits.
+
 ## 2027-01-07, at 08a4bd3
 
 Everything below was seen in the built program.
