@@ -71,3 +71,16 @@ echo '@strike from "F2" to "F4999"' > long/b.txt
 "$PROGRAM" print long b > printed
 test "$(grep -c 'SAFETY:' printed)" -eq 50
 grep -q '^0\.52  *Wipe F5000\. ' printed
+
+# A number runs on for 50,000 lines, and only the "1" after its end is a match.
+mkdir digits
+awk 'BEGIN {
+  print "- Keep"
+  for (n = 1; n <= 50000; n++) print "  1"
+  print "- Drop 1 1 1 or 1."
+}' > digits/master.txt
+echo '@strike "1"' > digits/b.txt
+
+"$PROGRAM" print digits b > printed
+test "$(grep -c 'Keep' printed)" -eq 1
+test "$(grep -c 'Drop' printed)" -eq 0
