@@ -140,16 +140,18 @@ fn Wording.has_gap_at(self, at: Int) -> Bool {
   @gaps.get(@gaps.partition_point(each_gap => each_gap < at)) == at
 }
 
-// A phrase may span a gap, but can't begin or end at one. Most text has none, and `contains` is
-// quicker.
+// A phrase may span a gap, but can't begin or end at one.
 pub fn Wording.includes(self, phrase: Wording) -> Bool {
-  if @gaps.is_empty() { return @spaced.contains(phrase.spaced) }
+  claim never panics
+  claim terminates
 
-  var from = 0
-  while @spaced.bytes[from..].find_bytes(phrase.spaced) is some(offset) {
-    start = from + offset
-    if not @has_gap_at(start) and not @has_gap_at(start + phrase.spaced.size - 1) { return true }
-    from = start + 1
+  if not @spaced.contains(phrase.spaced) { return false }  // This quick test settles nearly all.
+  for start in 0..@spaced.size {
+    if @spaced.bytes[start..].starts_with(phrase.spaced)
+        and not @has_gap_at(start)
+        and not @has_gap_at(start + phrase.spaced.size - 1) {
+      return true
+    }
   }
 
   false
