@@ -141,11 +141,10 @@ fn Wording.has_gap_at(self, at: Int) -> Bool {
 }
 
 // A phrase may span a gap, but can't begin or end at one.
-pub fn Wording.includes(self, phrase: Wording) -> Bool {
+fn Wording.has_whole(self, phrase: Wording) -> Bool {
   claim never panics
   claim terminates
 
-  if not @spaced.contains(phrase.spaced) { return false }  // This quick test settles nearly all.
   for start in 0..@spaced.size {
     if @spaced.bytes[start..].starts_with(phrase.spaced)
         and not @has_gap_at(start)
@@ -155,6 +154,11 @@ pub fn Wording.includes(self, phrase: Wording) -> Bool {
   }
 
   false
+}
+
+// The first two tests are quick, and settle nearly every paragraph.
+pub fn Wording.includes(self, phrase: Wording) -> Bool {
+  @spaced.contains(phrase.spaced) and (@gaps.is_empty() or @has_whole(phrase))
 }
 
 pub Wording is Equal
