@@ -1,34 +1,26 @@
 # Notes
 
-## Open questions
-- **Should wide punctuation join digits too?** The ticket lists six marks that do, and leaves other wide
-  characters as they were. So "５ ml" is still found in "２．５ ml", though a Japanese reader sees one
-  number there. Adding `．，：／` to `joins_digits` would stop that.
-
 ## Rules that must always hold
-1. An amendment applies only when its target matches exactly one place. Otherwise it changes nothing.
-2. A locked safety paragraph survives every amendment unchanged, even the removal of its section.
-3. A reference to a step names the same step after renumbering. If that step is gone, the reference
-   says so, and never points at another.
-4. No amendment is dropped silently. Each one is applied or listed.
-5. The regional file is applied first, and then the building's.
-6. Every printed paragraph shows the file and the line that it came from.
-7. The supervisor's own files are never changed.
-8. Steps that are numbered 2.1, 2.2 and so on are separate steps, or the file is refused. An
-   amendment to one never takes another with it. A line that's indented under a step or a locked
-   paragraph isn't a step.
-9. A locked warning that ends with a colon is never printed without locked text after it.
-10. Plain prose directly below a note never reaches a crew.
-11. No amendment puts anything between a locked warning and its list, or between two of its items.
-12. Any step or prose that's printed beginning "SAFETY:" is locked.
-13. Rewording a step never breaks a reference to it, or makes one name another step.
-14. No amendment adds a section whose heading the handbook already has. A number that isn't typed as
-    `2. ` or `2) ` counts as part of the heading.
-15. A run is struck only when each of its ends matches exactly one paragraph.
-16. Nothing outside a struck run is removed.
-17. No amendment can remove a lead-in that ends with a colon and was typed directly above locked text.
-18. A heading never ends up as part of the section above it through being locked.
-19. A phrase never matches part of a number.
+1. An amendment applies only when its target matches exactly one place, and a run only when each of
+   its ends does. Otherwise it changes nothing. A phrase never matches part of a number.
+2. A locked safety paragraph survives every amendment unchanged, even the removal of its section. Any
+   step or prose that's printed beginning "SAFETY:" is locked.
+3. A warning stays whole. A locked one that ends with a colon is never printed without locked text
+   after it, and no amendment puts anything between it and its list, or between two of its items. Nor
+   can one remove a lead-in that ends with a colon and was typed directly above locked text.
+4. A reference to a step names the same step after renumbering or rewording. If that step is gone, the
+   reference says so, and never points at another.
+5. The regional file is applied first, and then the building's. No amendment is dropped silently: each
+   one is applied or listed.
+6. An amendment takes nothing but what it's aimed at. Nothing outside a struck run is removed, and a
+   heading never ends up as part of the section above it through being locked. Steps that are numbered
+   2.1, 2.2 and so on are separate steps, or the file is refused. A line that's indented under a step
+   or a locked paragraph isn't a step.
+7. No amendment adds a section whose heading the handbook already has. A number that isn't typed as
+   `2. ` or `2) ` counts as part of the heading.
+8. Every printed paragraph shows the file and the line that it came from.
+9. Plain prose directly below a note never reaches a crew.
+10. The supervisor's own files are never changed.
 
 ## Other rules
 - A phrase that occurs twice in one paragraph is one place.
