@@ -1,25 +1,10 @@
 // Groups a file's lines into blocks, each of which is a title, a heading, prose or a step.
 import unicode
 import ./handbook { Kind }
+import ./labels
+import ./lines { Indent, Line, Mistake, are_in_order, is_unseen }
 import ./typing
 import ./wording { ends_word, visible }
-
-// Something in a file that its author has to correct.
-pub data Mistake { line: Int, message: Text }
-
-// `size` counts a tab or any kind of space as one.
-pub data Indent { size: Size, tabs: Size }
-
-// `text` has single spaces between its words, and none around them.
-pub data Line {
-  number: Int,
-  indent: Indent,
-  text: Text,
-  is_below_note: Bool,
-  is_escaped: Bool,  // A backslash has been taken from before a label such as "a)".
-}
-
-pub fn Line.is_mark(self) -> Bool { @text.starts_with("@") }
 
 pub data Block {
   line: Int,
@@ -34,41 +19,16 @@ pub spec fn Block.is_sound(self) -> Bool {
   (@number is none or @kind is :step | :heading) and (not @is_locked or @kind is :step | :prose)
 }
 
-const lock = "[locked]"
-pub const digits = ascii_set("0123456789")
-
-// Takes "3. " or "3) " off the front of a line.
-fn strip_number(text: Str) -> (Int, Str)? {
-  (word, rest) = text.cut(' ')
-  number = try (word.strip_suffix(".") else word.strip_suffix(")"))
-  (try number.parse_digits(10), rest else "")
-}
-
-// Takes "2.3 " or "2.3. " off the front of a line, if `section` is 2. Before a lower-case letter
-// it may be an amount, as in a wrapped "1.5 litres", so it's left on.
-fn strip_full_number(text: Str, section: Int?) -> (Int, Str)? {
-  (word, some(rest)) = text.cut(' ') else return none
-  (first, some(second)) = word.trim_suffix(".").cut('.') else return none
-  if first.parse_digits(10) != try section { return none }
-  if rest.first_chars(1).char_list().any(c => unicode.is_lower(c)) { return none }
-  (try second.parse_digits(10), rest)
-}
-
-fn strip_bullet(text: Str) -> Str? {
-  (word, rest) = text.cut(' ')
-  if word is "-" | "*" | "•" { rest else "" } else { none }
-}
-
 const locked_heading = "a heading can't be locked. Lock each of its paragraphs"
 
 fn read_heading(line: Int, text: Str) -> Block {
-  if text.lower_ascii().contains(lock) { fail Mistake { line, message: locked_heading } }
+  if text.lower_ascii().contains(labels.lock) { fail Mistake { line, message: locked_heading } }
 
   (hashes, rest) = text.cut(' ')
   words = rest else ""
   match hashes {
     "#" => Block { line, kind: :title, text: words }
-    "##" if strip_number(words) is some((number, name)) => Block {
+    "##" if labels.strip_number(words) is some((number, name)) => Block {
       line,
       kind: :heading,
       number,
@@ -79,26 +39,24 @@ fn read_heading(line: Int, text: Str) -> Block {
   }
 }
 
-// Takes a lock off the front of some text. A heading after it would be read as a paragraph, and its
-// whole section as part of the one above.
-fn strip_lock(line: Int, text: Str) -> Str? {
-  if text.first_bytes(lock.size).lower_ascii() != lock { return none }
-  rest = text[lock.size..].trim()
-  if rest.starts_with("#") {
+// A heading after a lock would be read as a paragraph, and its whole section as part of the one
+// above.
+fn refuse_locked_heading(line: Int, after_lock: Str) {
+  if after_lock.starts_with("#") {
     fail Mistake { line, message: "{locked_heading}, or write \\# if this isn't one" }
   }
-
-  rest
 }
 
 // Reads a line as the first of a paragraph. The lock may come before or after a step's number.
 fn read_paragraph(line: Int, text: Str, section: Int?) -> Block {
-  if strip_lock(line, text) is some(rest) {
+  if labels.strip_lock(text) is some(rest) {
+    refuse_locked_heading(line, rest)
     return Block { ..read_unlocked(line, rest, section), is_locked: true }
   }
 
   block = read_unlocked(line, text, section)
-  if strip_lock(line, block.text) is some(rest) {
+  if labels.strip_lock(block.text) is some(rest) {
+    refuse_locked_heading(line, rest)
     return Block { ..block, is_locked: true, text: rest }
   }
 
@@ -106,11 +64,12 @@ fn read_paragraph(line: Int, text: Str, section: Int?) -> Block {
 }
 
 fn read_unlocked(line: Int, text: Str, section: Int?) -> Block {
-  if (strip_number(text) else strip_full_number(text, section)) is some((number, rest)) {
+  if (labels.strip_number(text) else labels.strip_full_number(text, section))
+      is some((number, rest)) {
     return Block { line, kind: :step, number, text: rest }
   }
 
-  if strip_bullet(text) is some(rest) { return Block { line, kind: :step, text: rest } }
+  if labels.strip_bullet(text) is some(rest) { return Block { line, kind: :step, text: rest } }
   Block { line, kind: :prose, text }
 }
 
@@ -120,10 +79,6 @@ fn Block.is_plain_prose(self) -> Bool { @kind == :prose and not @is_locked }
 // too.
 fn is_nested(above: Block, below: Block, is_indented: Bool) -> Bool {
   is_indented and (above.kind == :step or above.is_locked) and below.kind is :prose | :step
-}
-
-fn Indent.is_one_space_past(self, above: Indent) -> Bool {
-  @size == above.size + 1 and @tabs == above.tabs
 }
 
 // One space may be a slip. The step would become part of the one above, and be struck with it.
@@ -146,7 +101,7 @@ fn continues(above: Block, below: Block) -> Bool {
 // run together with its neighbors, and an amendment to one of them would take them all.
 fn refuse_stray_number(block: Block, section: Int?) {
   word = block.text.cut(' ').0
-  end = word.skip(0, digits)
+  end = word.skip(0, labels.digits)
   if block.kind != :prose or end == 0 { return }
 
   advice: Text = match word[end..].bytes {
@@ -165,121 +120,14 @@ fn refuse_stray_number(block: Block, section: Int?) {
   }
 }
 
-// Says whether text begins like a list's item, but in a way that doesn't begin a step.
-fn has_foreign_label(text: Str) -> Bool {
-  seen = visible(text)
-  start = seen.first_chars(2).char_list()
-  if start is ['–' | '—' | '◦' | '▪', ..] { return true }
-  if start is ['-' | '•', next] { return unicode.is_letter(next) }
-
-  (word, some(_)) = seen.cut(' ') else return false
-  if word.bytes is [letter, ')' | '.'] { return letter.is_letter() }
-  if word.bytes is ['(', letter, ')'] and letter.is_letter() { return true }
-  number = word.strip_prefix("(")?.strip_suffix(")") else word.strip_suffix(".)") else return false
-  not number.is_empty() and number.skip(0, digits) == number.size
-}
-
 // Such items would be run together too.
 fn refuse_foreign_label(block: Block) {
-  if block.kind == :prose and has_foreign_label(block.text) {
+  if block.kind == :prose and labels.has_foreign_label(block.text) {
     fail Mistake {
       line: block.line,
       message: `begin a step like "3. Mop" or "- Mop". If this isn't a step, put a backslash before it`,
     }
   }
-}
-
-// Takes the backslash from a line that begins like "\a) Mop", after any lock. One that's before a
-// digit stays, since it also says that the number isn't a reference.
-fn without_escape(text: Str) -> Text {
-  claim result == text
-    or (text.cut('\\') is (before, some(after)) and result == before.bytes + after)
-
-  (before, some(after)) = text.cut('\\') else return text
-  is_first = before.is_empty() or before.trim().lower_ascii() == lock
-  if is_first and after.get(0) is not some('0'..='9') and has_foreign_label(after) {
-    "{before}{after}"
-  } else {
-    text
-  }
-}
-
-pub spec fn are_in_order(passage: [Line]) -> Bool {
-  every later in 0..passage.size {
-    every earlier in 0..later { passage[earlier].number < passage[later].number }
-  }
-}
-
-fn is_unseen(c: Char) -> Bool { c.is_space() or unicode.is_default_ignorable(c) }
-
-// Splits off what could be a line's indent, and its number, bullet, "##" or "@".
-fn split_label(text: Str) -> (Str, Str) {
-  unicode.split_prefix_where(text, c => {
-    is_unseen(c) or c is '0'..='9' | '.' | ')' | '-' | '*' | '•' | '#' | '@'
-  })
-}
-
-// Leaves single spaces between a line's words, and nothing invisible before them, where it would
-// hide what kind of line this is. Among the words it stays, since some scripts need it.
-pub fn tidied(raw: Str) -> Text {
-  (label, rest) = split_label(raw)
-  uncovered = if rest.first_bytes(lock.size).lower_ascii() == lock {
-    (late_label, words) = split_label(rest[lock.size..])
-    visible(label) + rest[..lock.size] + visible(late_label) + words
-  } else {
-    visible(label) + rest
-  }
-
-  unicode.words(uncovered).join(" ")
-}
-
-// Returns a file's lines, apart from its notes.
-pub fn lines(file: Str) -> List<Line> {
-  claim if succeeds { are_in_order(result) }
-  claim if succeeds {
-    every line in result {
-      file.lines().get(line.number - 1) is some(raw)
-        and line.text == without_escape(tidied(raw))
-        and not typing.is_note(tidied(raw))
-        and line.is_below_note
-          == (file.lines().get(line.number - 2) is some(above) and typing.is_note(tidied(above)))
-    }
-  }
-
-  claim if succeeds {
-    every index, raw in file.lines() {
-      typing.is_note(tidied(raw)) or any line in result { line.number == index + 1 }
-    }
-  }
-
-  var all = List<Line>(), is_below_note = false
-  for index, raw in file.lines() {
-    invariant is_below_note
-      == (file.lines().get(index - 1) is some(above) and typing.is_note(tidied(above)))
-
-    if raw.replace("\t", " ").has_controls() {
-      fail Mistake { line: index + 1, message: "this line has a control character" }
-    }
-
-    // Some editors show these as a new line, and others as a space or as nothing.
-    if raw.contains("\u{2028}") or raw.contains("\u{2029}") {
-      fail Mistake { line: index + 1, message: "this line has a soft line break. Use Enter alone" }
-    }
-
-    typed = tidied(raw)
-    if typed.cut(' ').0.lower_ascii() is "@note" | "@note:" {
-      is_below_note = true
-      continue
-    }
-
-    margin = visible(unicode.split_prefix_where(raw, is_unseen).0)
-    indent = Indent { size: margin.char_count(), tabs: margin.count("\t") }
-    text = without_escape(typed)
-    all.push(Line { number: index + 1, indent, text, is_below_note, is_escaped: text != typed })
-    is_below_note = false
-  }
-
-  all
 }
 
 // `section` is the number of the heading above the line, if it has one.

@@ -1,4 +1,6 @@
-fn read(file: Str) -> List<Block> { group(lines(file)) }
+import ./lines { read_lines }
+
+fn read(file: Str) -> List<Block> { group(read_lines(file)) }
 fn texts(file: Str) -> List<Text> { read(file).map(block => block.text) }
 
 test "each kind of block is recognized" {

@@ -1,6 +1,6 @@
-import ./blocks { Mistake }
 import ./handbook { Layer }
 import ./helpers { copy_of }
+import ./lines { Mistake }
 
 const book = """
   ## 1. Porch

@@ -1,9 +1,9 @@
 // Reads the supervisor's folder: the master, a folder for each region and a file for each building.
 import io
-import ./blocks { Mistake }
 import ./crew_copy { CrewCopy }
 import ./edition { Edition }
 import ./handbook { Layer, Paragraph, Source, are_from }
+import ./lines { Mistake }
 import ./marks
 import ./master
 import ./site { Site, master_file, region_file }

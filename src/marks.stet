@@ -1,8 +1,9 @@
 // Reads a region's or a building's file. Each amendment is a mark, and the text up to the next.
 import unicode
 import ./amendment { Action, Amendment, Side, new_texts }
-import ./blocks { Block, Line, Mistake }
+import ./blocks { Block }
 import ./handbook { Layer, Source, are_from }
+import ./lines { Line, Mistake, are_in_order, read_lines }
 import ./references
 import ./target { Target }
 import ./wording
@@ -60,7 +61,7 @@ fn end_of_heading(mark: Line, lines: [Line]) -> Size {
 // What's below a new heading is read by itself, so no step or reference can use a number that was
 // typed in the heading.
 fn group_text(mark: Line, lines: [Line]) -> List<Block> {
-  proved require blocks.are_in_order(lines)
+  proved require are_in_order(lines)
 
   // Each line is read once, and only a heading's number is dropped.
   claim if succeeds {
@@ -91,7 +92,7 @@ fn group_text(mark: Line, lines: [Line]) -> List<Block> {
 }
 
 fn read_body(mark: Line, lines: [Line]) -> List<Block> {
-  proved require blocks.are_in_order(lines)
+  proved require are_in_order(lines)
 
   if lines.first() is some(below) and not below.is_below_note and is_rest_of_mark(below) {
     fail Mistake {
@@ -178,7 +179,7 @@ fn advice_for(mark: Line) -> Text {
 }
 
 fn read_amendment(layer: Layer, mark: Line, lines: [Line]) -> Amendment {
-  proved require blocks.are_in_order(lines)
+  proved require are_in_order(lines)
   claim if succeeds { result.is_whole() }
   claim if succeeds {
     result.source == Source { layer, line: mark.number } and result.mark == mark.text
@@ -223,14 +224,14 @@ pub fn read(layer: Layer, file: Str) -> List<Amendment> {
   }
 
   // No text is lost for want of a mark above it.
-  claim if succeeds and blocks.lines(file) returns all {
+  claim if succeeds and read_lines(file) returns all {
     every at, line in all {
       line.text.is_empty() or (mark_positions(all).first() is some(first) and first <= at)
     }
   }
 
   // Every mark becomes an amendment, in order, whose text is all the lines up to the next mark.
-  claim if succeeds and blocks.lines(file) returns all {
+  claim if succeeds and read_lines(file) returns all {
     result.size == mark_positions(all).size and every index, start in mark_positions(all) {
       result[index].source == Source { layer, line: all[start].number }
         and references.are_made_of(
@@ -241,7 +242,7 @@ pub fn read(layer: Layer, file: Str) -> List<Amendment> {
     }
   }
 
-  lines = blocks.lines(file)
+  lines = read_lines(file)
   var starts = List<Size>()
   for at, line in lines {
     invariant starts == range_list(0, at).filter(i => lines[i].text.starts_with("@"))

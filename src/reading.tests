@@ -1,8 +1,8 @@
 // Draws the ways that a supervisor might type her files, and checks what the crew would get.
-import ./blocks { Mistake }
 import ./crew_copy { CrewCopy }
 import ./handbook { Layer }
 import ./helpers { copy_of }
+import ./lines { Mistake }
 import ./page
 import ./site { Site }
 import ./wording

@@ -1,8 +1,10 @@
 // Turns blocks into paragraphs, and ties each reference in them to the steps that it names. From
 // here on, the numbers that the author wrote play no part.
 import unicode
-import ./blocks { Block, Mistake }
+import ./blocks { Block }
 import ./handbook { Layer, Paragraph, Piece, Quotation, Source, outline, reference_mark }
+import ./labels
+import ./lines { Mistake }
 import ./target
 import ./warnings { has_final_colon }
 import ./wording { Wording }
@@ -274,7 +276,7 @@ fn Splitter.refuse_bare_number(self, rest: Str) {
 
   // A heading such as "Step 1: Prepare" begins with its own name, but "Step 1.2" is a reference.
   is_opening = @pieces.is_empty() and earlier.is_empty() and lead.is_empty()
-  is_in_full = rest[rest.skip(0, blocks.digits)..].bytes is ['.', '0'..='9', ..]
+  is_in_full = rest[rest.skip(0, labels.digits)..].bytes is ['.', '0'..='9', ..]
   if @is_heading and is_opening and not is_in_full { return }
 
   extends_reference = not @pieces.is_empty() and earlier.is_empty() and joins_steps(recent)

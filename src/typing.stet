@@ -1,6 +1,7 @@
 // How a block's text and its lock come from the lines that were typed. This is the spec that blocks
 // is proved to meet, and none of it runs.
-import ./blocks { Block, Line }
+import ./blocks { Block }
+import ./lines { Line }
 
 spec fn has_lock(text: [u8]) -> Bool { text.size >= 8 and text[..8].lower_ascii() == "[locked]" }
 
