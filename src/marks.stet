@@ -2,9 +2,11 @@
 import unicode
 import ./amendment { Action, Amendment, Side, new_texts }
 import ./blocks { Block }
+import ./grouping
 import ./handbook { Layer, Source, are_from }
 import ./lines { Line, Mistake, are_in_order, read_lines }
 import ./references
+import ./slips
 import ./target { Target }
 import ./wording
 
@@ -66,9 +68,9 @@ fn group_text(mark: Line, lines: [Line]) -> List<Block> {
   // Each line is read once, and only a heading's number is dropped.
   claim if succeeds {
     result
-      == blocks.group(lines[..end_of_heading(mark, lines)])
+      == grouping.group(lines[..end_of_heading(mark, lines)])
           .map(block => Block { ..block, number: none })
-        + blocks.group(lines[end_of_heading(mark, lines)..])
+        + grouping.group(lines[end_of_heading(mark, lines)..])
   }
 
   claim if succeeds {
@@ -87,8 +89,8 @@ fn group_text(mark: Line, lines: [Line]) -> List<Block> {
   }
 
   end = end_of_heading(mark, lines)
-  heading = blocks.group(lines[..end]).map(block => Block { ..block, number: none })
-  heading + blocks.group(lines[end..])
+  heading = grouping.group(lines[..end]).map(block => Block { ..block, number: none })
+  heading + grouping.group(lines[end..])
 }
 
 fn read_body(mark: Line, lines: [Line]) -> List<Block> {
@@ -105,7 +107,7 @@ fn read_body(mark: Line, lines: [Line]) -> List<Block> {
   for line in lines {
     // Otherwise the mark would be printed as an instruction, and its amendment would be lost.
     if has_lost_its_at(line) {
-      blocks.refuse_run_on_note(line)
+      slips.refuse_run_on_note(line)
       fail Mistake { line: line.number, message: "this looks like a mark that has lost its @" }
     }
   }
@@ -252,7 +254,7 @@ pub fn read(layer: Layer, file: Str) -> List<Amendment> {
     if line.is_mark() {
       starts.push(at)
     } else if starts.is_empty() and not line.text.is_empty() {
-      blocks.refuse_run_on_note(line)
+      slips.refuse_run_on_note(line)
       fail Mistake { line: line.number, message: "this needs a mark above it, or @note before it" }
     }
   }

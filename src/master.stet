@@ -1,5 +1,5 @@
 // Reads the master handbook.
-import ./blocks
+import ./grouping
 import ./handbook { Paragraph, are_from }
 import ./lines { Mistake, read_lines }
 import ./references
@@ -11,10 +11,10 @@ pub fn read(file: Str) -> List<Paragraph> {
   }
 
   claim if succeeds {
-    references.are_made_of(result, :master, blocks.group(read_lines(file)))
+    references.are_made_of(result, :master, grouping.group(read_lines(file)))
   }
 
-  all = blocks.group(read_lines(file))
+  all = grouping.group(read_lines(file))
   for at, block in all {
     if block.kind == :title and at > 0 {
       fail Mistake { line: block.line, message: `the title comes first. Begin a section with "##"` }

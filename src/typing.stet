@@ -1,5 +1,5 @@
-// How a block's text and its lock come from the lines that were typed. This is the spec that blocks
-// is proved to meet, and none of it runs.
+// How a block's text and its lock come from the lines that were typed. This is the spec that
+// lines, blocks and grouping are proved to meet, and none of it runs.
 import ./blocks { Block }
 import ./lines { Line }
 
