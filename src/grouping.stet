@@ -1,18 +1,48 @@
 // Groups a file's lines into blocks, by joining the lines of each paragraph.
 import ./blocks { Block, read_block }
-import ./lines { Indent, Line, Mistake, are_in_order }
+import ./lines { Indent, Line, are_in_order }
 import ./slips
 import ./typing
 
-// An indented list stays inside its step or its locked paragraph, so that the lock covers the list
-// too.
-fn is_nested(above: Block, below: Block, is_indented: Bool) -> Bool {
-  is_indented and (above.kind == :step or above.is_locked) and below.kind is :prose | :step
+// How a line stands to the last block above it.
+pub table Placing | joins: Bool {
+  apart           | false  // It's the first, or is below a blank line.
+  below           | false  // It begins a block directly below that one.
+  run_on          | true   // It's more of that block's words.
+  nested          | true   // It's indented under that block, whatever its label.
 }
 
-// Says whether a line is more of the text that's directly above it.
-fn continues(above: Block, below: Block) -> Bool {
-  above.kind is :prose | :step and below.is_plain_prose()
+// What the lines so far mean for the next.
+pub data Context {
+  section: Int? = none,         // the last heading's number, if it has one
+  open_indent: Indent? = none,  // the last block's indent, until a blank line ends that block
+  is_in_list: Bool = false,     // from a warning's first item to the next blank line or heading
+}
+
+// `block` is what the line would be if it began one.
+fn Context.placing(self, before: [Block], line: Line, block: Block) -> Placing {
+  indent = @open_indent else return :apart
+  above = before.last() else return :apart
+  if above.kind is :title | :heading or block.kind is :title | :heading { return :below }
+
+  // An indented list stays inside its step or its locked paragraph, so that the lock covers the
+  // list too.
+  if line.indent.size > indent.size and not above.is_plain_prose() { return :nested }
+  if block.is_plain_prose() { :run_on } else { :below }
+}
+
+// Returns the context below a line that begins a block.
+fn Context.after(self, before: [Block], line: Line, block: Block) -> Context {
+  Context {
+    section: if block.kind == :heading { block.number } else { @section },
+    open_indent: line.indent,
+    is_in_list: block.is_locked and (@is_in_list or before.last()?.is_warning() == true),
+  }
+}
+
+fn run_on(edit block: Block, line: Line) {
+  if not block.text.is_empty() { block.text.add(" ") }
+  block.text.add(line.text)
 }
 
 pub fn group(passage: [Line]) -> List<Block> {
@@ -68,13 +98,10 @@ pub fn group(passage: [Line]) -> List<Block> {
     every block in result { not block.feigns_lock() }
   }
 
-  var blocks = List<Block>()
-  var open_indent: Indent? = none  // the last block's indent, until a blank line ends that block
-  var section: Int? = none
-  var is_in_list = false         // from a warning's first item to the next blank line or heading
+  var blocks = List<Block>(), context = Context {}
   spec var firsts = List<Int>()  // where in the passage each block begins
   for done, line in passage {
-    invariant firsts.size == blocks.size and (open_indent is none or blocks.size > 0)
+    invariant firsts.size == blocks.size
     invariant every at, block in blocks {
       typing.is_read_from(block, passage, firsts[at], firsts.get(at + 1) else done)
     }
@@ -89,59 +116,26 @@ pub fn group(passage: [Line]) -> List<Block> {
     }
 
     if line.text.is_empty() {
-      open_indent = none
-      is_in_list = false
+      context = Context { section: context.section }
       continue
     }
 
-    slips.refuse_run_on_note(line, section)
-    block = read_block(line, section)
-    if block.kind == :heading { section = block.number }
-
-    is_inside = open_indent is some(above)
-      and is_nested(blocks[blocks.size - 1], block, line.indent.size > above.size)
-
-    // This mistake is on an earlier line, so it comes before any on this one.
-    if block.is_locked and not is_inside { slips.refuse_unlocked_lead_in(blocks) }
-    slips.refuse_late_mark(line)
-    if open_indent is some(above) and line.indent.is_one_space_past(above) {
-      slips.refuse_stray_space(blocks[blocks.size - 1], block)
-    }
-
-    if not is_inside and not line.is_escaped {
-      slips.refuse_stray_number(block, section)
-      slips.refuse_foreign_label(block)
-    }
-
-    if is_inside or (open_indent is not none and continues(blocks[blocks.size - 1], block)) {
-      edit last = blocks[blocks.size - 1]
-      if not last.text.is_empty() { last.text.add(" ") }
-      last.text.add(line.text)
-    } else if open_indent is not none and slips.may_be_wrapped(blocks, block) {
-      fail Mistake {
-        line: line.number,
-        message: "put a blank line above this step, or a backslash before it if it isn't one",
-      }
-    } else {
-      slips.refuse_half_locked(blocks, block.is_locked)
-      if blocks.last() is some(above) {
-        if open_indent is not none { slips.refuse_loose_part(above, block, is_in_list) }
-        is_in_list = block.is_locked and (is_in_list or above.is_warning())
-      }
-
+    block = read_block(line, context.section)
+    placing = context.placing(blocks, line, block)
+    slips.refuse_line(blocks, context, line, block, placing)
+    if not placing.joins {
+      context = context.after(blocks, line, block)
       blocks.push(block)
       spec firsts = firsts + [done]
-      open_indent = line.indent
     }
 
-    // A step's first word may be on the line below its number.
-    slips.refuse_false_lock(blocks[blocks.size - 1])
+    edit last = blocks[blocks.size - 1]
+    if placing.joins { run_on(edit last, line) }
+
+    // A step's first word may be on the line below its number, so this waits until they're joined.
+    slips.refuse_false_lock(last)
   }
 
-  if blocks.first_where(block => block.text.is_empty()) is some(empty) {
-    fail Mistake { line: empty.line, message: "some words have to follow this" }
-  }
-
-  slips.refuse_half_locked(blocks, is_next_locked: false)
+  slips.refuse_unfinished(blocks)
   blocks
 }

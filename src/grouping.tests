@@ -1,4 +1,4 @@
-import ./lines { read_lines }
+import ./lines { Mistake, read_lines }
 
 fn read(file: Str) -> List<Block> { group(read_lines(file)) }
 fn texts(file: Str) -> List<Text> { read(file).map(block => block.text) }
@@ -175,4 +175,18 @@ test "one space is enough for other text, and under locked prose" {
   line = each("slowly", "1.5 litres", "a) doors")
   expect texts("- Wipe\n {line}") == ["Wipe {line}"]
   expect texts("[locked] Wear:\n - gloves") == ["Wear: - gloves"]
+}
+
+test "where a line has two mistakes, the order of the checks decides which is reported" {
+  (file, line, words) = each(
+    ("@note Hush\na) Mop @add", 2, "directly below a note"),
+    ("Never:\n[locked] Mix. @note Hush", 1, "what follows is locked"),
+    ("- Mop.\n - Wax. @note Hush", 2, "has to begin its line"),
+    ("1. Mop\n 7. Wax.", 2, "one space out"),
+    ("[locked] Call:\n999. Then leave.", 2, "put a blank line above this step"),
+    ("[locked] Wear:\n- SAFETY: gloves", 1, "what follows isn't locked"),
+    ("[locked] Stay out\n- SAFETY: always", 2, "may be part of the locked paragraph"),
+    ("1.\n\na) Mop", 3, "begin a step like"),
+  )
+  expect read(file) fails mistake and mistake.line == line and mistake.message.contains(words)
 }

@@ -1,12 +1,58 @@
 // Refuses text that can be read, but perhaps not as its author meant it.
 import unicode
 import ./blocks { Block }
+import ./grouping { Context, Placing }
 import ./labels
 import ./lines { Line, Mistake }
+import ./typing
 import ./wording { ends_word, visible }
+
+// Checks a line before it's added to the blocks above it. `block` is what the line would be if it
+// began one.
+//
+// Only a file's first mistake is reported, so the order of these checks decides which one its
+// author sees when several apply. Changing it changes the program's answers.
+pub fn refuse_line(before: [Block], context: Context, line: Line, block: Block, placing: Placing) {
+  claim if succeeds and line.is_below_note { typing.may_follow_note(line.text) }
+
+  // The rest of a note may look like any other mistake.
+  refuse_run_on_note(line, context.section)
+
+  // This mistake is on an earlier line, so it comes before the rest of this line's.
+  if block.is_locked and placing != :nested { refuse_unlocked_lead_in(before) }
+
+  // These are about how the line itself is typed.
+  refuse_late_mark(line)
+  if context.open_indent is some(indent) and line.indent.is_one_space_past(indent) {
+    refuse_stray_space(before, block)
+  }
+
+  if placing != :nested and not line.is_escaped {
+    refuse_stray_number(block, context.section)
+    refuse_foreign_label(block)
+  }
+
+  // The rest are about a new block. If it's only a wrapped line, the other two give the wrong
+  // advice.
+  if placing == :below { refuse_wrapped_number(before, block) }
+  if not placing.joins { refuse_half_locked(before, block.is_locked) }
+  if placing == :below { refuse_loose_part(before, block, context.is_in_list) }
+}
+
+// Checks what can't be known until the last line has been read. These come after every line's
+// mistakes, wherever they are.
+pub fn refuse_unfinished(all: [Block]) {
+  if all.first_where(block => block.text.is_empty()) is some(empty) {
+    fail Mistake { line: empty.line, message: "some words have to follow this" }
+  }
+
+  refuse_half_locked(all, is_next_locked: false)
+}
 
 // Plain prose directly below a note may be the rest of that note, which no crew should read.
 pub fn refuse_run_on_note(line: Line, section: Int? = none) {
+  claim if succeeds and line.is_below_note { typing.may_follow_note(line.text) }
+
   if line.is_below_note and blocks.read_block(line, section).is_plain_prose() {
     fail Mistake {
       line: line.number,
@@ -17,7 +63,7 @@ pub fn refuse_run_on_note(line: Line, section: Int? = none) {
 
 // If a list is locked and its "Never do these:" isn't, an amendment could leave an order in place
 // of a warning.
-pub fn refuse_unlocked_lead_in(before: [Block]) {
+fn refuse_unlocked_lead_in(before: [Block]) {
   above = before.last() else return
   if above.kind is :prose | :step and not above.is_locked and blocks.ends_with_colon(above.text) {
     fail Mistake {
@@ -31,7 +77,7 @@ pub fn refuse_unlocked_lead_in(before: [Block]) {
 const mark_words: List<Text> = ["note", "add", "strike", "replace"]
 
 // A note or a mark that doesn't begin its line would be printed for the crew.
-pub fn refuse_late_mark(line: Line) {
+fn refuse_late_mark(line: Line) {
   if not line.text.has('@') { return }
 
   text = visible(line.text).lower_ascii()
@@ -46,10 +92,10 @@ pub fn refuse_late_mark(line: Line) {
 }
 
 // One space may be a slip. The step would become part of the one above, and be struck with it.
-pub fn refuse_stray_space(above: Block, below: Block) {
-  if above.kind == :step and below.kind == :step {
+fn refuse_stray_space(before: [Block], block: Block) {
+  if before.last()?.kind == :step and block.kind == :step {
     fail Mistake {
-      line: below.line,
+      line: block.line,
       message: "this is one space out from the step above. "
         + "Line it up, or indent it further to make it part of that step",
     }
@@ -58,7 +104,7 @@ pub fn refuse_stray_space(above: Block, below: Block) {
 
 // Prose that begins with something like a step's number may have been meant as a step. It would be
 // run together with its neighbors, and an amendment to one of them would take them all.
-pub fn refuse_stray_number(block: Block, section: Int?) {
+fn refuse_stray_number(block: Block, section: Int?) {
   word = block.text.cut(' ').0
   end = word.skip(0, labels.digits)
   if block.kind != :prose or end == 0 { return }
@@ -80,7 +126,7 @@ pub fn refuse_stray_number(block: Block, section: Int?) {
 }
 
 // Such items would be run together too.
-pub fn refuse_foreign_label(block: Block) {
+fn refuse_foreign_label(block: Block) {
   if block.kind == :prose and labels.has_foreign_label(block.text) {
     fail Mistake {
       line: block.line,
@@ -92,18 +138,23 @@ pub fn refuse_foreign_label(block: Block) {
 // In "call", a line break and "999. Then leave", the number is part of the sentence. If it were
 // taken for a step's number it wouldn't be printed, so a number that's out of turn there is
 // refused.
-pub fn may_be_wrapped(before: [Block], block: Block) -> Bool {
-  number = block.number else return false
-  above = before.last() else return false
-  if block.kind != :step or above.kind is :title | :heading { return false }
-  if above.text.ends_with(".") { return false }
-  if above.kind == :prose and number == 1 { return false }
-  before.last_where(earlier => earlier.number is not none)?.number != number - 1
+fn refuse_wrapped_number(before: [Block], block: Block) {
+  number = block.number else return
+  above = before.last() else return
+  if block.kind != :step or above.kind is :title | :heading { return }
+  if above.text.ends_with(".") { return }
+  if above.kind == :prose and number == 1 { return }
+  if before.last_where(earlier => earlier.number is not none)?.number != number - 1 {
+    fail Mistake {
+      line: block.line,
+      message: "put a blank line above this step, or a backslash before it if it isn't one",
+    }
+  }
 }
 
 // A lock covers one paragraph. If the list after a warning's colon isn't locked too, an amendment
 // could remove it and leave half a warning.
-pub fn refuse_half_locked(before: [Block], is_next_locked: Bool) {
+fn refuse_half_locked(before: [Block], is_next_locked: Bool) {
   warning = before.last() else return
   if warning.is_warning() and not is_next_locked {
     fail Mistake {
@@ -116,8 +167,10 @@ pub fn refuse_half_locked(before: [Block], is_next_locked: Bool) {
 
 // An unlocked paragraph that looks like more of the locked text directly above it could be removed,
 // and what's left would look whole.
-pub fn refuse_loose_part(above: Block, block: Block, is_in_list: Bool) {
-  // A paragraph with no words is an earlier mistake.
+fn refuse_loose_part(before: [Block], block: Block, is_in_list: Bool) {
+  above = before.last() else return
+
+  // A paragraph with no words is an earlier mistake, which `refuse_unfinished` reports.
   if block.is_locked or block.kind is :title | :heading or above.text.is_empty() { return }
 
   reason = if is_in_list {
