@@ -10,26 +10,55 @@ import ./slips
 import ./target { Target }
 import ./wording
 
+// What a mark asks for. This settles what text it takes, and what becomes of that text.
+type Request =
+  | add_steps(Side)
+  | add_section(Side)
+  | replace_section
+  | reword
+  | strike
+  | strike_to(last: Target)
+
+data Mark { target: Target, request: Request }
+
+// The verbs that take one target.
 table Verb   | words: Str {
-  add        | "add after "
+  add_after  | "add after "
   add_before | "add before "
   add_step   | "add a step after "
   replace    | "replace "
-  strike_run | "strike from "  // The first row that fits is taken.
   strike     | "strike "
 }
 
-// Reads a mark without its @, such as `strike "water the plants"`. Only a run has a second target.
-fn parse_mark(text: Str) -> (Verb, Target, Target?)? {
-  lower = text.lower_ascii()
-  verb = try Verb.all.first_where(each_verb => lower.starts_with(each_verb.words))
-  rest = text[verb.words.size..].trim_suffix(":").trim_suffix(".")
-  if verb != :strike_run { return (verb, try target.parse(rest), none) }
-  (first, last) = try target.parse_ends(rest)
-  (verb, first, last)
+const run_verb = "strike from "
+
+// Only a section can be added before a section, so that's what is asked for even with no heading.
+table request_for(verb: Verb, aims_at_section: Bool, has_heading: Bool) -> Request {
+  :add_after              | true  | true => :add_section(:after)
+  :add_after or :add_step | _     | _    => :add_steps(:after)
+  :add_before             | true  | _    => :add_section(:before)
+  :add_before             | false | _    => :add_steps(:before)
+  :replace                | true  | _    => :replace_section
+  :replace                | false | _    => :reword
+  :strike                 | _     | _    => :strike
 }
 
-fn rewords(verb: Verb, aim: Target) -> Bool { verb == :replace and aim is :phrase(_, _) }
+// A mark may end like a sentence.
+fn without_ending(text: Str) -> Str { text.trim_suffix(":").trim_suffix(".") }
+
+// Reads a mark without its @, such as `strike "water the plants"`. `has_heading` says whether the
+// text below it begins with one.
+fn parse_mark(text: Str, has_heading: Bool = false) -> Mark? {
+  lower = text.lower_ascii()
+  if lower.starts_with(run_verb) {
+    (first, last) = try target.parse_ends(without_ending(text[run_verb.size..]))
+    return Mark { target: first, request: :strike_to(last) }
+  }
+
+  verb = try Verb.all.first_where(each_verb => lower.starts_with(each_verb.words))
+  aim = try target.parse(without_ending(text[verb.words.size..]))
+  Mark { target: aim, request: request_for(verb, aim is :section(_), has_heading) }
+}
 
 fn has_lost_its_at(line: Line) -> Bool { parse_mark(wording.visible(line.text)) is not none }
 
@@ -46,31 +75,43 @@ fn is_rest_of_mark(line: Line) -> Bool {
   rest.trim().first_chars(1).char_list() is [c] and is_quotation_mark(c)
 }
 
-fn may_add_section(verb: Verb, aim: Target) -> Bool {
-  verb is :add | :add_before and aim is :section(_)
+// Returns where the heading ends, if these lines begin with one.
+fn end_of_heading(lines: [Line]) -> Size? {
+  claim if result is some(end) { end <= lines.size }
+
+  first = try lines.find_where(line => not line.text.is_empty())
+  if lines[first].text.starts_with("## ") { first + 1 } else { none }
 }
 
-// Returns where a new section's heading ends, or 0 if these lines aren't a new section.
-fn end_of_heading(mark: Line, lines: [Line]) -> Size {
-  claim result <= lines.size
+// Says how to write a mark that couldn't be read.
+fn advice_for(line: Line) -> Text {
+  if line.text.lower_ascii().starts_with("@strike from") {
+    `write @strike from "phrase" to "phrase"`
+  } else {
+    `write @replace section "Heading", @add after "phrase", @strike "phrase" or @note`
+  }
+}
 
-  first = lines.find_where(line => not line.text.is_empty()) else return 0
-  if not lines[first].text.starts_with("## ") { return 0 }
-  (verb, aim, _) = parse_mark(mark.text.trim_prefix("@")) else return 0
-  if may_add_section(verb, aim) { first + 1 } else { 0 }
+// `lines` are those below the mark, up to the next.
+fn read_mark(line: Line, lines: [Line]) -> Mark {
+  parse_mark(line.text[1..], has_heading: end_of_heading(lines) is not none)
+    else fail Mistake { line: line.number, message: advice_for(line) }
 }
 
 // What's below a new heading is read by itself, so no step or reference can use a number that was
 // typed in the heading.
-fn group_text(mark: Line, lines: [Line]) -> List<Block> {
+fn group_text(request: Request, lines: [Line]) -> List<Block> {
   proved require are_in_order(lines)
 
   // Each line is read once, and only a heading's number is dropped.
   claim if succeeds {
     result
-      == grouping.group(lines[..end_of_heading(mark, lines)])
-          .map(block => Block { ..block, number: none })
-        + grouping.group(lines[end_of_heading(mark, lines)..])
+      == if request is :add_section(_) and end_of_heading(lines) is some(end) {
+        grouping.group(lines[..end]).map(block => Block { ..block, number: none })
+          + grouping.group(lines[end..])
+      } else {
+        grouping.group(lines)
+      }
   }
 
   claim if succeeds {
@@ -88,12 +129,15 @@ fn group_text(mark: Line, lines: [Line]) -> List<Block> {
     }
   }
 
-  end = end_of_heading(mark, lines)
-  heading = grouping.group(lines[..end]).map(block => Block { ..block, number: none })
-  heading + grouping.group(lines[end..])
+  if request is :add_section(_) and end_of_heading(lines) is some(end) {
+    heading = grouping.group(lines[..end]).map(block => Block { ..block, number: none })
+    return heading + grouping.group(lines[end..])
+  }
+
+  grouping.group(lines)
 }
 
-fn read_body(mark: Line, lines: [Line]) -> List<Block> {
+fn read_body(request: Request, lines: [Line]) -> List<Block> {
   proved require are_in_order(lines)
 
   if lines.first() is some(below) and not below.is_below_note and is_rest_of_mark(below) {
@@ -112,72 +156,79 @@ fn read_body(mark: Line, lines: [Line]) -> List<Block> {
     }
   }
 
-  group_text(mark, lines)
+  group_text(request, lines)
 }
 
-// Fails unless this is the kind of text that the mark takes.
-fn check_body(mark: Line, verb: Verb, aim: Target, body: [Block]) {
+fn refuse_headings(text: [Block]) {
+  if text.first_where(block => block.kind is :title | :heading) is some(heading) {
+    fail Mistake {
+      line: heading.line,
+      message: "headings belong in the master, or first under @add after section or @add before section",
+    }
+  }
+}
+
+// Fails unless this is the kind of text that the mark on that line takes.
+fn check_body(line: Int, request: Request, body: [Block]) {
   claim if succeeds {
-    (verb is :strike | :strike_run) == body.is_empty()
-      and (not rewords(verb, aim) or body.size == 1)
+    (request is :strike | :strike_to(_)) == body.is_empty()
+      and (request is not :reword or body.size == 1)
   }
 
   claim if succeeds {
     every at, block in body {
       block.kind is :prose | :step
-        or (block.kind == :heading and at == 0 and may_add_section(verb, aim))
+        or (block.kind == :heading and at == 0 and request is :add_section(_))
     }
   }
 
-  is_section = body.first()?.kind == :heading and may_add_section(verb, aim)
-  if verb == :add_before and aim is :section(_) and not is_section {
-    fail Mistake {
-      line: mark.number,
-      message: `a new section's "## Heading" has to follow this mark`,
+  match request {
+    :add_steps(_) | :replace_section | :reword if body.is_empty() => fail Mistake {
+      line,
+      message: "the new text has to follow this mark",
     }
-  }
+    :add_steps(_) | :replace_section => refuse_headings(body)
+    :add_section(_) => {
+      if body.first()?.kind != :heading {
+        fail Mistake { line, message: `a new section's "## Heading" has to follow this mark` }
+      }
 
-  if is_section and not body.any(block => block.kind is :prose | :step) {
-    fail Mistake {
-      line: mark.number,
-      message: "the new section needs a paragraph below its heading",
+      if not body.any(block => block.kind is :prose | :step) {
+        fail Mistake { line, message: "the new section needs a paragraph below its heading" }
+      }
+
+      refuse_headings(body[1..])
     }
-  }
-
-  for at, block in body {
-    invariant not rewords(verb, aim) or at <= 1
-
-    if block.kind is :title | :heading and not (is_section and at == 0) {
-      fail Mistake {
-        line: block.line,
-        message: "headings belong in the master, or first under @add after section or @add before section",
+    :reword => {
+      refuse_headings(body.first_items(2))  // One further down comes after the mistake below.
+      if body.get(1) is some(extra) {
+        fail Mistake {
+          line: extra.line,
+          message: "a paragraph is replaced by just one. Put any more under @add after",
+        }
       }
     }
-
-    if rewords(verb, aim) and at > 0 {
-      fail Mistake {
-        line: block.line,
-        message: "a paragraph is replaced by just one. Put any more under @add after",
+    :strike | :strike_to(_) => {
+      refuse_headings(body)
+      if body.first() is some(stray) {
+        fail Mistake {
+          line: stray.line,
+          message: "@strike takes no text. Begin a remark with @note",
+        }
       }
     }
-  }
-
-  if verb is :strike | :strike_run and body.first() is some(stray) {
-    fail Mistake { line: stray.line, message: "@strike takes no text. Begin a remark with @note" }
-  }
-
-  if verb is not :strike | :strike_run and body.is_empty() {
-    fail Mistake { line: mark.number, message: "the new text has to follow this mark" }
   }
 }
 
-// Says how to write a mark that couldn't be read.
-fn advice_for(mark: Line) -> Text {
-  if mark.text.lower_ascii().starts_with("@strike from") {
-    `write @strike from "phrase" to "phrase"`
-  } else {
-    `write @replace section "Heading", @add after "phrase", @strike "phrase" or @note`
-  }
+// The amendment has all the text below its mark, and no other.
+spec fn has_text_below(amendment: Amendment, layer: Layer, mark: Line, lines: [Line]) -> Bool {
+  opaque
+
+  require are_in_order(lines)
+
+  read_mark(mark, lines) returns parsed
+    and group_text(parsed.request, lines) returns body
+    and references.are_made_of(amendment.new_text(), layer, body)
 }
 
 fn read_amendment(layer: Layer, mark: Line, lines: [Line]) -> Amendment {
@@ -187,9 +238,7 @@ fn read_amendment(layer: Layer, mark: Line, lines: [Line]) -> Amendment {
     result.source == Source { layer, line: mark.number } and result.mark == mark.text
   }
 
-  claim if succeeds {
-    references.are_made_of(result.new_text(), layer, group_text(mark, lines))
-  }
+  claim if succeeds { has_text_below(result, layer, mark, lines) }
 
   claim if succeeds {
     are_from(layer, result.new_text()) and every paragraph in result.new_text() {
@@ -197,19 +246,17 @@ fn read_amendment(layer: Layer, mark: Line, lines: [Line]) -> Amendment {
     }
   }
 
-  (verb, aim, last) = parse_mark(mark.text[1..])
-    else fail Mistake { line: mark.number, message: advice_for(mark) }
-
-  body = read_body(mark, lines)
-  check_body(mark, verb, aim, body)
-  side: Side = if verb == :add_before { :before } else { :after }
-  action: Action = match verb {
-    :add | :add_before if body[0].kind == :heading => :add(side, references.tie(layer, body))
-    :add | :add_step | :add_before =>
+  Mark { target: aim, request } = read_mark(mark, lines)
+  body = read_body(request, lines)
+  check_body(mark.number, request, body)
+  action: Action = match request {
+    :add_steps(side) =>
       :add(side, references.tie(layer, body.map(block => Block { ..block, kind: :step })))
-    :replace if rewords(verb, aim) => :reword(references.tie(layer, body)[0])
-    :replace => :replace(references.tie(layer, body))
-    :strike | :strike_run => if last is some(end) { :strike_to(end) } else { :strike }
+    :add_section(side) => :add(side, references.tie(layer, body))
+    :replace_section => :replace(references.tie(layer, body))
+    :reword => :reword(references.tie(layer, body)[0])
+    :strike => :strike
+    :strike_to(last) => :strike_to(last)
   }
 
   Amendment { source: Source { layer, line: mark.number }, mark: mark.text, target: aim, action }
@@ -236,10 +283,11 @@ pub fn read(layer: Layer, file: Str) -> List<Amendment> {
   claim if succeeds and read_lines(file) returns all {
     result.size == mark_positions(all).size and every index, start in mark_positions(all) {
       result[index].source == Source { layer, line: all[start].number }
-        and references.are_made_of(
-          result[index].new_text(),
+        and has_text_below(
+          result[index],
           layer,
-          group_text(all[start], all[start + 1..mark_positions(all).get(index + 1) else all.size]),
+          all[start],
+          all[start + 1..mark_positions(all).get(index + 1) else all.size],
         )
     }
   }
