@@ -7,7 +7,7 @@ pub type Side = before | after
 
 pub type Action =
   | add(Side, List<Paragraph>)  // steps, or else a whole section that begins with its heading
-  | replace(List<Paragraph>)
+  | replace_section(List<Paragraph>)
   | reword(Paragraph)
   | strike
   | strike_to(last: Target)  // the run of paragraphs from the amendment's target to this one
@@ -29,7 +29,7 @@ pub type Refusal =
 
 pub spec fn Amendment.new_text(self) -> [Paragraph] {
   match @action {
-    :add(_, text) | :replace(text) => text
+    :add(_, text) | :replace_section(text) => text
     :reword(paragraph) => [paragraph]
     :strike | :strike_to(_) => []
   }
@@ -182,7 +182,8 @@ pub spec fn Amendment.can_apply(self, paragraphs: [Paragraph]) -> Bool {
       :strike_to(last) => run_end(paragraphs, at, last) is some(end)
         and any inner in at..end { not paragraphs[inner].is_locked }
       :add(:before, _) => not warnings.is_item(paragraphs, at)
-      :add(:after, _) | :replace(_) => not warnings.is_item(paragraphs, place_end(paragraphs, at))
+      :add(:after, _) | :replace_section(_) =>
+        not warnings.is_item(paragraphs, place_end(paragraphs, at))
     }
   }
 }
@@ -201,7 +202,7 @@ spec fn Action.done_at(self, before: [Paragraph], at: Int) -> [Paragraph] {
   match self {
     :add(:before, text) => before[..at] + text + before[at..]
     :add(:after, text) => before[..end] + text + before[end..]
-    :replace(body) => before[..at + 1] + locked + body + before[end..]
+    :replace_section(body) => before[..at + 1] + locked + body + before[end..]
     :reword(typed) => before[..at] + [in_place_of(before[at], typed)] + before[at + 1..]
     :strike if before[at].is_locked or locked.size > 0 => before[..at + 1] + locked + before[end..]
     :strike => before[..at] + before[end..]
@@ -258,6 +259,74 @@ spec fn Amendment.end_of_target(self, paragraphs: [Paragraph], at: Int) -> Int {
   }
 }
 
+// Fails if new text can't go in directly above the paragraph at `edge`.
+fn refuse_split(paragraphs: [Paragraph], edge: Size) {
+  if warning_split_at(paragraphs, edge) is some(warning) {
+    fail Refusal.splits(paragraphs[warning].source)
+  }
+}
+
+// Each action has a function below. It's aimed at the place that begins at `at`, and returns the
+// paragraphs that it removed.
+
+fn add(
+  edit paragraphs: List<Paragraph>,
+  at: Size,
+  side: Side,
+  text: [Paragraph],
+) -> List<Paragraph> {
+  require at < paragraphs.size
+
+  if section_repeated_by(text, paragraphs) is some(heading) { fail Refusal.exists(heading) }
+  edge = if side == :before { at } else { end_of_place(paragraphs, at) }
+  refuse_split(paragraphs, edge)
+  splice(edit paragraphs, edge, edge, text)
+}
+
+fn replace_section(
+  edit paragraphs: List<Paragraph>,
+  at: Size,
+  body: [Paragraph],
+) -> List<Paragraph> {
+  require at < paragraphs.size
+
+  end = end_of_place(paragraphs, at)
+  refuse_split(paragraphs, end)
+  splice(edit paragraphs, at + 1, end, body)
+}
+
+fn reword(edit paragraphs: List<Paragraph>, at: Size, typed: Paragraph) -> List<Paragraph> {
+  require at < paragraphs.size
+
+  if paragraphs[at].is_locked { fail Refusal.locked(paragraphs[at].source) }
+  kind: Kind = if paragraphs[at].kind == :step { :step } else { typed.kind }
+  splice(edit paragraphs, at, at + 1, [Paragraph { ..typed, kind }])
+}
+
+fn strike(edit paragraphs: List<Paragraph>, at: Size) -> List<Paragraph> {
+  require at < paragraphs.size
+
+  if paragraphs[at].is_locked { fail Refusal.locked(paragraphs[at].source) }
+  end = end_of_place(paragraphs, at)
+
+  // A heading stays if there's a locked paragraph to go under it.
+  keeps_heading = paragraphs[at + 1..end].any(paragraph => paragraph.is_locked)
+  splice(edit paragraphs, if keeps_heading { at + 1 } else { at }, end, [])
+}
+
+fn strike_run(edit paragraphs: List<Paragraph>, at: Size, last: Target) -> List<Paragraph> {
+  require at < paragraphs.size
+
+  end = end_of_run(paragraphs, at, last)
+
+  // A run's locked paragraphs stay, so one that has no others can't be struck at all.
+  if paragraphs[at..end].all(paragraph => paragraph.is_locked) {
+    fail Refusal.locked(paragraphs[at].source)
+  }
+
+  splice(edit paragraphs, at, end, [])
+}
+
 // Returns the paragraphs that it removed, or fails with a Refusal.
 pub fn Amendment.apply(self, edit paragraphs: List<Paragraph>) -> List<Paragraph> {
   claim keeps_locked(old paragraphs, paragraphs)
@@ -310,44 +379,12 @@ pub fn Amendment.apply(self, edit paragraphs: List<Paragraph>) -> List<Paragraph
   }
 
   at = only_place(@target, paragraphs)
-  end = if @action is :strike_to(last) {
-    end_of_run(paragraphs, at, last)
-  } else {
-    end_of_place(paragraphs, at)
-  }
-
-  if @action is :strike | :reword(_) and paragraphs[at].is_locked {
-    fail Refusal.locked(paragraphs[at].source)
-  }
-
-  // A run's locked paragraphs stay, so one that has no others can't be struck at all.
-  if @action is :strike_to(_) and paragraphs[at..end].all(paragraph => paragraph.is_locked) {
-    fail Refusal.locked(paragraphs[at].source)
-  }
-
-  if @action is :add(_, text) and section_repeated_by(text, paragraphs) is some(heading) {
-    fail Refusal.exists(heading)
-  }
-
-  // New text goes in directly above the paragraph at `edge`.
-  edge = if @action is :add(:before, _) { at } else { end }
-  if @action is :add(_, _) | :replace(_) and warning_split_at(paragraphs, edge) is some(warning) {
-    fail Refusal.splits(paragraphs[warning].source)
-  }
-
   match @action {
-    :add(_, text) => splice(edit paragraphs, edge, edge, text)
-    :replace(body) => splice(edit paragraphs, at + 1, end, body)
-    :reword(typed) => {
-      kind: Kind = if paragraphs[at].kind == :step { :step } else { typed.kind }
-      splice(edit paragraphs, at, at + 1, [Paragraph { ..typed, kind }])
-    }
-    :strike => {
-      // A heading stays if there's a locked paragraph to go under it.
-      keeps_heading = paragraphs[at + 1..end].any(paragraph => paragraph.is_locked)
-      splice(edit paragraphs, if keeps_heading { at + 1 } else { at }, end, [])
-    }
-    :strike_to(_) => splice(edit paragraphs, at, end, [])
+    :add(side, text) => add(edit paragraphs, at, side, text)
+    :replace_section(body) => replace_section(edit paragraphs, at, body)
+    :reword(typed) => reword(edit paragraphs, at, typed)
+    :strike => strike(edit paragraphs, at)
+    :strike_to(last) => strike_run(edit paragraphs, at, last)
   }
 }
 
@@ -388,7 +425,7 @@ pub proof fn keeps_warnings_whole(amendment: Amendment, before: [Paragraph]) {
           run.filter(paragraph => paragraph.is_locked) + rest,
         )
       }
-    } else if amendment.action is :replace(_) or before[at].is_locked or locked.size > 0 {
+    } else if amendment.action is :replace_section(_) or before[at].is_locked or locked.size > 0 {
       warnings.adding(added, below)
       warnings.removing_unlocked(inside, below, added + below)
       warnings.same_start(before[..at + 1], inside + below, locked + (added + below))

@@ -36,13 +36,14 @@ test "a paragraph or a section is struck" {
 }
 
 test "a section is replaced under its own heading" {
-  expect amended(`section "Kitchen"`, :replace(buff()))
+  expect amended(`section "Kitchen"`, :replace_section(buff()))
     == "Halls Sweep. Ventilate. Mop. Kitchen Buff."
 }
 
 test "a locked paragraph survives, under its heading" {
   expect amended(`section "Halls"`, :strike) == "Halls Ventilate. Kitchen Mop. Wipe."
-  expect amended(`section "Halls"`, :replace(buff())) == "Halls Ventilate. Buff. Kitchen Mop. Wipe."
+  expect amended(`section "Halls"`, :replace_section(buff()))
+    == "Halls Ventilate. Buff. Kitchen Mop. Wipe."
   expect amended(`"ventilate"`, :strike) fails :locked(Source { layer: :master, line: 3 })
 }
 

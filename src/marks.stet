@@ -253,7 +253,7 @@ fn read_amendment(layer: Layer, mark: Line, lines: [Line]) -> Amendment {
     :add_steps(side) =>
       :add(side, references.tie(layer, body.map(block => Block { ..block, kind: :step })))
     :add_section(side) => :add(side, references.tie(layer, body))
-    :replace_section => :replace(references.tie(layer, body))
+    :replace_section => :replace_section(references.tie(layer, body))
     :reword => :reword(references.tie(layer, body)[0])
     :strike => :strike
     :strike_to(last) => :strike_to(last)

@@ -30,7 +30,7 @@ test "each mark is read with its line and its target" {
 
 test "a replacement has prose and steps, and all that's added is steps" {
   amendments = read(:building, file)
-  expect amendments[0].action is :replace(body)
+  expect amendments[0].action is :replace_section(body)
     and body.map(paragraph => paragraph.kind) == [:prose, :step]
   expect amendments[1].action is :add(:after, steps)
     and steps.map(step => (step.kind, step.is_locked)) == [(:step, false), (:step, true)]
@@ -109,7 +109,8 @@ test "a new section has its heading, without a number, and its prose stays prose
 // Returns the words of the first amendment's paragraphs, or else its mistake.
 fn reading(text: Str) -> List<Text> {
   amendments = read(:region, text) catch e { return List.filled(1, "{e.line}: {e.message}") }
-  (:add(_, body) | :replace(body)) = amendments[0].action else panic("the test's mark has text")
+  (:add(_, body) | :replace_section(body)) =
+    amendments[0].action else panic("the test's mark has text")
   body.filter(paragraph => paragraph.kind != :heading).map(paragraph => {
     "{paragraph.source.line} {paragraph.kind} {paragraph.is_locked} {paragraph.opening()}"
   })
