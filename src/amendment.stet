@@ -19,10 +19,13 @@ pub data Amendment {
   action: Action,
 }
 
+// No paragraph matches. Only the edition knows whether one did before.
+pub data NotFound { target: Target }
+
+// Why an amendment can't apply, though its target was found.
 pub type Refusal =
-  | not_found(Target)
   | ambiguous(List<Source>)
-  | out_of_order(first: Source, last: Source)
+  | out_of_order(first: Source, last: Source)  // a run's ends are reversed, or in two sections
   | locked(Source)
   | splits(warning: Source)
   | exists(heading: Source)
@@ -124,7 +127,7 @@ fn only_place(aim: Target, paragraphs: [Paragraph]) -> Size {
   claim if succeeds { is_only_match(aim, paragraphs, result) }
 
   places = aim.places(paragraphs)
-  if places.is_empty() { fail Refusal.not_found(aim) }
+  if places.is_empty() { fail NotFound { target: aim } }
   if places.size > 1 {
     fail Refusal.ambiguous(places.map(at => paragraphs[at].source))
   }
@@ -142,7 +145,7 @@ spec fn run_end(paragraphs: [Paragraph], at: Int, last: Target) -> Int? {
   if warnings.have_no_heading(paragraphs[at..to + 1]) { to + 1 } else { none }
 }
 
-// Returns the end of the run that begins at `at`, or fails with a Refusal.
+// Returns the end of the run that begins at `at`, or fails with NotFound or a Refusal.
 fn end_of_run(paragraphs: [Paragraph], at: Size, last: Target) -> Size {
   require at < paragraphs.size
   claim succeeds == (run_end(paragraphs, at, last) is not none)
@@ -327,7 +330,7 @@ fn strike_run(edit paragraphs: List<Paragraph>, at: Size, last: Target) -> List<
   splice(edit paragraphs, at, end, [])
 }
 
-// Returns the paragraphs that it removed, or fails with a Refusal.
+// Returns the paragraphs that it removed, or fails with NotFound or a Refusal.
 pub fn Amendment.apply(self, edit paragraphs: List<Paragraph>) -> List<Paragraph> {
   claim keeps_locked(old paragraphs, paragraphs)
   claim warnings.keeps_lists(old paragraphs, paragraphs)

@@ -48,7 +48,7 @@ test "a locked paragraph survives, under its heading" {
 }
 
 test "a target has to match exactly one place" {
-  expect amended(`"polish"`, :strike) fails :not_found(_)
+  expect amended(`"polish"`, :strike) fails NotFound { .. }
   expect amended(`"mop"`, :add(:after, buff())) fails :ambiguous([
     Source { line: 4, .. },
     Source { line: 6, .. },

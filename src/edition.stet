@@ -1,8 +1,9 @@
 // One crew's handbook: the master, with the amendments that have been applied to it so far.
-import ./amendment { Amendment, Refusal, keeps_warnings_whole, new_texts }
+import ./amendment { Amendment, NotFound, Refusal, keeps_warnings_whole, new_texts }
 import ./handbook {
   Paragraph, Quotation, Source, are_distinct, are_from, has_source, is_among, keeps_locked,
 }
+import ./target { Target }
 import ./warnings
 
 // Why an amendment wasn't applied.
@@ -10,11 +11,7 @@ pub type Reason =
   | disappeared           // its target isn't in the master
   | removed(by: Source)   // its target is in the master, but an earlier amendment took it out
   | reworded(by: Source)  // the same, but that amendment put other words in its place
-  | ambiguous(List<Source>)
-  | out_of_order(first: Source, last: Source)  // a run's ends are reversed, or in two sections
-  | locked(Source)
-  | splits(warning: Source)
-  | exists(heading: Source)
+  | refused(Refusal)
 
 pub data Unapplied { source: Source, mark: Text, reason: Reason }
 pub data Removal { paragraph: Paragraph, by: Source }
@@ -95,19 +92,11 @@ fn redirect(edit rewordings: Map<Source, Source>, former: Source, new: Source) {
   rewordings[former] = new
 }
 
-fn Edition.explain(self, refusal: Refusal) -> Reason {
-  match refusal {
-    :ambiguous(places) => :ambiguous(places)
-    :out_of_order(first, last) => :out_of_order(first, last)
-    :locked(place) => :locked(place)
-    :splits(warning) => :splits(warning)
-    :exists(heading) => :exists(heading)
-    :not_found(aim) => {
-      at = aim.places(@master).first() else return :disappeared
-      removal = @removals.get(@master[at].source) else panic("only an amendment removes a target")
-      if @rewordings.has(@master[at].source) { :reworded(removal.by) } else { :removed(removal.by) }
-    }
-  }
+// Says why nothing in the handbook matches the target.
+fn Edition.explain_missing(self, aim: Target) -> Reason {
+  at = aim.places(@master).first() else return :disappeared
+  removal = @removals.get(@master[at].source) else panic("only an amendment removes a target")
+  if @rewordings.has(@master[at].source) { :reworded(removal.by) } else { :removed(removal.by) }
 }
 
 fn Edition.apply(edit self, amendment: Amendment) {
@@ -154,8 +143,12 @@ fn Edition.apply(edit self, amendment: Amendment) {
     @paragraphs,
     amendment.text_for(@paragraphs),
   )
-  removed = amendment.apply(edit @paragraphs) catch refusal {
-    reason = @explain(refusal)
+  removed = amendment.apply(edit @paragraphs) catch e {
+    reason: Reason = match e {
+      NotFound(missing) => @explain_missing(missing.target)
+      Refusal(refusal) => :refused(refusal)
+    }
+
     @unapplied.push(Unapplied { source: amendment.source, mark: amendment.mark, reason })
     @history = proof_only(@history + [amendment])
     return

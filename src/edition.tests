@@ -25,8 +25,9 @@ test "a target that the region removed is told apart from one that left the mast
 
 test "a region's own text can make a building's target ambiguous" {
   edition = edition_of(book, "@add after \"drains\"\nSweep the roof.", "@strike \"sweep\"")
-  expect edition.reasons()
-    == [:ambiguous([Source { layer: :master, line: 2 }, Source { layer: :region, line: 2 }])]
+  expect edition.reasons() == [
+    :refused(:ambiguous([Source { layer: :master, line: 2 }, Source { layer: :region, line: 2 }])),
+  ]
 }
 
 test "what the region locks survives the building" {
@@ -36,7 +37,7 @@ test "what the region locks survives the building" {
     "@strike \"clip on\"\n@strike section \"Roof\"",
   )
   expect edition.words() == "Halls Sweep. Mop. Roof Clip on."
-  expect edition.reasons() == [:locked(Source { layer: :region, line: 2 })]
+  expect edition.reasons() == [:refused(:locked(Source { layer: :region, line: 2 }))]
 }
 
 test "an amendment to an old amount is listed once the master has a new one" {
@@ -57,7 +58,7 @@ test "a warning's list is taken as the handbook then stands" {
 
   lengthen = each("@add after \"gloves\"\n[locked] goggles", `@strike "mop"`)
   expect edition_of(warned, lengthen, add).reasons()
-    == [:splits(Source { layer: :master, line: 1 })]
+    == [:refused(:splits(Source { layer: :master, line: 1 }))]
 }
 
 test "the warning that's named is the nearest at or above the target" {
@@ -65,7 +66,7 @@ test "the warning that's named is the nearest at or above the target" {
     "[locked] Vent.\n[locked] Wear:\n[locked] gloves\n[locked] Avoid:-\n[locked] acid\n[locked] lye"
   (phrase, line) = each(("wear", 2), ("gloves", 2), ("avoid", 4), ("acid", 4))
   expect edition_of(warned, "@add after \"{phrase}\"\nDust.").reasons()
-    == [:splits(Source { layer: :master, line })]
+    == [:refused(:splits(Source { layer: :master, line }))]
   expect edition_of(warned, "@add after \"{each("vent", "lye")}\"\nDust.").reasons() == []
 }
 
@@ -73,7 +74,7 @@ test "a building can't split its region's warning" {
   region = "@add after \"mop\"\n[locked] Wear:\n[locked] gloves"
   edition = edition_of(book, region, "@add after \"wear\"\n[locked] Vent.")
   expect edition.words() == "Halls Sweep. Mop. Wear: gloves Roof Clear the drains."
-  expect edition.reasons() == [:splits(Source { layer: :region, line: 2 })]
+  expect edition.reasons() == [:refused(:splits(Source { layer: :region, line: 2 }))]
 }
 
 test "steps that are added before one target come out in order" {
@@ -85,7 +86,7 @@ test "nothing is added before an item, even one that's a warning itself" {
   warned = "[locked] Vent.\n[locked] Wear:\n[locked] gloves\n[locked] Avoid:\n[locked] acid\n\nMop."
   (phrase, line) = each(("gloves", 2), ("avoid", 2), ("acid", 4))
   expect edition_of(warned, "@add before \"{phrase}\"\n{each("", "[locked] ")}Dust.").reasons()
-    == [:splits(Source { layer: :master, line })]
+    == [:refused(:splits(Source { layer: :master, line }))]
   expect edition_of(warned, "@add before \"{each("vent", "wear", "mop")}\"\nDust.").reasons() == []
 }
 
@@ -111,7 +112,8 @@ test "a locked paragraph isn't reworded, even if a rewording locked it" {
     ("steam", Source { layer: :region, line: 2 }),
   )
   edition = edition_of(warned, "@replace \"mop\"\n[locked] Steam.", "@replace \"{phrase}\"\nRest.")
-  expect edition.words() == "Wear: gloves boots Steam." and edition.reasons() == [:locked(locked)]
+  expect edition.words() == "Wear: gloves boots Steam."
+    and edition.reasons() == [:refused(:locked(locked))]
 }
 
 test "a section is added before or after the whole of its target" {
@@ -126,7 +128,7 @@ test "a heading is taken only while the handbook has it" {
   add = "@add after section \"Halls\"\n## 9. ROOF\nGrit."
   strike = `@strike section "Roof"`
   expect edition_of(book, strike, add).words() == "Halls Sweep. Mop. ROOF Grit."
-  taken = Reason.exists(Source { layer: :master, line: 4 })
+  taken = Reason.refused(:exists(Source { layer: :master, line: 4 }))
   expect edition_of("{book}\n[locked] Clip on.", strike, add).reasons() == [taken]
   expect edition_of("{book}\n## Roof", "", add).reasons() == [taken]
   expect edition_of("# Roof\nRoof\n## Halls\n## Roof garden", add).reasons() == []
@@ -153,7 +155,7 @@ test "a run is listed once, for the first of its phrases that fails" {
 
 test "a run's second phrase can't match above the first as well" {
   edition = edition_of("- Mop.\n- Wax.\n- Mop.", `@strike from "wax" to "mop"`)
-  expect edition.reasons() == [:ambiguous([in_master(1), in_master(3)])]
+  expect edition.reasons() == [:refused(:ambiguous([in_master(1), in_master(3)]))]
 }
 
 const mixed = "- Sweep.\n[locked] Wear:\n[locked] gloves\n\n- Mop.\n- [locked] Vent.\n- Wax."
@@ -170,5 +172,5 @@ test "a run's locked paragraphs stay, even at its ends" {
 
 test "a run that's all locked is listed" {
   edition = edition_of(mixed, "@strike from \"wear\" to \"{each("wear", "gloves")}\"")
-  expect edition.reasons() == [:locked(in_master(2))]
+  expect edition.reasons() == [:refused(:locked(in_master(2)))]
 }

@@ -1,4 +1,5 @@
 // Words the list of what the supervisor has to look at.
+import ./amendment { Refusal }
 import ./crew_copy { CrewCopy, Fault }
 import ./edition { Reason }
 import ./handbook { Source }
@@ -13,6 +14,12 @@ fn explain(site: Site, reason: Reason) -> Text {
     :disappeared => "its target isn't in the master"
     :removed(by) => "its target was removed by {site.locate(by)}"
     :reworded(by) => "its target was reworded by {site.locate(by)}"
+    :refused(refusal) => explain_refusal(site, refusal)
+  }
+}
+
+fn explain_refusal(site: Site, refusal: Refusal) -> Text {
+  match refusal {
     :ambiguous(places) => "its target matches {count_places(site, places)}"
     :out_of_order(first, last) =>
       "its ends aren't in order in one section ({site.locate(first)}, {site.locate(last)})"
