@@ -5,7 +5,7 @@ import ./grouping { Context, Placing }
 import ./labels
 import ./lines { Line, Mistake }
 import ./typing
-import ./wording { ends_word, visible }
+import ./wording { visible }
 
 // Checks a line before it's added to the blocks above it. `block` is what the line would be if it
 // began one.
@@ -76,13 +76,22 @@ fn refuse_unlocked_lead_in(before: [Block]) {
 
 const mark_words: List<Text> = ["note", "add", "strike", "replace"]
 
+// Says whether one of those words is over where `rest` begins. They're in Latin letters, so any
+// wide character ends one, and "@note그" is refused. A phrase's words end by another rule, in
+// wording.stet, where a Korean letter or a wide digit goes on with the word that it touches.
+fn ends_mark_word(rest: Str) -> Bool {
+  rest.first_chars(1).char_list().all(c => {
+    c.is_space() or unicode.is_punctuation_or_symbol(c) or unicode.char_width(c) == 2
+  })
+}
+
 // A note or a mark that doesn't begin its line would be printed for the crew.
 fn refuse_late_mark(line: Line) {
   if not line.text.has('@') { return }
 
   text = visible(line.text).lower_ascii()
   for word in mark_words {
-    if text.split_text(" @{word}").list()[1..].any(rest => ends_word(rest)) {
+    if text.split_text(" @{word}").list()[1..].any(rest => ends_mark_word(rest)) {
       fail Mistake {
         line: line.number,
         message: "@{word} has to begin its line. If it's ordinary text, write \\@{word}",

@@ -34,20 +34,14 @@ pub fn visible(text: Str) -> Text {
   seen
 }
 
-// Says whether a word in Latin letters is over where `rest` begins.
-pub fn ends_word(rest: Str) -> Bool {
-  rest.first_chars(1).char_list().all(c => {
-    c.is_space() or unicode.is_punctuation_or_symbol(c) or unicode.char_width(c) == 2
-  })
-}
-
-fn is_digit(c: Char) -> Bool { unicode.is_digit(c) or c is '¼'..='¾' | '⅐'..='⅟' | '↉' }
+// A digit of any script, or a fraction such as ½.
+fn is_numeral(c: Char) -> Bool { unicode.is_digit(c) or c is '¼'..='¾' | '⅐'..='⅟' | '↉' }
 
 // Wide scripts, such as Chinese, put no spaces between words, so each character counts as one.
 // Korean is wide too, but has spaces.
 fn is_word_by_itself(c: Char) -> Bool {
   unicode.is_punctuation_or_symbol(c)
-    or (unicode.char_width(c) == 2 and not is_digit(c) and unicode.script(c) != :hangul)
+    or (unicode.char_width(c) == 2 and not is_numeral(c) and unicode.script(c) != :hangul)
 }
 
 // U+2044 is the slash of a fraction.
@@ -58,10 +52,10 @@ fn joins_digits(c: Char) -> Bool { c is '.' | ',' | ':' | '/' | '·' | '\u{2044}
 fn is_inside_number(chars: [Char], at: Size) -> Bool {
   require at < chars.size
 
-  joins_digits(chars[at]) and has_digit_at(chars, at + 1) and has_digit_at(chars, at - 1)
+  joins_digits(chars[at]) and has_numeral_at(chars, at + 1) and has_numeral_at(chars, at - 1)
 }
 
-fn has_digit_at(chars: [Char], at: Int) -> Bool { chars.get(at) is some(c) and is_digit(c) }
+fn has_numeral_at(chars: [Char], at: Int) -> Bool { chars.get(at) is some(c) and is_numeral(c) }
 
 // An accent or a vowel sign is part of the letter before it.
 fn ends_letter(c: Char) -> Bool {
@@ -73,8 +67,16 @@ fn is_leading_point(chars: [Char], at: Size) -> Bool {
   require at < chars.size
 
   chars[at] == '.'
-    and has_digit_at(chars, at + 1)
+    and has_numeral_at(chars, at + 1)
     and not (chars.get(at - 1) is some(before) and ends_letter(before))
+}
+
+// Says whether `c` follows a backslash that's within a number, as in "1 \500". A backslash escapes
+// only 0 to 9, and is printed before any other numeral. But the number so far may be in any script.
+fn is_escaped_in_number(before: [Char], c: Char) -> Bool {
+  c is '0'..='9'
+    and before.last_items(2) is [previous, '\\']
+    and (is_numeral(previous) or joins_digits(previous))
 }
 
 // Leaves one plain space for any run of spaces, and no escaping backslash within a number, where
@@ -87,53 +89,73 @@ fn plain_chars(text: Str) -> List<Char> {
       continue
     }
 
-    is_escaped = c.is_digit() and chars.last() == '\\'
-    if is_escaped
-        and chars.last_items(2) is [before, _]
-        and (is_digit(before) or joins_digits(before)) {
-      _ = chars.pop()
-    }
-
+    if is_escaped_in_number(chars, c) { _ = chars.pop() }
     chars.push(straighten(c))
   }
 
   chars
 }
 
-// Stands for a space inside a number while words are split. No file has this character.
-const gap = '\0'
+// In [step "mop the floor"], the quotation runs from its first mark up to the closing bracket.
+type Nesting = outside | in_brackets | in_quotation
+
+// Returns the nesting of the character at `at`, given that of the one before.
+fn Nesting.next(self, chars: [Char], at: Size) -> Nesting {
+  require at < chars.size
+
+  match chars[at] {
+    ']' => :outside
+    _ if self == :in_quotation => :in_quotation
+    '"' if self == :in_brackets => :in_quotation
+    '[' if chars.get(at - 1) != '\\' => :in_brackets
+    '[' | '\\' => :outside
+    else => self
+  }
+}
+
+fn Wording.end_word(edit self) {
+  if @spaced.bytes.last() != ' ' { @spaced.push(' ') }
+}
+
+// Adds the character at `at`, with a space on any side where a word ends.
+fn Wording.add(edit self, chars: [Char], at: Size) {
+  require at < chars.size
+
+  c = chars[at]
+  if is_inside_number(chars, at) {
+    if c == ' ' { @gaps.push(@spaced.size) }
+    @spaced.push_char(c)
+  } else if c is ' ' | '[' | ']' | '\\' {
+    @end_word()  // Brackets and backslashes aren't printed, so a phrase may leave them out.
+  } else if is_leading_point(chars, at) {
+    @end_word()
+    @spaced.push_char(c)
+  } else if is_word_by_itself(c) {
+    @end_word()
+    @spaced.push_char(c)
+    @end_word()
+  } else {
+    @spaced.push_char(c)
+  }
+}
 
 pub fn Wording.new(text: Str) -> Wording {
   chars = plain_chars(text)
-  var separated = "", in_brackets = false, in_quotation = false
+  var wording = Wording { spaced: " ", gaps: [] }, nesting = Nesting.outside
   for at, c in chars {
-    if (in_quotation or (in_brackets and c == '"')) and c != ']' {
-      // The words in [step "mop the floor"] belong to another step. They're run together, so that
-      // an amendment aimed at that step doesn't match this paragraph too.
-      in_quotation = true
-      if not c.is_space() { separated.push_char(c) }
-    } else if c is '[' | ']' | '\\' {
-      separated.add(" ")  // These aren't printed, so a phrase may leave them out.
-      in_brackets = c == '[' and chars.get(at - 1) is not some('\\')
-      in_quotation = false
-    } else if is_inside_number(chars, at) {
-      separated.push_char(if c == ' ' { gap } else { c })
-    } else if is_leading_point(chars, at) {
-      separated.add(" .")
-    } else if is_word_by_itself(c) {
-      separated.add(" {c} ")
-    } else {
-      separated.push_char(c)
+    nesting = nesting.next(chars, at)
+    if nesting != :in_quotation {
+      wording.add(chars, at)
+    } else if c != ' ' {
+      // A quotation's words belong to another step. They're run together, so that an amendment
+      // aimed at that step doesn't match this paragraph too.
+      wording.spaced.push_char(c)
     }
   }
 
-  joined = " {unicode.words(separated).join(" ")} "
-  var gaps = List<Size>()
-  for at, byte in joined.bytes {
-    if Char(byte) == gap { gaps.push(at) }
-  }
-
-  Wording { spaced: joined.replace("{gap}", " "), gaps }
+  // With no words there's still a space on each side, since just one would be found in any text.
+  if wording.spaced == " " { wording.spaced.push(' ') } else { wording.end_word() }
+  wording
 }
 
 fn Wording.has_gap_at(self, at: Int) -> Bool {
