@@ -256,9 +256,9 @@ test "a quotation that hasn't been looked up sees only the new words" {
 
 test "a reworded step that's removed is given by its last words" {
   removal = each(`@strike "oil"`, "@replace section \"Halls\"\n- Wax.")
-  handbook = copy_of("{book}\n## Yard\nSee [step 2.3].", twice, removal)
-  expect handbook.entries.last()?.text == "See step [REMOVED: Oil.]."
-  expect handbook.broken.map(entry => entry.fault)
+  crew_copy = copy_of("{book}\n## Yard\nSee [step 2.3].", twice, removal)
+  expect crew_copy.entries.last()?.text == "See step [REMOVED: Oil.]."
+  expect crew_copy.broken.map(entry => entry.fault)
     == [:removed(Source { layer: :region, line: 4 }, Source { layer: :building, line: 1 })]
 }
 

@@ -42,13 +42,13 @@ pub fn Paragraph.opening(self) -> Text {
 }
 
 // No file has this byte, so claims use it to stand for a whole reference.
-pub const reference_mark = u8(0)
+pub const reference_placeholder = u8(0)
 
-// A paragraph's own words, with a mark in place of each reference.
+// A paragraph's own words, with a placeholder for each reference.
 pub spec fn outline(pieces: [Piece]) -> [u8] {
   pieces.flat_map(piece => match piece {
     :words(words) => words.bytes
-    :noun(_) => [reference_mark]
+    :noun(_) => [reference_placeholder]
     :joint(_) | :steps(_) | :quoted(_) => []
   })
 }

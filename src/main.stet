@@ -10,9 +10,9 @@ import ./site { Site }
 // All that's ever written is a site's own handbook, under an --out that's apart from the master.
 claim never uses files except [files.read, save]
 
-claim before save(out, site, handbook) {
+claim before save(out, site, crew_copy) {
   any folder.read_copy(root, _, read_for) returned made {
-    read_for == site and identical(made, handbook) and require_apart(root, out) returned _
+    read_for == site and identical(made, crew_copy) and require_apart(root, out) returned _
   }
 }
 
@@ -63,18 +63,18 @@ fn find_building(root: Path, name: Str) -> Site {
 
 fn print(root: Path, building: Text?) -> Outcome {
   claim if succeeds {
-    any folder.read_copy(_, _, site) returned handbook {
-      io.printed() == page.lay_out(site, handbook)
-        and complain.calls.size == handbook.unapplied.size + handbook.broken.size
+    any folder.read_copy(_, _, site) returned crew_copy {
+      io.printed() == page.lay_out(site, crew_copy)
+        and complain.calls.size == crew_copy.unapplied.size + crew_copy.broken.size
         and (result == :clean) == (complain.calls.size == 0)
     }
   }
 
   master = folder.read_master(root)
   site = if building is some(name) { find_building(root, name) } else { Site {} }
-  handbook = folder.read_copy(root, master, site)
-  io.write_stdout(page.lay_out(site, handbook))
-  listed = problems.list(site, handbook)
+  crew_copy = folder.read_copy(root, master, site)
+  io.write_stdout(page.lay_out(site, crew_copy))
+  listed = problems.list(site, crew_copy)
   for problem in listed { complain(problem) }
   if listed.is_empty() { :clean } else { :problems }
 }
@@ -93,9 +93,9 @@ fn for_each_site(
   var seen = Set<Text>(), skipped = List<Text>()
   for site in sites {
     messages = {
-      handbook = folder.read_copy(root, master, site)
-      deliver(site, handbook)
-      problems.list(site, handbook)
+      crew_copy = folder.read_copy(root, master, site)
+      deliver(site, crew_copy)
+      problems.list(site, crew_copy)
     } catch e {
       skipped.push(site.name())
       List.filled(1, match e {
@@ -151,17 +151,17 @@ fn destination(out: Path, site: Site) -> Path {
   if site.region is some(region) { "{out}/{region}" } else { out }
 }
 
-fn save(out: Path, site: Site, handbook: CrewCopy) {
+fn save(out: Path, site: Site, crew_copy: CrewCopy) {
   claim never uses files except [io.make_folders, io.save]
   claim before io.save(path, contents, _) {
     site.file(:building) is some(file)
       and path == out.inside(file)
-      and contents == page.lay_out(site, handbook)
+      and contents == page.lay_out(site, crew_copy)
   }
 
   file = site.file(:building) else return
   io.make_folders(destination(out, site))
-  io.save(out.inside(file) else fail io.error(out, :invalid), page.lay_out(site, handbook))
+  io.save(out.inside(file) else fail io.error(out, :invalid), page.lay_out(site, crew_copy))
   say("saved {file}")
 }
 
@@ -170,9 +170,9 @@ fn write_all(root: Path, out: Path) -> Outcome {
   for_each_site(
     root,
     problem => complain(problem),
-    (site, handbook) => {
+    (site, crew_copy) => {
       if site.building is not none { require_no_sources(destination(out, site)) }
-      save(out, site, handbook)
+      save(out, site, crew_copy)
     },
   )
 }

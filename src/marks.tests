@@ -64,7 +64,7 @@ test "all that's added before a paragraph is steps" {
     and steps.map(step => step.kind) == [:step, :step]
 }
 
-test "a newer mark that has lost its @ is a mistake too" {
+test "@add before or @replace is a mistake if it has lost its @" {
   text = each(`Add before "opening".`, `Add before section "B"`, `Replace "Wet floor"`)
   expect read(:region, "@add after \"a\"\n{text}") fails Mistake {
     line: 2,

@@ -112,15 +112,15 @@ fn space_above(entries: [Entry], at: Size) -> Str {
   if at > 0 and entries[at].kind == :step and entries[at - 1].kind == :step { "" } else { "\n" }
 }
 
-pub fn lay_out(site: Site, handbook: CrewCopy) -> Text {
+pub fn lay_out(site: Site, crew_copy: CrewCopy) -> Text {
   // The page has every entry once, in order, and nothing else below its legend.
   claim result
-    == legend(site) + range_list(0, handbook.entries.size)
-      .flat_map(at => space_above(handbook.entries, at) + set_out(handbook.entries[at]))
+    == legend(site) + range_list(0, crew_copy.entries.size)
+      .flat_map(at => space_above(crew_copy.entries, at) + set_out(crew_copy.entries[at]))
 
   var page = legend(site)
-  for at, entry in handbook.entries {
-    page.add(space_above(handbook.entries, at))
+  for at, entry in crew_copy.entries {
+    page.add(space_above(crew_copy.entries, at))
     page.add(set_out(entry))
   }
 

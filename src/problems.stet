@@ -39,21 +39,21 @@ fn describe(site: Site, fault: Fault) -> Text {
 }
 
 // Returns a line for each problem.
-pub fn list(site: Site, handbook: CrewCopy) -> List<Text> {
-  claim result.size == handbook.unapplied.size + handbook.broken.size
-  claim every at, entry in handbook.unapplied {
+pub fn list(site: Site, crew_copy: CrewCopy) -> List<Text> {
+  claim result.size == crew_copy.unapplied.size + crew_copy.broken.size
+  claim every at, entry in crew_copy.unapplied {
     result[at].starts_with(site.locate(entry.source)) and result[at].ends_with(entry.mark)
   }
 
-  claim every at, entry in handbook.broken {
-    result[handbook.unapplied.size + at].starts_with(site.locate(entry.source))
+  claim every at, entry in crew_copy.broken {
+    result[crew_copy.unapplied.size + at].starts_with(site.locate(entry.source))
   }
 
-  unapplied = handbook.unapplied.map(entry => {
+  unapplied = crew_copy.unapplied.map(entry => {
     "{site.locate(entry.source)}: not applied, as {explain(site, entry.reason)}: {entry.mark}"
   })
 
   broken =
-    handbook.broken.map(entry => "{site.locate(entry.source)}: {describe(site, entry.fault)}")
+    crew_copy.broken.map(entry => "{site.locate(entry.source)}: {describe(site, entry.fault)}")
   unapplied + broken
 }

@@ -53,13 +53,13 @@ fn write_steps(steps: [Step]) -> Text {
 // Returns the steps that the crew gets, with `text` under the heading in the master, or else put
 // there by the region.
 fn steps_from(layer: Layer, heading: Str, text: Str, building: Str = "") -> List<Text> {
-  handbook = if layer == :master {
+  crew_copy = if layer == :master {
     copy_of("{heading}\n{text}", "", building)
   } else {
     copy_of(heading, "@replace section \"Halls\"\n{text}", building)
   }
 
-  handbook.entries.filter(entry => entry.kind == :step).map(entry => entry.text)
+  crew_copy.entries.filter(entry => entry.kind == :step).map(entry => entry.text)
 }
 
 test "numbered lines are separate steps, or the file is refused" (steps: Steps) {
@@ -222,7 +222,7 @@ test "a list that's typed without a gap is refused, or survives whole" (entries:
   }
 
   strike = `@strike section "Halls"`
-  handbook = {
+  crew_copy = {
     if each(true, false) {
       copy_of("## Halls\n{text}", strike)
     } else {
@@ -232,7 +232,7 @@ test "a list that's typed without a gap is refused, or survives whole" (entries:
     return
   }
 
-  expect handbook.entries.sum(entry => entry.text.count("Item")) == entries.size
+  expect crew_copy.entries.sum(entry => entry.text.count("Item")) == entries.size
 }
 
 // The ways to type a lead-in's colon, with what may follow it.
@@ -380,13 +380,13 @@ test "a locked paragraph is printed in the words that were typed" (
   rest = terms.map(((term, space)) => spaces[Int(space) % spaces.size] + term.typed).join("")
   added = "@replace section \"Halls\"\n[locked] Mind{rest}\n"
   strike = `@strike section "Halls"`
-  handbook = match layer {
+  crew_copy = match layer {
     :master => copy_of("## Halls\n[locked] Mind{rest}", strike, strike)
     :region => copy_of("## Halls", added, strike)
     :building => copy_of("## Halls", "", added + strike)
   }
 
-  var printed = page.lay_out(Site {}, handbook).cut_text("SAFETY:").1?.words().list() else []
+  var printed = page.lay_out(Site {}, crew_copy).cut_text("SAFETY:").1?.words().list() else []
   printed.retain(word => word != "{layer.name}:2")
   expect printed == ["Mind"] + terms.map(((term, _)) => term.printed)
 }
@@ -422,9 +422,9 @@ const full_amendments = """
 
 // Returns what the crew would see and what would be listed, or none for a mistake.
 fn seen(book: Str, building: Str) -> Text? {
-  handbook = copy_of(book, "", building) catch _ { return none }
-  var all = "{handbook.unapplied.size} {handbook.broken.size}\n"
-  for entry in handbook.entries {
+  crew_copy = copy_of(book, "", building) catch _ { return none }
+  var all = "{crew_copy.unapplied.size} {crew_copy.broken.size}\n"
+  for entry in crew_copy.entries {
     all.add("{entry.source} {entry.kind} {entry.number} {entry.is_locked} {entry.text}\n")
   }
 
@@ -501,10 +501,10 @@ test "only a locked paragraph is printed as beginning with SAFETY:" (
   opening = picks.first_items(4).map(pick => openings[Int(pick) % openings.size]).join("")
   mark = if layer == :master { "" } else { "@add after \"sweep\"\n" }
   for (label, _) in insertions("SAFETY:", each("", "\u{200b}")) {
-    handbook = copy_with(layer, "{mark}{opening}{label} Vent.") catch _ { continue }
-    printed = wording.visible(page.lay_out(Site {}, handbook)).lines()
+    crew_copy = copy_with(layer, "{mark}{opening}{label} Vent.") catch _ { continue }
+    printed = wording.visible(page.lay_out(Site {}, crew_copy)).lines()
     expect printed.count(row => row.size > 7 and row[7..].starts_with("SAFETY:"))
-      == handbook.entries.count(entry => entry.is_locked)
+      == crew_copy.entries.count(entry => entry.is_locked)
   }
 }
 
@@ -556,8 +556,8 @@ test "an item that isn't a step is a mistake at its line, unless it's escaped or
 }
 
 // Says whether the last paragraph ends with these words, and has no backslash.
-fn ends_as(handbook: CrewCopy, words: Str) -> Bool {
-  handbook.entries.last() is some(last) and last.text.ends_with(words) and not last.text.has('\\')
+fn ends_as(crew_copy: CrewCopy, words: Str) -> Bool {
+  crew_copy.entries.last() is some(last) and last.text.ends_with(words) and not last.text.has('\\')
 }
 
 // How much further a line is indented than the step above it.

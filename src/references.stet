@@ -2,7 +2,7 @@
 // here on, the numbers that the author wrote play no part.
 import unicode
 import ./blocks { Block }
-import ./handbook { Layer, Paragraph, Piece, Quotation, Source, outline, reference_mark }
+import ./handbook { Layer, Paragraph, Piece, Quotation, Source, outline, reference_placeholder }
 import ./labels
 import ./lines { Mistake }
 import ./target
@@ -231,7 +231,7 @@ fn Splitter.add_numbers(edit self, tokens: [Str], written: Str) {
 // Anything else in brackets is refused, so that a misspelled lock can't go unnoticed.
 fn Splitter.add_reference(edit self, inside: Str) {
   claim if succeeds {
-    outline(@pieces) == outline(old @pieces) + old @words + [reference_mark] and @words == ""
+    outline(@pieces) == outline(old @pieces) + old @words + [reference_placeholder] and @words == ""
   }
 
   (noun, some(rest)) = inside.trim().cut(' ') else fail @mistake(unknown_brackets)
@@ -289,14 +289,14 @@ fn Splitter.refuse_bare_number(self, rest: Str) {
   }
 }
 
-// Typed text without its escaping backslashes, and with a mark in place of each reference.
+// Typed text without its escaping backslashes, and with a placeholder for each reference.
 pub spec fn unescaped(text: [u8]) -> [u8] {
   decreases text.size
 
   first = text.first() else return []
   if first == '[' {
-    end = text[1..].find(']') else return [reference_mark]
-    return [reference_mark] + unescaped(text[end + 2..])
+    end = text[1..].find(']') else return [reference_placeholder]
+    return [reference_placeholder] + unescaped(text[end + 2..])
   }
 
   if first == '\\' and text.get(1) is some('0'..='9' | '[' | ']' | '@' | '#' | '-' | '*') {

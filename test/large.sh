@@ -1,8 +1,10 @@
 #!/bin/sh
-# Makes thirty handbooks from a master of 5,000 steps, with 100 amendments in each local file.
-# Every other section has its steps numbered in full, as in "2.3.".
+# Runs five large inputs through the built program, $PROGRAM: thirty buildings, thousands of
+# rewordings, many short runs, one long run, and a number that's 50,000 lines long.
 set -eu
 
+# Thirty handbooks are made from a master of 5,000 steps, with 100 amendments in each local file.
+# Every other section has its steps numbered in full, as in "2.3.".
 mkdir book
 awk 'BEGIN {
   for (s = 1; s <= 250; s++) {
