@@ -12,6 +12,29 @@ import ./warnings
 // Something that keeps a handbook from being made.
 pub data Trouble { message: Text }
 
+// What was found in the folder. A file that's in a folder within a region can't be a site, but it
+// may have been meant as a building, so it's named among them and refused.
+pub type Candidate = site(Site) | too_deep(path: Text)
+
+pub fn Candidate.building_file(self) -> Text? {
+  match self {
+    :site(site) => site.file(:building)
+    :too_deep(path) => path
+  }
+}
+
+pub fn Candidate.name(self) -> Text {
+  match self {
+    :site(site) => site.name()
+    :too_deep(path) => path
+  }
+}
+
+// The user may leave ".txt" off a building's name.
+pub fn Candidate.is_called(self, name: Str) -> Bool {
+  @building_file() is some(file) and (file == name or file.cut_last('.').0 == name)
+}
+
 // Editors and version control leave files of their own about.
 fn is_hidden(name: Str) -> Bool { name.starts_with(".") or name.starts_with("~$") }
 
@@ -26,9 +49,9 @@ fn spellings_in(folder: Path, file: Str) -> List<Text> {
   names_in(folder).filter(name => name.lower_ascii() == file)
 }
 
-// Returns a site for each text file in the folders within a region's. Those are for such things as
-// photos, so one that can't be read holds nothing up.
-fn sites_too_deep(folder: Path, region: Str) -> List<Site> {
+// Returns each text file in the folders within a region's. Those are for such things as photos,
+// so one that can't be read holds nothing up.
+fn files_too_deep(folder: Path, region: Str) -> List<Candidate> {
   entries = io.walk(
     "{folder}/{region}",
     enter: below => not below.split('/').any(name => is_hidden(name)),
@@ -36,25 +59,25 @@ fn sites_too_deep(folder: Path, region: Str) -> List<Site> {
   )
 
   entries.filter_map(entry => {
-    (below, some(name)) = entry.name.cut_last('/') else return none
+    (_, some(name)) = entry.name.cut_last('/') else return none
     if is_hidden(name) or not is_text_file(name) { return none }
-    Site { region: "{region}/{below}", building: name }
+    Candidate.too_deep("{region}/{entry.name}")
   })
 }
 
 // Returns every building, a region at a time. A region that has no buildings is listed by itself,
 // so that its file is still checked. A file that's out of place is listed too, to be refused.
-pub fn sites(folder: Path) -> List<Site> {
-  var all = List<Site>()
+pub fn candidates(folder: Path) -> List<Candidate> {
+  var all = List<Candidate>()
   for name in names_in(folder) {
     if is_text_file(name) {
-      if name.lower_ascii() != master_file { all.push(Site { building: name }) }
+      if name.lower_ascii() != master_file { all.push(:site(Site { building: name })) }
     } else if io.stat("{folder}/{name}")?.kind == :folder {
       files = names_in("{folder}/{name}").filter(file => is_text_file(file))
       buildings = files.filter(file => file.lower_ascii() != region_file)
-      for building in buildings { all.push(Site { region: name, building }) }
-      if buildings.is_empty() and not files.is_empty() { all.push(Site { region: name }) }
-      all.append(sites_too_deep(folder, name))
+      for building in buildings { all.push(:site(Site { region: name, building })) }
+      if buildings.is_empty() and not files.is_empty() { all.push(:site(Site { region: name })) }
+      all.append(files_too_deep(folder, name))
     }
   }
 
@@ -67,16 +90,23 @@ fn refuse_second_master(folder: Path) {
   }
 }
 
-// A crew mustn't get a handbook that leaves out a file that was meant for it.
-fn refuse_misplaced(folder: Path, site: Site) {
+// Returns the candidate's site, unless a file is out of place. A crew mustn't get a handbook that
+// leaves out a file that was meant for it.
+pub fn admit(folder: Path, candidate: Candidate) -> Site {
   refuse_second_master(folder)
-  if site.region is some(region) {
-    if region.contains("/") {
-      fail Trouble {
-        message: "{site.name()}: move this up, as a region can't have folders within it",
-      }
+  match candidate {
+    :too_deep(path) => fail Trouble {
+      message: "{path}: move this up, as a region can't have folders within it",
     }
+    :site(site) => {
+      refuse_misplaced(folder, site)
+      site
+    }
+  }
+}
 
+fn refuse_misplaced(folder: Path, site: Site) {
+  if site.region is some(region) {
     if site.building?.lower_ascii() == master_file {
       fail Trouble { message: "{site.name()}: a region can't have a master of its own" }
     }
@@ -153,7 +183,6 @@ pub fn read_copy(folder: Path, master_paragraphs: [Paragraph], site: Site) -> Cr
     }
   }
 
-  refuse_misplaced(folder, site)
   region = read_layer(folder, site, :region, text => marks.read(:region, text))
   building = read_layer(folder, site, :building, text => marks.read(:building, text))
   CrewCopy(Edition(master_paragraphs, region, building))

@@ -2,7 +2,7 @@ import cli
 import io
 import printf
 import ./crew_copy { CrewCopy }
-import ./folder { Trouble }
+import ./folder { Candidate, Trouble }
 import ./page
 import ./problems
 import ./site { Site }
@@ -26,6 +26,11 @@ claim before save(out, site, _) {
 
 claim before folder.read_copy(root, master, _) {
   any folder.read_master(from) returned paragraphs { from == root and paragraphs == master }
+}
+
+// No handbook is made until its files have been found to be in place.
+claim before folder.read_copy(root, _, site) {
+  any folder.admit(within, _) returned admitted { within == root and admitted == site }
 }
 
 // Makes each crew's handbook from a master handbook and local amendments.
@@ -54,10 +59,10 @@ table Outcome | exit_code: u8 {
 fn say(message: Str) { Console.print(printf.replace_control_chars(message)) }
 fn complain(message: Str) { io.print_error(printf.replace_control_chars(message)) }
 
-fn find_building(root: Path, name: Str) -> Site {
-  sites = folder.sites(root)
-  if sites.first_where(site => site.is_called(name)) is some(site) { return site }
-  known = sites.filter_map(site => site.file(:building)).join(", ")
+fn find_building(root: Path, name: Str) -> Candidate {
+  candidates = folder.candidates(root)
+  if candidates.first_where(candidate => candidate.is_called(name)) is some(found) { return found }
+  known = candidates.filter_map(candidate => candidate.building_file()).join(", ")
   fail Trouble { message: "there's no building called {name}. The folder has [{known}]" }
 }
 
@@ -71,7 +76,13 @@ fn print(root: Path, building: Text?) -> Outcome {
   }
 
   master = folder.read_master(root)
-  site = if building is some(name) { find_building(root, name) } else { Site {} }
+  candidate = if building is some(name) {
+    find_building(root, name)
+  } else {
+    Candidate.site(Site {})
+  }
+
+  site = folder.admit(root, candidate)
   crew_copy = folder.read_copy(root, master, site)
   io.write_stdout(page.lay_out(site, crew_copy))
   listed = problems.list(site, crew_copy)
@@ -87,17 +98,18 @@ fn for_each_site(
   deliver: fn(Site, CrewCopy) fails io.Error | Trouble,
 ) -> Outcome {
   master = folder.read_master(root)
-  var sites = folder.sites(root)
-  if sites.is_empty() { sites.push(Site {}) }  // The master is still checked.
+  var candidates = folder.candidates(root)
+  if candidates.is_empty() { candidates.push(:site(Site {})) }  // The master is still checked.
 
   var seen = Set<Text>(), skipped = List<Text>()
-  for site in sites {
+  for candidate in candidates {
     messages = {
+      site = folder.admit(root, candidate)
       crew_copy = folder.read_copy(root, master, site)
       deliver(site, crew_copy)
       problems.list(site, crew_copy)
     } catch e {
-      skipped.push(site.name())
+      skipped.push(candidate.name())
       List.filled(1, match e {
         Trouble(trouble) => trouble.message
         io.Error(error) => error.unquoted()

@@ -177,6 +177,9 @@ test "a building that's in a folder within a region isn't passed over" with scen
       stdout: "north/campus/hall.txt: move this up, as a region can't have folders within it\n",
       stderr: "no new handbook for north/campus/hall.txt\n",
     }
+
+    expect run_command("print book north/campus/hall")
+      == trouble("north/campus/hall.txt: move this up, as a region can't have folders within it")
   })
 }
 

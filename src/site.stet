@@ -22,10 +22,5 @@ pub fn Site.locate(self, source: Source) -> Text {
   "{file}:{source.line}"
 }
 
-// The user may leave ".txt" off a building's name.
-pub fn Site.is_called(self, name: Str) -> Bool {
-  @file(:building) is some(file) and (file == name or file.cut_last('.').0 == name)
-}
-
 // A site goes by the name of its most local file.
 pub fn Site.name(self) -> Text { @file(:building) else @file(:region) else master_file }
