@@ -12,6 +12,10 @@ import ./warnings
 // Something that keeps a handbook from being made.
 pub data Trouble { message: Text }
 
+// `clash` is the message for a second master. It holds up each building in turn, so that `check`
+// and `write` name them all.
+pub data Master { paragraphs: List<Paragraph>, clash: Text? }
+
 // What was found in the folder. A file that's in a folder within a region can't be a site, but it
 // may have been meant as a building, so it's named among them and refused.
 pub type Candidate = site(Site) | too_deep(path: Text)
@@ -49,6 +53,12 @@ fn spellings_in(folder: Path, file: Str) -> List<Text> {
   names_in(folder).filter(name => name.lower_ascii() == file)
 }
 
+// Says what to do if two names in a folder are `file` but for their case.
+fn clash_in(folder: Path, file: Str) -> Text? {
+  [first, second, ..] = spellings_in(folder, file) else return none
+  "keep only one of {first} and {second}"
+}
+
 // Returns each text file in the folders within a region's. Those are for such things as photos,
 // so one that can't be read holds nothing up.
 fn files_too_deep(folder: Path, region: Str) -> List<Candidate> {
@@ -84,16 +94,10 @@ pub fn candidates(folder: Path) -> List<Candidate> {
   all
 }
 
-fn refuse_second_master(folder: Path) {
-  if spellings_in(folder, master_file) is [first, second, ..] {
-    fail Trouble { message: "keep only one of {first} and {second}" }
-  }
-}
-
 // Returns the candidate's site, unless a file is out of place. A crew mustn't get a handbook that
-// leaves out a file that was meant for it.
-pub fn admit(folder: Path, candidate: Candidate) -> Site {
-  refuse_second_master(folder)
+// leaves out a file that was meant for it. `clash` is the master's.
+pub fn admit(folder: Path, candidate: Candidate, clash: Text?) -> Site {
+  if clash is some(message) { fail Trouble { message } }
   match candidate {
     :too_deep(path) => fail Trouble {
       message: "{path}: move this up, as a region can't have folders within it",
@@ -111,8 +115,8 @@ fn refuse_misplaced(folder: Path, site: Site) {
       fail Trouble { message: "{site.name()}: a region can't have a master of its own" }
     }
 
-    if spellings_in("{folder}/{region}", region_file) is [first, second, ..] {
-      fail Trouble { message: "{region}: keep only one of {first} and {second}" }
+    if clash_in("{folder}/{region}", region_file) is some(clash) {
+      fail Trouble { message: "{region}: {clash}" }
     }
   } else if site.building is not none and spellings_in(folder, region_file) is [stray, ..] {
     fail Trouble { message: "{stray}: put this in a region's folder, with that region's buildings" }
@@ -140,23 +144,35 @@ fn read_layer<T: Owned>(
   }
 }
 
-pub fn read_master(folder: Path) -> List<Paragraph> {
+fn read_master_file(folder: Path) -> List<Paragraph> {
+  read_layer(folder, Site {}, :master, text => master.read(text))
+}
+
+pub fn read_master(folder: Path) -> Master {
   claim if succeeds {
     any io.read_text(path, _) returned contents {
-      path == folder.inside(master_file) and result == master.read(contents)
+      path == folder.inside(master_file) and result.paragraphs == master.read(contents)
     }
   }
 
   claim if succeeds {
-    are_from(:master, result) and warnings.are_whole(result) and warnings.have_true_locks(result)
+    are_from(:master, result.paragraphs)
+      and warnings.are_whole(result.paragraphs)
+      and warnings.have_true_locks(result.paragraphs)
   }
 
-  read_layer(folder, Site {}, :master, text => master.read(text)) catch e {
-    // A second master is the earlier mistake, since it may be the one to keep. If the folder can't
-    // be listed either, `e` says why.
-    refuse_second_master(folder) catch io.Error(_) {}
+  clash = clash_in(folder, master_file) catch e {
+    _ = read_master_file(folder)  // If this fails too, it says which file was wanted.
     fail e
   }
+
+  paragraphs = read_master_file(folder) catch e {
+    // A second master is the earlier mistake, since it may be the one to keep.
+    if clash is some(message) { fail Trouble { message } }
+    fail e
+  }
+
+  Master { paragraphs, clash }
 }
 
 pub fn read_copy(folder: Path, master_paragraphs: [Paragraph], site: Site) -> CrewCopy {

@@ -24,13 +24,13 @@ claim before save(out, site, _) {
   }
 }
 
-claim before folder.read_copy(root, master, _) {
-  any folder.read_master(from) returned paragraphs { from == root and paragraphs == master }
+claim before folder.read_copy(root, paragraphs, _) {
+  any folder.read_master(from) returned master { from == root and master.paragraphs == paragraphs }
 }
 
 // No handbook is made until its files have been found to be in place.
 claim before folder.read_copy(root, _, site) {
-  any folder.admit(within, _) returned admitted { within == root and admitted == site }
+  any folder.admit(within, _, _) returned admitted { within == root and admitted == site }
 }
 
 // Makes each crew's handbook from a master handbook and local amendments.
@@ -82,8 +82,8 @@ fn print(root: Path, building: Text?) -> Outcome {
     Candidate.site(Site {})
   }
 
-  site = folder.admit(root, candidate)
-  crew_copy = folder.read_copy(root, master, site)
+  site = folder.admit(root, candidate, master.clash)
+  crew_copy = folder.read_copy(root, master.paragraphs, site)
   io.write_stdout(page.lay_out(site, crew_copy))
   listed = problems.list(site, crew_copy)
   for problem in listed { complain(problem) }
@@ -104,8 +104,8 @@ fn for_each_site(
   var seen = Set<Text>(), skipped = List<Text>()
   for candidate in candidates {
     messages = {
-      site = folder.admit(root, candidate)
-      crew_copy = folder.read_copy(root, master, site)
+      site = folder.admit(root, candidate, master.clash)
+      crew_copy = folder.read_copy(root, master.paragraphs, site)
       deliver(site, crew_copy)
       problems.list(site, crew_copy)
     } catch e {
