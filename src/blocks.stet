@@ -7,7 +7,8 @@ import ./typing
 pub data Block {
   line: Int,
   kind: Kind,
-  number: Int? = none,  // the number that the author wrote before a step or a heading
+  // the number that the author wrote before a step or a heading
+  number: labels.TypedNumber? = none,
   is_locked: Bool = false,
   text: Text,
 }

@@ -5,8 +5,11 @@ import ./wording
 pub const lock = "[locked]"
 pub const digits = ascii_set("0123456789")
 
+// A label has no sign, so the number before any other can be worked out without overflow.
+pub type TypedNumber = Int where it >= 0
+
 // Takes "3. " or "3) " off the front of a line.
-pub fn strip_number(text: Str) -> (Int, Str)? {
+pub fn strip_number(text: Str) -> (TypedNumber, Str)? {
   (word, rest) = text.cut(' ')
   number = try (word.strip_suffix(".") else word.strip_suffix(")"))
   (try number.parse_digits(10), rest else "")
@@ -14,7 +17,7 @@ pub fn strip_number(text: Str) -> (Int, Str)? {
 
 // Takes "2.3 " or "2.3. " off the front of a line, if `section` is 2. Before a lower-case letter
 // it may be an amount, as in a wrapped "1.5 litres", so it's left on.
-pub fn strip_full_number(text: Str, section: Int?) -> (Int, Str)? {
+pub fn strip_full_number(text: Str, section: Int?) -> (TypedNumber, Str)? {
   (word, some(rest)) = text.cut(' ') else return none
   (first, some(second)) = word.trim_suffix(".").cut('.') else return none
   if first.parse_digits(10) != try section { return none }
