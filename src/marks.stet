@@ -94,7 +94,7 @@ fn advice_for(line: Line) -> Text {
 
 // `lines` are those below the mark, up to the next.
 fn read_mark(line: Line, lines: [Line]) -> Mark {
-  parse_mark(line.text[1..], has_heading: end_of_heading(lines) is not none)
+  parse_mark(line.text.trim_prefix("@"), has_heading: end_of_heading(lines) is not none)
     else fail Mistake { line: line.number, message: advice_for(line) }
 }
 
