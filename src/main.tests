@@ -2,30 +2,10 @@
 import server/scenarios {
   CommandResult, check_all_or_nothing, check_concurrent, read_file, run_command, write_file,
 }
-
-fn with_tool(scene: fn()) {
-  files: List<(Str, [u8])> = [
-    ("book/master.txt", "## Halls\n- Sweep.\n- Mop.\n"),
-    ("book/depot.txt", "@strike \"mop\"\n"),
-    ("book/north/region.txt", "@add after \"sweep\"\nLay grit.\n"),
-    ("book/north/library.txt", "@strike \"sweep\"\n@add after \"grit\"\nDust.\n"),
-    ("book/north/school.txt", ""),
-  ]
-  scenarios.run(main, autostart: false, files: files, scene)
+import ./cases/tool {
+  check_building, depot_page, is_refused_at, library, library_page, print_building, trouble,
+  with_tool,
 }
-
-const library = """
-  building: north/library.txt
-  region:   north/region.txt
-  master:   master.txt
-
-  1      HALLS                                                      master:1
-
-  1.1    Lay grit.                                                  region:2
-  1.2    Dust.                                                      building:3
-  1.3    Mop.                                                       master:3
-
-  """
 
 test "print shows a building's handbook" with scenarios {
   with_tool(() => {
@@ -56,8 +36,6 @@ test "print lists what didn't apply, and still shows the handbook" with scenario
     }
   })
 }
-
-fn trouble(message: Str) -> CommandResult { CommandResult { exit_code: 2, stderr: "{message}\n" } }
 
 test "a master that's missing or mistaken prints nothing" with scenarios {
   with_tool(() => {
@@ -221,25 +199,10 @@ test "two runs may write at once" with scenarios {
   with_tool(() => check_concurrent("write book --out crews", "write book --out crews"))
 }
 
-// Prints the handbook of a building that's in no region.
-fn print_depot(book: Str, depot: Str = "") -> CommandResult {
-  write_file("book/master.txt", book)
-  write_file("book/depot.txt", depot)
-  run_command("print book depot")
-}
-
-fn depot_page(body: Str) -> CommandResult {
-  CommandResult { stdout: "building: depot.txt\nmaster:   master.txt\n\n{body}\n" }
-}
-
-fn is_refused_at(printed: CommandResult, place: Str) -> Bool {
-  printed.exit_code == 2 and printed.stdout.is_empty() and printed.stderr.starts_with("{place}: ")
-}
-
 test "striking step 2.2 leaves its neighbors" with scenarios {
   with_tool(() => {
     book = "## 2. Toilets\n2.1 Flush.\n2.2 Scrub.\n2.3 Mop.\n"
-    expect print_depot(book, `@strike "scrub"`) == depot_page("""
+    expect print_building(book, `@strike "scrub"`) == depot_page("""
       1      TOILETS                                                    master:1
 
       1.1    Flush.                                                     master:2
@@ -263,7 +226,7 @@ test "steps that are numbered in full can be locked and referred to" with scenar
   depot =
     "@add after \"sweep\"\n@note Agreed in May.\n- Dust.\n@add after \"wear gloves\"\nFlush.\n"
   with_tool(() => {
-    expect print_depot(book, depot) == depot_page("""
+    expect print_building(book, depot) == depot_page("""
       1      HALLS                                                      master:1
 
       1.1    Sweep.                                                     master:2
@@ -282,18 +245,18 @@ test "steps that are numbered in full can be locked and referred to" with scenar
 
 test "a number that doesn't begin a step of its section is refused" with scenarios {
   with_tool(() => {
-    wrapped = print_depot("## 1. Halls\n1.4 Dilute the cleaner in\n1.5 litres of water.\n")
+    wrapped = print_building("## 1. Halls\n1.4 Dilute the cleaner in\n1.5 litres of water.\n")
     expect is_refused_at(wrapped, "master.txt:3")
-    expect is_refused_at(print_depot("## 2. Toilets\n2.1 Flush.\n3.2 Scrub.\n"), "master.txt:3")
+    expect is_refused_at(print_building("## 2. Toilets\n2.1 Flush.\n3.2 Scrub.\n"), "master.txt:3")
     depot = "@replace section \"Toilets\"\n2.1 Steam.\n2.2 Dry.\n"
-    expect is_refused_at(print_depot("## 2. Toilets\n1. Flush.\n", depot), "depot.txt:2")
+    expect is_refused_at(print_building("## 2. Toilets\n1. Flush.\n", depot), "depot.txt:2")
   })
 }
 
 test "a locked warning can't leave its list unlocked" with scenarios {
   with_tool(() => {
     book = "## Chemicals\n[locked] Never mix bleach with:\n- ammonia\n- acid descaler\n"
-    expect print_depot(book, `@strike section "Chemicals"`) == trouble(
+    expect print_building(book, `@strike section "Chemicals"`) == trouble(
       "master.txt:2: this warning ends with a colon, but what follows isn't locked. Indent the list directly below the warning, or lock each item"
     )
   })
@@ -302,7 +265,7 @@ test "a locked warning can't leave its list unlocked" with scenarios {
 test "a warning that ends with a colon and a dash can't leave its list unlocked" with scenarios {
   with_tool(() => {
     book = "## Chemicals\n[locked] Never mix bleach with:-\n- ammonia\n"
-    expect is_refused_at(print_depot(book, `@strike section "Chemicals"`), "master.txt:2")
+    expect is_refused_at(print_building(book, `@strike section "Chemicals"`), "master.txt:2")
   })
 }
 
@@ -312,10 +275,10 @@ test "a warning's list survives if it's indented, or each item is locked" with s
     strike = `@strike section "Chemicals"`
     locked = "\n- [locked] ammonia\n- [locked] acid descaler\n"
     expect is_refused_at(
-      print_depot("{warning}{locked}- Rinse the bucket.\n", strike),
+      print_building("{warning}{locked}- Rinse the bucket.\n", strike),
       "master.txt:6",
     )
-    expect print_depot("{warning}{locked}\n- Rinse the bucket.\n", strike) == depot_page("""
+    expect print_building("{warning}{locked}\n- Rinse the bucket.\n", strike) == depot_page("""
       1      CHEMICALS                                                  master:1
 
              SAFETY: Never mix bleach with:                             master:2
@@ -323,7 +286,7 @@ test "a warning's list survives if it's indented, or each item is locked" with s
       1.1    SAFETY: ammonia                                            master:4
       1.2    SAFETY: acid descaler                                      master:5
       """)
-    expect print_depot("{warning}  - ammonia\n  - acid\n", strike) == depot_page("""
+    expect print_building("{warning}  - ammonia\n  - acid\n", strike) == depot_page("""
       1      CHEMICALS                                                  master:1
 
              SAFETY: Never mix bleach with: - ammonia - acid            master:2
@@ -339,7 +302,7 @@ test "the second line of a remark isn't printed as an instruction" with scenario
     leaves the key under the mat.
     """
   with_tool(() => {
-    expect print_depot("## Halls\n1. Sweep.\n", depot) == trouble(
+    expect print_building("## Halls\n1. Sweep.\n", depot) == trouble(
       "depot.txt:4: this line is directly below a note. Begin it with @note, or put a blank line above it"
     )
   })
@@ -348,7 +311,7 @@ test "the second line of a remark isn't printed as an instruction" with scenario
 test "an invisible character doesn't hide a heading" with scenarios {
   with_tool(() => {
     book = "## Halls\n- Sweep.\n\n\u{200b}## Kitchen\n- Scrub the oven.\n"
-    expect print_depot(book, `@strike section "Halls"`) == depot_page("""
+    expect print_building(book, `@strike section "Halls"`) == depot_page("""
       1      KITCHEN                                                    master:4
 
       1.1    Scrub the oven.                                            master:5
@@ -359,28 +322,31 @@ test "an invisible character doesn't hide a heading" with scenarios {
 test "an invisible character doesn't turn a mark or a note into an instruction" with scenarios {
   with_tool(() => {
     depot = "@add after \"sweep\"\nDust.\n\u{feff}@strike \"sweep\"\n\u{200e}@note He is careless."
-    expect print_depot("- Sweep.", depot)
+    expect print_building("- Sweep.", depot)
       == depot_page("0.1    Dust.                                                      building:2")
   })
 }
 
 test "a line separator can't join two steps" with scenarios {
   with_tool(() => {
-    expect is_refused_at(print_depot("1. Sweep.\u{2028}2. Mop.", `@strike "sweep"`), "master.txt:1")
+    expect is_refused_at(
+      print_building("1. Sweep.\u{2028}2. Mop.", `@strike "sweep"`),
+      "master.txt:1",
+    )
   })
 }
 
 test "a step's number in a heading doesn't go stale" with scenarios {
   with_tool(() => {
     book = "## 1. Halls\n1. Sweep.\n2. Mop.\n## 2. If STEP leaves marks\n"
-    expect print_depot(book.replace("STEP", "[step 1.2]"), `@strike "sweep"`) == depot_page("""
+    expect print_building(book.replace("STEP", "[step 1.2]"), `@strike "sweep"`) == depot_page("""
       1      HALLS                                                      master:1
 
       1.1    Mop.                                                       master:3
 
       2      IF STEP 1.1 LEAVES MARKS                                   master:4
       """)
-    expect is_refused_at(print_depot(book.replace("STEP", "step 1.2")), "master.txt:4")
+    expect is_refused_at(print_building(book.replace("STEP", "step 1.2")), "master.txt:4")
   })
 }
 
@@ -388,7 +354,7 @@ test "a step's number that's left outside the brackets doesn't go stale" with sc
   with_tool(() => {
     reference = each("[step 1], 2 and 3", "[step 1] & 3", "step no. 3")
     book = "1. Sweep.\n2. Mop.\n3. Wax.\n4. Repeat {reference}."
-    expect is_refused_at(print_depot(book, "@add after \"sweep\"\nDust."), "master.txt:4")
+    expect is_refused_at(print_building(book, "@add after \"sweep\"\nDust."), "master.txt:4")
   })
 }
 
@@ -403,7 +369,7 @@ test "a step can't be added inside a warning" with scenarios {
     @add after "acid"
     Open a window.
     """
-  page = depot_page("""
+  body = """
     1      CHEMICALS                                                  master:1
 
            SAFETY: Never mix bleach with:                             master:2
@@ -412,17 +378,13 @@ test "a step can't be added inside a warning" with scenarios {
     1.2    SAFETY: acid                                               master:4
     1.3    Open a window.                                             building:6
     1.4    Mop.                                                       master:6
-    """)
+    """
   with_tool(() => {
-    expect print_depot(book, depot) == CommandResult {
-      exit_code: 1,
-      stdout: page.stdout,
-      stderr: """
-        depot.txt:1: not applied, as it would split a locked warning (master.txt:2): @add after "never mix bleach"
-        depot.txt:3: not applied, as it would split a locked warning (master.txt:2): @add after "ammonia"
+    expect print_building(book, depot) == depot_page(body, listed: """
+      depot.txt:1: not applied, as it would split a locked warning (master.txt:2): @add after "never mix bleach"
+      depot.txt:3: not applied, as it would split a locked warning (master.txt:2): @add after "ammonia"
 
-        """,
-    }
+      """)
   })
 }
 
@@ -432,7 +394,7 @@ test "a later item of a warning's list can't be left unlocked" with scenarios {
   with_tool(() => {
     gap = each("", "\n")
     book = "## Chemicals\n[locked] Never mix bleach with:\n{gap}- [locked] ammonia\n- acid\n"
-    expect print_depot(book, `@strike section "Chemicals"`) == trouble(
+    expect print_building(book, `@strike section "Chemicals"`) == trouble(
       "master.txt:{4 + gap.size}: this line is in a locked warning's list. {lock_or_blank}"
     )
   })
@@ -441,7 +403,7 @@ test "a later item of a warning's list can't be left unlocked" with scenarios {
 test "a locked line can't lose the half that wrapped onto a dash" with scenarios {
   with_tool(() => {
     book = "## Plant room\n[locked] Do not enter\n- unless the engineer is with you.\n"
-    expect print_depot(book, `@strike section "Plant room"`) == trouble(
+    expect print_building(book, `@strike section "Plant room"`) == trouble(
       "master.txt:3: this line may be part of the locked paragraph above. {lock_or_blank}"
     )
   })
@@ -450,7 +412,7 @@ test "a locked line can't lose the half that wrapped onto a dash" with scenarios
 test "a paragraph can't look locked unless it is" with scenarios {
   with_tool(() => {
     depot = "@add after \"sweep\"\n- Mop.\n- SAFETY: Wear gloves.\n"
-    expect print_depot("## Halls\n1. Sweep.\n", depot) == trouble(
+    expect print_building("## Halls\n1. Sweep.\n", depot) == trouble(
       "depot.txt:3: this would look locked, but isn't. Write [locked] in place of SAFETY:"
     )
   })
@@ -459,7 +421,7 @@ test "a paragraph can't look locked unless it is" with scenarios {
 test "a list of a), b) and c) isn't run together and struck as one" with scenarios {
   with_tool(() => {
     book = "## Halls\na) Sweep.\nb) Mop.\nc) Wax.\n"
-    expect print_depot(book, `@strike "wax"`) == trouble(
+    expect print_building(book, `@strike "wax"`) == trouble(
       `master.txt:2: begin a step like "3. Mop" or "- Mop". If this isn't a step, put a backslash before it`
     )
   })
@@ -468,7 +430,7 @@ test "a list of a), b) and c) isn't run together and struck as one" with scenari
 test "a stray space doesn't make a step part of the one above" with scenarios {
   with_tool(() => {
     book = "## Halls\n1. Sweep.\n 2. Mop.\n3. Wax.\n"
-    expect print_depot(book, `@strike "mop"`) == trouble(
+    expect print_building(book, `@strike "mop"`) == trouble(
       "master.txt:3: this is one space out from the step above. Line it up, or indent it further to make it part of that step"
     )
   })
@@ -487,7 +449,7 @@ test "indented labels, escaped ones and addresses are ordinary text" with scenar
     """
   depot = "@add after \"rails\"\n- [locked] Unplug the buffer\n- Safety: tag it \\@note.\n"
   with_tool(() => {
-    expect print_depot(book, depot) == depot_page("""
+    expect print_building(book, depot) == depot_page("""
       1      HALLS                                                      master:1
 
              SAFETY: Wear gloves.                                       master:2
@@ -504,7 +466,7 @@ test "indented labels, escaped ones and addresses are ordinary text" with scenar
 test "a remark after an instruction isn't printed for the crew" with scenarios {
   with_tool(() => {
     depot = "@add after \"sweep\"\nLock up. @note He is careless\n"
-    expect print_depot("## Halls\n1. Sweep.\n", depot)
+    expect print_building("## Halls\n1. Sweep.\n", depot)
       == trouble(`depot.txt:2: @note has to begin its line. If it's ordinary text, write \@note`)
   })
 }
@@ -522,7 +484,7 @@ test "a short number after a full one isn't taken for a step of another section"
     4. Repeat [steps 1.1 and 3].
     """
   with_tool(() => {
-    expect print_depot(book)
+    expect print_building(book)
       == trouble("master.txt:9: write 3 in full, with its section's number, since it follows 1.1")
   })
 }
@@ -548,7 +510,7 @@ test "steps are added before a paragraph, but not inside a warning" with scenari
     @add before "wet the mop"
     Add the soap.
     """
-  page = depot_page("""
+  body = """
     1      STORES                                                     master:1
 
     1.1    Unlock the store.                                          building:2
@@ -562,13 +524,12 @@ test "steps are added before a paragraph, but not inside a warning" with scenari
     1.6    Add the soap.                                              building:8
     1.7    Wet the mop.                                               master:7
     1.8    Redo steps 1.5 and 1.7 hourly.                             master:8
-    """)
+    """
   with_tool(() => {
-    expect print_depot(book, depot) == CommandResult {
-      exit_code: 1,
-      stdout: page.stdout,
-      stderr: "depot.txt:3: not applied, as it would split a locked warning (master.txt:2): @add before \"acid\"\n",
-    }
+    expect print_building(book, depot) == depot_page(
+      body,
+      listed: "depot.txt:3: not applied, as it would split a locked warning (master.txt:2): @add before \"acid\"\n",
+    )
   })
 }
 
@@ -595,7 +556,7 @@ test "a reworded step keeps its place and its references" with scenarios {
     Start with the surgery.
     """
   with_tool(() => {
-    expect print_depot(washrooms, depot) == depot_page("""
+    expect print_building(washrooms, depot) == depot_page("""
       1      WASHROOMS                                                  master:1
 
       1.1    Put out the sign.                                          master:2
@@ -616,17 +577,6 @@ test "a reworded step keeps its place and its references" with scenarios {
 const halls = "## Halls\n1. Sweep the hall.\n2. Mop the floor.\n3. Repeat [step 2] on Fridays.\n"
 const scrub = "@replace \"mop the floor\"\nScrub the tiles.\n"
 
-fn print_library(book: Str, region: Str, building: Str) -> CommandResult {
-  write_file("book/master.txt", book)
-  write_file("book/north/region.txt", region)
-  write_file("book/north/library.txt", building)
-  run_command("print book north/library")
-}
-
-fn library_page(body: Str) -> Text {
-  "building: north/library.txt\nregion:   north/region.txt\nmaster:   master.txt\n\n{body}\n"
-}
-
 test "a building rewords its region's rewording" with scenarios {
   building = """
     @replace "scrub the tiles"
@@ -640,9 +590,8 @@ test "a building rewords its region's rewording" with scenarios {
     Get the steamer for [step "steam the tiles"].
     """
   with_tool(() => {
-    expect print_library(halls, scrub, building) == CommandResult {
-      exit_code: 1,
-      stdout: library_page("""
+    expect print_building(halls, building, region: scrub) == library_page(
+      """
         1      HALLS                                                      master:1
 
         1.1    Turn off the alarm.                                        building:7
@@ -650,31 +599,30 @@ test "a building rewords its region's rewording" with scenarios {
         1.3    Sweep the hall.                                            master:2
         1.4    SAFETY: Steam the tiles.                                   building:2
         1.5    Repeat step 1.4 on Fridays.                                master:4
-        """),
-      stderr: "north/library.txt:4: not applied, as its target was reworded by north/region.txt:1: @strike \"mop the floor\"\n",
-    }
+        """,
+      listed: "north/library.txt:4: not applied, as its target was reworded by north/region.txt:1: @strike \"mop the floor\"\n",
+    )
   })
 }
 
 test "a building strikes its region's rewording" with scenarios {
   with_tool(() => {
-    expect print_library(halls, scrub, `@strike "scrub"`) == CommandResult {
-      exit_code: 1,
-      stdout: library_page("""
+    expect print_building(halls, `@strike "scrub"`, region: scrub) == library_page(
+      """
         1      HALLS                                                      master:1
 
         1.1    Sweep the hall.                                            master:2
         1.2    Repeat step [REMOVED: Scrub the tiles.] on Fridays.        master:4
-        """),
-      stderr: "master.txt:4: refers to the step at north/region.txt:2, which north/library.txt:1 removed\n",
-    }
+        """,
+      listed: "master.txt:4: refers to the step at north/region.txt:2, which north/library.txt:1 removed\n",
+    )
   })
 }
 
 test "a step isn't reworded as two" with scenarios {
   with_tool(() => {
     depot = "@replace \"mop the floor\"\n1. Scrub the tiles.\n2. Rinse them.\n"
-    expect is_refused_at(print_depot(halls, depot), "depot.txt:3")
+    expect is_refused_at(print_building(halls, depot), "depot.txt:3")
   })
 }
 
@@ -737,7 +685,7 @@ test "a region and its building add sections, and the building amends both" with
     4.1    Lock up.                                                   master:8
     """)
   with_tool(() => {
-    expect print_library(book, region, building) == CommandResult { stdout: page }
+    expect print_building(book, building, region: region) == page
   })
 }
 
@@ -761,16 +709,14 @@ test "check lists the rewordings and the sections that don't apply" with scenari
     - Stack the mats.
     """
   with_tool(() => {
-    write_file("alone/master.txt", washrooms)
-    write_file("alone/b.txt", building)
-    expect run_command("check alone") == CommandResult {
+    expect check_building(washrooms, building) == CommandResult {
       exit_code: 1,
       stdout: """
-        b.txt:1: not applied, as its target is locked (master.txt:5): @replace "keep the door open"
-        b.txt:3: not applied, as its target matches 2 places (master.txt:3, master.txt:4): @replace "the floor" in section "Washrooms"
-        b.txt:5: not applied, as that section already exists (master.txt:7): @add after section "Washrooms"
-        b.txt:8: not applied, as its target isn't in the master: @add before section "Roof"
-        b.txt:14: not applied, as that section already exists (b.txt:12): @add after section "Offices"
+        depot.txt:1: not applied, as its target is locked (master.txt:5): @replace "keep the door open"
+        depot.txt:3: not applied, as its target matches 2 places (master.txt:3, master.txt:4): @replace "the floor" in section "Washrooms"
+        depot.txt:5: not applied, as that section already exists (master.txt:7): @add after section "Washrooms"
+        depot.txt:8: not applied, as its target isn't in the master: @add before section "Roof"
+        depot.txt:14: not applied, as that section already exists (depot.txt:12): @add after section "Offices"
 
         """,
     }
@@ -781,7 +727,7 @@ test "only a section is added before a section" with scenarios {
   with_tool(() => {
     depot =
       "@add before \"sweep\"\nTurn off the alarm.\n\n@add before section \"Halls\"\n- Sign in.\n"
-    expect is_refused_at(print_depot(halls, depot), "depot.txt:4")
+    expect is_refused_at(print_building(halls, depot), "depot.txt:4")
   })
 }
 
@@ -806,7 +752,7 @@ test "a rewording that has lost its @ isn't printed as an instruction" with scen
     Rinse once.
     """
   with_tool(() => {
-    expect print_depot(waxing, depot)
+    expect print_building(waxing, depot)
       == trouble("depot.txt:4: this looks like a mark that has lost its @")
   })
 }
@@ -827,7 +773,7 @@ test "a run is struck with all that's between its ends" with scenarios {
     1. Finish as in [step 1.5].
     """
   with_tool(() => {
-    expect print_depot(book, `@strike from "strip the old wax" to "buff the floor"`)
+    expect print_building(book, `@strike from "strip the old wax" to "buff the floor"`)
       == depot_page("""
         1      HALLS                                                      master:1
 
@@ -861,17 +807,16 @@ test "a run takes what the region added or reworded within it" with scenarios {
     Clean the pad.
     """
   with_tool(() => {
-    expect print_library(book, region, `@strike from "strip" to "buff"`) == CommandResult {
-      exit_code: 1,
-      stdout: library_page("""
+    expect print_building(book, `@strike from "strip" to "buff"`, region: region) == library_page(
+      """
         1      HALLS                                                      master:1
 
         1.1    Sweep the hall.                                            master:2
         1.2    Clean the pad.                                             region:8
         1.3    Repeat step [REMOVED: Rinse once.].                        master:6
-        """),
-      stderr: "master.txt:6: refers to the step at north/region.txt:5, which north/library.txt:1 removed\n",
-    }
+        """,
+      listed: "master.txt:6: refers to the step at north/region.txt:5, which north/library.txt:1 removed\n",
+    )
   })
 }
 
@@ -895,7 +840,7 @@ test "a run in a named section leaves its heading" with scenarios {
     @strike from "go to the shed" to "bins to the gate"
     """
   with_tool(() => {
-    expect print_depot(book, depot) == depot_page("""
+    expect print_building(book, depot) == depot_page("""
       1      HALLS                                                      master:1
 
       1.1    Sweep the floor.                                           master:2
@@ -910,12 +855,6 @@ test "a run in a named section leaves its heading" with scenarios {
   })
 }
 
-fn check_waxing(building: Str) -> CommandResult {
-  write_file("alone/master.txt", waxing)
-  write_file("alone/b.txt", building)
-  run_command("check alone")
-}
-
 test "check lists the runs whose ends don't match one paragraph each" with scenarios {
   building = """
     @strike from "polish" to "wax"
@@ -926,13 +865,13 @@ test "check lists the runs whose ends don't match one paragraph each" with scena
     Dry it.
     """
   with_tool(() => {
-    expect check_waxing(building) == CommandResult {
+    expect check_building(waxing, building) == CommandResult {
       exit_code: 1,
       stdout: """
-        b.txt:1: not applied, as its target isn't in the master: @strike from "polish" to "wax"
-        b.txt:2: not applied, as its target matches 2 places (master.txt:3, master.txt:5): @strike from "sweep" to "wax"
-        b.txt:4: not applied, as its target was removed by b.txt:3: @strike from "sweep" to "rinse"
-        b.txt:5: not applied, as its target was removed by b.txt:3: @add after "rinse twice"
+        depot.txt:1: not applied, as its target isn't in the master: @strike from "polish" to "wax"
+        depot.txt:2: not applied, as its target matches 2 places (master.txt:3, master.txt:5): @strike from "sweep" to "wax"
+        depot.txt:4: not applied, as its target was removed by depot.txt:3: @strike from "sweep" to "rinse"
+        depot.txt:5: not applied, as its target was removed by depot.txt:3: @add after "rinse twice"
 
         """,
     }
@@ -946,11 +885,11 @@ test "check lists the runs whose ends are reversed, or in two sections" with sce
     @strike from "strip" to "buff"
     """
   with_tool(() => {
-    expect check_waxing(building) == CommandResult {
+    expect check_building(waxing, building) == CommandResult {
       exit_code: 1,
       stdout: """
-        b.txt:1: not applied, as its ends aren't in order in one section (master.txt:6, master.txt:3): @strike from "buff" to "strip"
-        b.txt:2: not applied, as its ends aren't in order in one section (master.txt:4, master.txt:9): @strike from "rinse" to "bins"
+        depot.txt:1: not applied, as its ends aren't in order in one section (master.txt:6, master.txt:3): @strike from "buff" to "strip"
+        depot.txt:2: not applied, as its ends aren't in order in one section (master.txt:4, master.txt:9): @strike from "rinse" to "bins"
 
         """,
     }
@@ -960,9 +899,9 @@ test "check lists the runs whose ends are reversed, or in two sections" with sce
 test "a run that lacks its second phrase or its @ is refused" with scenarios {
   with_tool(() => {
     half = "@strike from \"sweep\" to \"strip\"\n\n@strike from \"rinse twice\"\n"
-    expect is_refused_at(print_depot(waxing, half), "depot.txt:3")
+    expect is_refused_at(print_building(waxing, half), "depot.txt:3")
     bare = "@add after \"empty the bins\"\nLock up.\n\nStrike from \"strip\" to \"buff\"\n"
-    expect print_depot(waxing, bare)
+    expect print_building(waxing, bare)
       == trouble("depot.txt:4: this looks like a mark that has lost its @")
   })
 }
@@ -974,15 +913,16 @@ test "a warning isn't turned into an order by striking its lead-in" with scenari
   advice =
     "this ends with a colon, and what follows is locked. Lock it too, or end it with a full stop"
   with_tool(() => {
-    expect print_depot(book, `@strike section "Chemicals"`) == trouble("master.txt:2: {advice}")
-    expect print_depot("## Hall\n1. Mop the floor.\n", marble) == trouble("depot.txt:2: {advice}")
+    expect print_building(book, `@strike section "Chemicals"`) == trouble("master.txt:2: {advice}")
+    expect print_building("## Hall\n1. Mop the floor.\n", marble)
+      == trouble("depot.txt:2: {advice}")
   })
 }
 
 test "a lock before a heading doesn't join its section to the one above" with scenarios {
   book = "## Kitchen\n- Wipe the counters.\n\n[locked] ## Chemicals\n\n- Never mix bleach with ammonia.\n"
   with_tool(() => {
-    expect print_depot(book, `@strike section "Kitchen"`) == trouble(
+    expect print_building(book, `@strike section "Kitchen"`) == trouble(
       `master.txt:4: a heading can't be locked. Lock each of its paragraphs, or write \# if this isn't one`
     )
   })
@@ -1013,19 +953,17 @@ test "a phrase that's part of a number or a Korean word is listed as not in the 
     @strike "pour 2"
     """
   with_tool(() => {
-    write_file("alone/master.txt", book)
-    write_file("alone/b.txt", building)
-    expect run_command("check alone") == CommandResult {
+    expect check_building(book, building) == CommandResult {
       exit_code: 1,
       stdout: """
-        b.txt:1: not applied, as its target isn't in the master: @replace "5 ml of bleach"
-        b.txt:3: not applied, as its target isn't in the master: @strike "500 ml of water"
-        b.txt:4: not applied, as its target isn't in the master: @strike "1/2 cups"
-        b.txt:5: not applied, as its target isn't in the master: @strike "5 ml of soap"
-        b.txt:6: not applied, as its target isn't in the master: @strike "2 cup of salt"
-        b.txt:7: not applied, as its target isn't in the master: @strike "５ ml"
-        b.txt:8: not applied, as its target isn't in the master: @strike "문을 닫으세요"
-        b.txt:9: not applied, as its target isn't in the master: @strike "pour 2"
+        depot.txt:1: not applied, as its target isn't in the master: @replace "5 ml of bleach"
+        depot.txt:3: not applied, as its target isn't in the master: @strike "500 ml of water"
+        depot.txt:4: not applied, as its target isn't in the master: @strike "1/2 cups"
+        depot.txt:5: not applied, as its target isn't in the master: @strike "5 ml of soap"
+        depot.txt:6: not applied, as its target isn't in the master: @strike "2 cup of salt"
+        depot.txt:7: not applied, as its target isn't in the master: @strike "５ ml"
+        depot.txt:8: not applied, as its target isn't in the master: @strike "문을 닫으세요"
+        depot.txt:9: not applied, as its target isn't in the master: @strike "pour 2"
 
         """,
     }
@@ -1048,7 +986,7 @@ test "marks and quoted references find whole numbers" with scenarios {
     @strike "7 pad"
     """
   with_tool(() => {
-    expect print_depot(book, depot) == depot_page("""
+    expect print_building(book, depot) == depot_page("""
       1      MIXING                                                     master:1
 
       1.1    Add .5 ml of bleach.                                       master:2
@@ -1081,7 +1019,7 @@ test "two masters are reported even if master.txt is mistaken or missing" with s
 test "a wrapped mark doesn't change another section" with scenarios {
   book = "## Kitchen\n1. Mop the floor.\n\n## Pool\n1. Sweep the deck.\n"
   with_tool(() => {
-    expect print_depot(book, "@replace \"mop the floor\"\nin section \"Pool\"\nHose the deck.\n")
+    expect print_building(book, "@replace \"mop the floor\"\nin section \"Pool\"\nHose the deck.\n")
       == trouble(
         "depot.txt:2: this looks like more of the mark above. Keep the mark on one line, or put a blank line above this"
       )
@@ -1093,7 +1031,7 @@ test "text that's only a little like a lead-in, a heading or a wrapped mark is p
   book = "## Hall\nDo these daily:\n1. Mop.\n2. Sign here:\n\n## Pool\n[locked] \\#3 bucket is for acid.\n"
   depot = "@add after \"mop\"\n\nIn section \"Pool\", use the blue mop.\n"
   with_tool(() => {
-    expect print_depot(book, depot) == depot_page("""
+    expect print_building(book, depot) == depot_page("""
       1      HALL                                                       master:1
 
              Do these daily:                                            master:2
