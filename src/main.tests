@@ -1,8 +1,9 @@
 // Tests print, check and write on a simulated machine. The tests in cases/ do the same, by subject.
 import server/scenarios {
-  CommandResult, check_all_or_nothing, check_concurrent, read_file, run_command, write_file,
+  CommandResult, check_all_or_nothing, check_concurrent, main_host, read_file, run_command,
+  write_file,
 }
-import ./cases/tool { library, trouble, with_tool }
+import ./cases/tool { library, trouble, with_files, with_tool }
 
 test "print shows a building's handbook" with scenarios {
   with_tool(() => {
@@ -17,6 +18,41 @@ test "print shows the master" with scenarios {
   with_tool(() => {
     printed = run_command("print book")
     expect printed.exit_code == 0 and printed.stdout.contains("1.2    Mop.")
+  })
+}
+
+test "print renumbers the master's steps, and wraps a long paragraph" with scenarios {
+  book = """
+    # Crew Handbook
+    - Sign in.
+
+    ## 7. Halls
+    [locked] Never mix bleach with any other cleaner, even in a bucket that looks empty.
+
+    5. Sweep.
+    2. Mop.
+    3. Repeat [step 5].
+    """
+  page = """
+    master:   master.txt
+
+           CREW HANDBOOK                                              master:1
+
+    0.1    Sign in.                                                   master:2
+
+    1      HALLS                                                      master:4
+
+           SAFETY: Never mix bleach with any other cleaner, even in   master:5
+           a bucket that looks empty.
+
+    1.1    Sweep.                                                     master:7
+    1.2    Mop.                                                       master:8
+    1.3    Repeat step 1.1.                                           master:9
+
+    """
+  with_tool(() => {
+    write_file("book/master.txt", book)
+    expect run_command("print book") == CommandResult { stdout: page }
   })
 }
 
@@ -68,6 +104,11 @@ test "a master with no buildings is still checked" with scenarios {
   })
 }
 
+fn files_under(folder: Str) -> List<Text> {
+  paths = main_host().edit_disk(disk => disk.files.keys())
+  paths.filter(path => path.starts_with("{folder}/")).sorted()
+}
+
 test "write saves each building's handbook" with scenarios {
   with_tool(() => {
     expect run_command("write book --out crews") == CommandResult {
@@ -99,11 +140,51 @@ test "write lists what didn't apply, and saves every building even so" with scen
   })
 }
 
+test "write saves just the buildings that have no mistake, as print shows them" with scenarios {
+  files: List<(Str, [u8])> = [
+    ("book/master.txt", "## Halls\n1. Sweep.\n2. Mop.\n"),
+    ("book/depot.txt", "@strike \"mop\"\n"),
+    ("book/north/region.txt", "Lay grit.\n"),
+    ("book/north/library.txt", ""),
+    ("book/south/region.txt", ""),
+    ("book/south/pool.txt", "@add after \"mop\"\nHose the deck.\n"),
+  ]
+  with_files(files, () => {
+    expect run_command("write book --out crews") == CommandResult {
+      exit_code: 2,
+      stdout: """
+        saved depot.txt
+        saved south/pool.txt
+
+        """,
+      stderr: """
+        north/region.txt:1: this needs a mark above it, or @note before it
+        no new handbook for north/library.txt
+
+        """,
+    }
+
+    expect files_under("crews") == ["crews/depot.txt", "crews/south/pool.txt"]
+    for building in ["depot", "south/pool"] {
+      expect read_file("crews/{building}.txt") == run_command("print book {building}").stdout
+    }
+  })
+}
+
 test "write never saves among a supervisor's own files" with scenarios {
   with_tool(() => {
     write_file("other/master.txt", "")
     expect run_command("write book --out {each("book", "book/north", "book/new", ".", "other")}")
       == trouble("--out has to be a folder that's apart from any master and amendments")
+  })
+}
+
+test "write saves nothing if --out is inside the master's folder" with scenarios {
+  files: List<(Str, [u8])> = [("book/master.txt", "## Halls\n1. Sweep.\n"), ("book/b.txt", "")]
+  with_files(files, () => {
+    expect run_command("write book --out book/crews")
+      == trouble("--out has to be a folder that's apart from any master and amendments")
+    expect files_under("book") == ["book/b.txt", "book/master.txt"]
   })
 }
 
@@ -128,9 +209,7 @@ test "whatever fails, a crew's handbook is the old one or the new one" with scen
     ("book/depot.txt", ""),
     ("crews/depot.txt", "the old handbook"),
   ]
-  scenarios.run(main, autostart: false, files: files, () => {
-    check_all_or_nothing("write book --out crews")
-  })
+  with_files(files, () => { check_all_or_nothing("write book --out crews") })
 }
 
 test "two runs may write at once" with scenarios {

@@ -1,6 +1,6 @@
 // Files that are missing or out of place, and the buildings that they hold up.
 import server/scenarios { CommandResult, read_file, run_command, write_file }
-import ./tool { library, trouble, with_tool }
+import ./tool { library, trouble, with_files, with_tool }
 
 test "a master that's missing or mistaken prints nothing" with scenarios {
   with_tool(() => {
@@ -58,6 +58,31 @@ test "a building that's in a folder within a region isn't passed over" with scen
 
     expect run_command("print book north/campus/hall")
       == trouble("north/campus/hall.txt: move this up, as a region can't have folders within it")
+  })
+}
+
+test "check lists what is out of place among the other problems" with scenarios {
+  files: List<(Str, [u8])> = [
+    ("book/master.txt", "## Halls\n1. Sweep.\n"),
+    ("book/north/region.txt", "@strike \"wax\"\n"),
+    ("book/north/a.txt", ""),
+    ("book/north/b.txt", ""),
+    ("book/north/campus/hall.txt", ""),
+    ("book/south/Region.txt", ""),
+    ("book/south/region.txt", ""),
+    ("book/south/c.txt", ""),
+  ]
+  with_files(files, () => {
+    expect run_command("check book") == CommandResult {
+      exit_code: 2,
+      stdout: """
+        north/region.txt:1: not applied, as its target isn't in the master: @strike "wax"
+        north/campus/hall.txt: move this up, as a region can't have folders within it
+        south: keep only one of Region.txt and region.txt
+
+        """,
+      stderr: "no new handbook for north/campus/hall.txt, south/c.txt\n",
+    }
   })
 }
 

@@ -1,4 +1,4 @@
-// Rewording paragraphs, adding sections and striking runs, and marks that are mistyped.
+// What each mark does to paragraphs, sections and runs, and marks that are mistyped.
 import server/scenarios { CommandResult }
 import ./tool {
   check_building, depot_page, is_refused_at, library_page, print_building, trouble, with_tool,
@@ -214,6 +214,58 @@ test "check lists the rewordings and the sections that don't apply" with scenari
   })
 }
 
+test "a section that is struck or replaced leaves its locked paragraphs" with scenarios {
+  book = """
+    ## 1. Porch
+    1. Shake the mat.
+
+    ## 2. Kitchen
+    1. Wipe the hob.
+    2. [locked] Keep the fan on.
+    3. Mop.
+
+    ## 3. Stores
+    [locked] Lock the acid away.
+
+    1. Count the cloths.
+
+    ## 4. Leaving
+    1. Check [steps 2.1 to 2.2].
+    """
+  depot = """
+    @strike section "Porch"
+    @replace section "Kitchen"
+    The café has its own staff.
+
+    - Take out the rubbish.
+    @strike section "Stores"
+    """
+  body = """
+    1      KITCHEN                                                    master:4
+
+    1.1    SAFETY: Keep the fan on.                                   master:6
+
+           The café has its own staff.                                building:3
+
+    1.2    Take out the rubbish.                                      building:5
+
+    2      STORES                                                     master:9
+
+           SAFETY: Lock the acid away.                                master:10
+
+    3      LEAVING                                                    master:14
+
+    3.1    Check steps [REMOVED: Wipe the hob.] and 1.1.              master:15
+    """
+  listed = """
+    master.txt:15: refers to the step at master.txt:5, which depot.txt:2 removed
+
+    """
+  with_tool(() => {
+    expect print_building(book, depot) == depot_page(body, listed)
+  })
+}
+
 test "a run is struck with all that's between its ends" with scenarios {
   book = """
     ## 1. Halls
@@ -309,6 +361,35 @@ test "a run in a named section leaves its heading" with scenarios {
 
       3.1    Lock up.                                                   master:12
       """)
+  })
+}
+
+test "a run leaves its locked steps, and is listed if it has no others" with scenarios {
+  book = """
+    ## Halls
+    1. Strip the old wax.
+    2. [locked] Open the windows.
+    3. Buff the floor.
+    4. [locked] Unplug the buffer.
+    5. Lock up.
+    """
+  depot = """
+    @strike from "strip" to "unplug"
+    @strike from "open" to "unplug"
+    """
+  body = """
+    1      HALLS                                                      master:1
+
+    1.1    SAFETY: Open the windows.                                  master:3
+    1.2    SAFETY: Unplug the buffer.                                 master:5
+    1.3    Lock up.                                                   master:6
+    """
+  listed = """
+    depot.txt:2: not applied, as its target is locked (master.txt:3): @strike from "open" to "unplug"
+
+    """
+  with_tool(() => {
+    expect print_building(book, depot) == depot_page(body, listed)
   })
 }
 

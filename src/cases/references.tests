@@ -41,3 +41,38 @@ test "a short number after a full one isn't taken for a step of another section"
       == trouble("master.txt:9: write 3 in full, with its section's number, since it follows 1.1")
   })
 }
+
+test "a quotation that matches several steps or none is printed as that, and listed"
+    with scenarios {
+  book = """
+    ## Halls
+    1. Mop the stairs.
+    2. Mop the landing.
+    3. Add 1
+      500 ml of water.
+    """
+  depot = """
+    @add after section "Halls"
+    - Redo [step "mop"].
+    - Redo [step "500 ml"].
+    - Redo [step "1 500 ml"].
+    """
+  body = """
+    1      HALLS                                                      master:1
+
+    1.1    Mop the stairs.                                            master:2
+    1.2    Mop the landing.                                           master:3
+    1.3    Add 1 500 ml of water.                                     master:4
+    1.4    Redo step [UNCLEAR: "mop"].                                building:2
+    1.5    Redo step [NOT FOUND: "500 ml"].                           building:3
+    1.6    Redo step 1.3.                                             building:4
+    """
+  listed = """
+    depot.txt:2: [step "mop"] matches 2 places (master.txt:2, master.txt:3)
+    depot.txt:3: [step "500 ml"] matches no step
+
+    """
+  with_tool(() => {
+    expect print_building(book, depot) == depot_page(body, listed)
+  })
+}

@@ -2,6 +2,10 @@
 import server/scenarios { CommandResult, run_command, write_file }
 import /src/main
 
+pub fn with_files(files: [(Str, [u8])], scene: fn()) {
+  scenarios.run(main.main, autostart: false, files: files, scene)
+}
+
 // Runs `scene` on a machine that has a folder called book, with three buildings.
 pub fn with_tool(scene: fn()) {
   files: List<(Str, [u8])> = [
@@ -11,7 +15,7 @@ pub fn with_tool(scene: fn()) {
     ("book/north/library.txt", "@strike \"sweep\"\n@add after \"grit\"\nDust.\n"),
     ("book/north/school.txt", ""),
   ]
-  scenarios.run(main.main, autostart: false, files: files, scene)
+  with_files(files, scene)
 }
 
 // The handbook of one of those buildings.

@@ -1,6 +1,6 @@
 // Locked warnings, with their lists and their lead-ins.
-import server/scenarios
-import ./tool { depot_page, is_refused_at, print_building, trouble, with_tool }
+import server/scenarios { CommandResult, run_command }
+import ./tool { depot_page, is_refused_at, print_building, trouble, with_files, with_tool }
 
 test "a locked warning can't leave its list unlocked" with scenarios {
   with_tool(() => {
@@ -157,5 +157,26 @@ test "steps are added before a paragraph, but not inside a warning" with scenari
       body,
       listed: "depot.txt:3: not applied, as it would split a locked warning (master.txt:2): @add before \"acid\"\n",
     )
+  })
+}
+
+test "only the first mistake is reported for a warning that has two" with scenarios {
+  files: List<(Str, [u8])> = [
+    ("book/master.txt", "## Halls\n1. Sweep.\n"),
+    ("book/a.txt", "@add after \"sweep\"\nNever do these:\n[locked] Mix acids. @note Agreed\n"),
+    ("book/b.txt", "@add after \"sweep\"\n[locked] Wear:\n- gloves @note Agreed\n"),
+    ("book/c.txt", "@add after \"sweep\"\n[locked] Wear:\n- SAFETY: gloves\n"),
+  ]
+  with_files(files, () => {
+    expect run_command("check book") == CommandResult {
+      exit_code: 2,
+      stdout: """
+        a.txt:2: this ends with a colon, and what follows is locked. Lock it too, or end it with a full stop
+        b.txt:3: @note has to begin its line. If it's ordinary text, write \\@note
+        c.txt:2: this warning ends with a colon, but what follows isn't locked. Indent the list directly below the warning, or lock each item
+
+        """,
+      stderr: "no new handbook for a.txt, b.txt, c.txt\n",
+    }
   })
 }
