@@ -7,6 +7,28 @@ import ./page
 import ./site { Site }
 import ./wording
 
+data Files { book: Text, region: Text = "", building: Text = "" }
+type Reading = accepted(CrewCopy) | refused(Mistake)
+
+fn Files.crew_copy(self) -> CrewCopy { copy_of(@book, @region, @building) }
+
+// Returns a mistake as a value, so that two readings can be compared however they end.
+fn Files.read(self) -> Reading {
+  crew_copy = @crew_copy() catch mistake { return :refused(mistake) }
+  :accepted(crew_copy)
+}
+
+// One of the three files is `file`, and the others are as plain as they can be.
+fn files_with(layer: Layer, file: Str) -> Files {
+  match layer {
+    :master => Files { book: file }
+    :region => Files { book: "- Sweep.", region: file }
+    :building => Files { book: "- Sweep.", building: file }
+  }
+}
+
+fn copy_with(layer: Layer, file: Str) -> CrewCopy { files_with(layer, file).crew_copy() }
+
 type Lock = unlocked | before_number | after_number
 
 fn Lock.write(self, number: Str, words: Str) -> Text {
@@ -75,12 +97,6 @@ test "numbered lines are separate steps, or the file is refused" (steps: Steps) 
   }
 }
 
-// Returns all that the crew would get, or else the mistake.
-fn outcome(book: Str) -> Text {
-  entries = copy_of(book, `@strike "task0"`).entries catch mistake { return "{mistake}" }
-  "{entries}"
-}
-
 test "2.3 is the same as 3., in a mistake as in a handbook" (steps: Steps) {
   allowed = steps.map(step => {
     Step { ..step, style: if step.style.is_allowed { step.style } else { :full } }
@@ -88,8 +104,9 @@ test "2.3 is the same as 3., in a mistake as in a handbook" (steps: Steps) {
 
   short = steps.map(step => Step { ..step, style: :short })
   ending = each("", "\nSee [step 2].", "## 3. Roof\nSee [steps 2.1 to 2.2].")
-  expect outcome("## 2. Halls\n{write_steps(allowed)}{ending}")
-    == outcome("## 2. Halls\n{write_steps(short)}{ending}")
+  region = `@strike "task0"`
+  expect Files { book: "## 2. Halls\n{write_steps(allowed)}{ending}", region }.read()
+    == Files { book: "## 2. Halls\n{write_steps(short)}{ending}", region }.read()
 }
 
 test "any other number is a mistake at its line, unless it's escaped or indented" {
@@ -288,14 +305,6 @@ table Above       | in_master: Str             | in_amendments: Str {
   blank           | "- Dust.\n\n"              | "@add after \"sweep\"\nDust.\n\n"
 }
 
-fn copy_with(layer: Layer, file: Str) -> CrewCopy {
-  match layer {
-    :master => copy_of(file)
-    :region => copy_of("- Sweep.", file)
-    :building => copy_of("- Sweep.", "", file)
-  }
-}
-
 // None of these begins a step, though some look as if they might.
 const remarks: List<Text> = [
   "leaves the key",
@@ -328,11 +337,13 @@ test "plain prose directly below a note is refused at its line, in any file" (
   }
 }
 
-// Returns the crew's words, or else the mistake's. A note moves the lines below it, so those are
-// left out.
-fn words_with(layer: Layer, file: Str) -> Text {
-  entries = copy_with(layer, file).entries catch mistake { return mistake.message }
-  "{entries.map(entry => (entry.kind, entry.is_locked, entry.text))}"
+// A note moves the lines below it, so this has just the crew's words, or else the mistake's.
+fn Reading.without_line_numbers(self) -> Text {
+  match self {
+    :accepted(crew_copy) =>
+      "{crew_copy.entries.map(entry => (entry.kind, entry.is_locked, entry.text))}"
+    :refused(mistake) => mistake.message
+  }
 }
 
 test "a note makes no difference to any other line below it" (layer: Layer, above: Above) {
@@ -351,8 +362,10 @@ test "a note makes no difference to any other line below it" (layer: Layer, abov
   in_full: List<Text> = if before.starts_with("## 2.") { ["2.2 Mop."] } else { [] }
   for below in others + in_full {
     for indent in ["", "  "] {
-      expect words_with(layer, "{before}@note In May.\n{indent}{below}")
-        == words_with(layer, "{before}{indent}{below}")
+      expect files_with(layer, "{before}@note In May.\n{indent}{below}")
+          .read()
+          .without_line_numbers()
+        == files_with(layer, "{before}{indent}{below}").read().without_line_numbers()
     }
   }
 }
@@ -420,9 +433,11 @@ const full_amendments = """
   @strike "quiet"
   """
 
-// Returns what the crew would see and what would be listed, or none for a mistake.
-fn seen(book: Str, building: Str) -> Text? {
-  crew_copy = copy_of(book, "", building) catch _ { return none }
+const full_files = Files { book: full_master, building: full_amendments }
+
+// Returns what the crew would see and how much would be listed, or none if a file was refused.
+fn Reading.visible_text(self) -> Text? {
+  :accepted(crew_copy) = self else return none
   var all = "{crew_copy.unapplied.size} {crew_copy.broken.size}\n"
   for entry in crew_copy.entries {
     all.add("{entry.source} {entry.kind} {entry.number} {entry.is_locked} {entry.text}\n")
@@ -442,15 +457,15 @@ fn insertions(text: Str, hidden: Str) -> List<(Text, Bool)> {
 
 test "a file with an invisible character is read as it looks, or is refused" {
   hidden = unseen[each(0..unseen.size)]
-  expected = seen(full_master, full_amendments)
+  expected = full_files.read().visible_text()
   expect expected is not none
   for (book, is_at_start) in insertions(full_master, hidden) {
-    actual = seen(book, full_amendments)
+    actual = Files { ..full_files, book }.read().visible_text()
     expect actual == expected or (actual is none and not is_at_start)
   }
 
   for (building, is_at_start) in insertions(full_amendments, hidden) {
-    actual = seen(full_master, building)
+    actual = Files { ..full_files, building }.read().visible_text()
     expect actual == expected or (actual is none and not is_at_start)
   }
 }
@@ -471,14 +486,14 @@ test "an invisible character doesn't hide a mistake" {
     `Strike "mop"`,
   )
   for (text, _) in insertions(mistaken, unseen[each(0..unseen.size)]) {
-    expect seen("- Sweep.", "@add after \"sweep\"\n1. Dust.\n{text}") is none
+    expect copy_with(:building, "@add after \"sweep\"\n1. Dust.\n{text}") fails Mistake { .. }
   }
 }
 
 test "what some editors show as a new line is never read as a space" {
   separator = each("\r", "\u{b}", "\u{c}", "\u{85}", "\u{2028}", "\u{2029}")
-  expect seen(full_master.replace("\n", separator), "") is none
-  expect seen(full_master, "@note Agreed.{separator}@strike \"quiet\"") is none
+  expect copy_of(full_master.replace("\n", separator)) fails Mistake { .. }
+  expect copy_of(full_master, "", "@note Agreed.{separator}@strike \"quiet\"") fails Mistake { .. }
 }
 
 // Each of these may come before a paragraph's first word, and none is printed as a word.
@@ -592,11 +607,11 @@ test "wherever a note or a mark is typed after a space, its words don't reach a 
   mark = each("@note", "@NOTE:", "@Add", "@strike", "@replace", "\u{200b}@no\u{ad}te")
   remark = "{each(" ", "\t", "\u{a0}")}{mark} careless "
   for (book, _) in insertions(full_master, remark) {
-    expect seen(book, full_amendments)?.contains("careless") != true
+    expect Files { ..full_files, book }.read().visible_text()?.contains("careless") != true
   }
 
   for (building, _) in insertions(full_amendments, remark) {
-    expect seen(full_master, building)?.contains("careless") != true
+    expect Files { ..full_files, building }.read().visible_text()?.contains("careless") != true
   }
 }
 
