@@ -215,3 +215,32 @@ test "whatever fails, a crew's handbook is the old one or the new one" with scen
 test "two runs may write at once" with scenarios {
   with_tool(() => check_concurrent("write book --out crews", "write book --out crews"))
 }
+
+const readme: [u8] = embed "../README.md"
+
+// Returns the indented example that follows these words in README.md.
+fn example_after(words: Str) -> Text {
+  rest = readme.utf8()?.cut_text("{words}\n\n").1 else panic("README.md has these words")
+  lines = rest.lines()
+  end = lines.find_where(line => not line.is_empty() and not line.starts_with("    "))
+    else panic("some text follows the example")
+  lines[..end].map(line => copy line.trim_prefix("    ")).join("\n")
+}
+
+test "the example in README.md runs as it's shown" with scenarios {
+  book = example_after("as `master.txt`:")
+  with_files(
+    [("book/master.txt", book), ("book/depot.txt", example_after("what to change."))],
+    () => {
+      expect run_command("print book depot")
+        == CommandResult { stdout: example_after("that building's handbook:") }
+      expect run_command("check book") == CommandResult {}
+      expect run_command("write book --out tmp/crews")
+        == CommandResult { stdout: "saved depot.txt\n" }
+
+      write_file("book/master.txt", book.replace("1. Water the plants.\n", ""))
+      expect run_command("check book")
+        == CommandResult { exit_code: 1, stdout: example_after("`check` prints this:") }
+    },
+  )
+}
