@@ -20,77 +20,72 @@
    `2. ` or `2) ` counts as part of the heading.
 8. Every printed paragraph shows the file and the line that it came from.
 9. Plain prose directly below a note never reaches a crew.
-10. The supervisor's own files are never changed.
+10. The supervisor's own files are never changed. README.md's limits say which files of another master
+    `write` can't tell from old handbooks.
 
 ## Other rules
-- A phrase that occurs twice in one paragraph is one place.
-- A step can be removed though another paragraph refers to it, even a locked one.
-- A crew gets its handbook even if an amendment didn't apply.
-- A file's amendments apply from top to bottom, each to what the ones before it left. So two steps
-  that are added after one paragraph, or two sections after one section, come out last first. Those
-  that are added before it come out in order.
-- Replacing or striking a section also removes the unlocked steps that earlier amendments added to
-  it. That isn't listed as a problem.
-- A mark that finds nothing is explained by the first place that it matches in the master. If that
-  was reworded, the list names the first rewording, even if the paragraph has since been removed.
-- A run that's all locked is listed as "its target is locked", with its first place. Any other run
-  leaves its locked paragraphs, even at an end, with nothing listed. So does `@strike section`, even if
-  it removes nothing.
-- Rewording a step that a locked paragraph names isn't listed. Nor is adding one within its range.
-- Each end of a run is looked for in the whole handbook, or the whole of the named section. So a
-  second phrase that also matches above the first end matches two places.
-- In `@strike from "a" in section "B" to "c"`, the section is taken as part of the first phrase.
-- A line of an amendment's text is refused if an @ before it would make it a well-formed mark. A
-  phrase may hold quotation marks, so that includes `Replace "Wet floor" with "Caution"`.
-- A phrase ends at the last `" in section "` in its mark, even if that's inside a reference.
-- Below a mark, single and angled quotation marks after `in section` are refused as double ones are.
-- A new section may take the heading of one that has been struck, unless a locked paragraph kept it.
-- A target that's missing or matches several places is listed as that, even if the new section's
-  heading is taken too.
-- `@add a step after` is another way to write `@add after`, but it can't add a section. There's no
-  `@add a step before`.
-- In a replaced section, the locked paragraphs come first, and then the new text.
-- The wide colon of Chinese and Japanese counts as a colon at the end of a locked warning or a
-  lead-in. So does a colon that has only dashes, `*`, `_` or invisible characters after it.
+These are the ones that neither SPEC.md nor README.md gives.
+
+### Files and commands
+- Files that are hidden or don't end in .txt are ignored, apart from the links in README.md's limits.
+  Links can't lead out of the folder.
+- A region.txt beside the master holds up the buildings beside it, and no others.
+- With two masters, `check` lists the mistake once and names every building as held up. If master.txt
+  is also mistaken or missing, it stops at the two masters, on standard error.
+- `check` lists on standard output, and `print` and `write` on standard error. A problem that several
+  buildings share is listed once.
+- Only a file's first mistake is reported. A note or a mark that's later in a line is reported at that
+  line, and not at its paragraph's first.
+
+### Lines and paragraphs
+- Sections don't nest. Steps above the first heading are 0.1, 0.2 and so on.
+- Typed numbers are only labels. They may be in any order, but can't repeat within a section.
 - Invisible characters before a line's first word are dropped. Unicode's line and paragraph
   separators are mistakes, as control characters are.
-- A section is matched by its whole heading, without a number that's typed as `2. ` or `2) `. A phrase
-  never matches a heading.
+- Unknown brackets, unknown marks and text with no mark above it are mistakes.
+- A backslash makes a digit or one of `[ ] @ # - *` ordinary text. Before a label such as `a)` or `–`,
+  it does so only at the start of a line or after its lock. Any other is printed.
+- The rule against an indent of one space refuses only a line that would otherwise be a step. So `a)`
+  or `1.5 litres` that's indented by one space stays part of the step above.
+- A paragraph under `@add` or `@replace` that has no number or dash is read as prose, even if it's
+  printed as a step. So a "1.5 litres" that's indented under it still needs a backslash.
+- In `[locked] 1. #3 bucket`, the `#` isn't directly after the lock, so it's text, as in `1. #3 bucket`.
+- The wide colon of Chinese and Japanese counts as a colon at the end of a locked warning or a
+  lead-in. So does a colon that has only dashes, `*`, `_` or invisible characters after it.
+
+### Marks and their targets
+- Each amendment applies to what the ones before it left, so those that add before one place come out
+  in order.
+- `@add a step after` is another way to write `@add after`, but it can't add a section. There's no
+  `@add a step before`.
+- A section is matched by its whole heading. A phrase never matches a heading, and one that occurs twice
+  in a paragraph is one place.
 - A phrase is compared with the text as it was typed, not with the renumbered page. So a bracket ends
   a number, and "3 times" is found in `[step 2] 3 times`. The backslash in `1 \500` doesn't.
 - The digits of any script are digits, but `²` and `②` aren't. A wide digit or a Korean letter makes
   one word with a letter or a digit that it touches, as in `５ml` or `5개`.
-- A note or a mark that's later in a line is reported at that line, and not at its paragraph's first.
-- An indent of one tab isn't one space, so it makes a line part of the step above.
-- The one-space rule refuses only a line that would otherwise be a step. So `a)` or `1.5 litres`
-  that's indented by one space stays part of the step above.
-- An unlocked bullet is refused only as the very next paragraph below a locked one. So
-  `[locked] Vent.`, `1. Dust.` and `- Mop.` may stand on three lines in a row.
-- In `[locked] 1. #3 bucket`, the `#` isn't directly after the lock, so it's text, as in `1. #3 bucket`.
-- Sections don't nest. Steps above the first heading are 0.1, 0.2 and so on.
-- The number that's typed in a new section's heading means nothing, so `[step 7.1]` can't use it.
-- A paragraph under `@add` or `@replace` that has no number or dash is read as prose, even if it's
-  printed as a step. So a "1.5 litres" that's indented under it still needs a backslash.
-- Typed numbers are only labels. They may be in any order, but can't repeat within a section. One
-  that's out of turn, right below a line with no full stop, is refused as a possible wrapped line.
+- A phrase may hold quotation marks. It ends at the last `" in section "` in its mark, even if that's
+  inside a reference. In `@strike from "a" in section "B" to "c"`, the section is part of the first phrase.
+- Below a mark, single and angled quotation marks after `in section` are refused as double ones are.
+- Each end of a run is looked for in the whole handbook, or the whole of the named section. So a
+  second phrase that also matches above the first end matches two places.
+- A new section may take the heading of one that has been struck, unless a locked paragraph kept it.
+
+### What's listed
+- A mark that finds nothing is explained by the first place that it matches in the master. If that
+  was reworded, the list names the first rewording, even if the paragraph has since been removed.
+- A target that's missing or matches several places is listed as that, even if the new section's
+  heading is taken too.
+- A run that's all locked is listed as "its target is locked", with its first place. `@strike section`
+  isn't listed, even if it removes nothing.
+
+### References
+- A step can be removed though another paragraph refers to it, even a locked one.
 - A range that gains or loses a step is printed as a list of the steps that it first named.
-- A quoted reference is looked up once, after its own file is applied, and never matches its own
-  paragraph. If it matches no step or several, it's printed as NOT FOUND or UNCLEAR, and listed.
+- A quoted reference never matches its own paragraph. If it matches no step or several, it's printed as
+  NOT FOUND or UNCLEAR, and listed.
+- The number that's typed in a new section's heading means nothing, so `[step 7.1]` can't use it.
 - A digit directly after a reference is a mistake, even with a backslash, as it would lengthen the
   step's number. A later number needs brackets or a backslash if only "and", "or", "to", "through",
   "then", dashes or `, & + /` come between.
 - "section 2" is refused like a bare "step 2". Sections are renumbered, so name them by heading.
-- Unknown brackets, unknown marks and text with no mark above it are mistakes. A backslash makes a
-  digit or one of `[ ] @ # - *` ordinary text. Before a label such as `a)` or `–`, it does so only at
-  the start of a line or after its lock. Any other is printed. Only a file's first mistake is reported.
-- Files that are hidden or don't end in .txt are ignored, apart from the links in README.md's limits.
-  Links can't lead out of the folder.
-- An empty master is accepted.
-- With two masters, `check` lists the mistake once and names every building as held up. If master.txt
-  is also mistaken or missing, it stops at the two masters, on standard error.
-- A region.txt beside the master holds up the buildings beside it, and no others.
-- `write` saves nothing in a folder that has a master.txt or a region.txt.
-- `write` replaces each handbook whole, and deletes nothing. A building that has a mistake, or whose
-  file was removed, keeps its old handbook.
-- `check` lists on standard output, and `print` and `write` on standard error. A problem that several
-  buildings share is listed once.
